@@ -1,0 +1,3 @@
+# protoplan
+
+Threads a test program through as few prototype refrigerators as it can.

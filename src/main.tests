@@ -1,0 +1,40 @@
+// These tests run the real main on a simulated machine.
+import server/scenarios { CommandResult, run_command, start_command, write_file }
+
+const one_test = "deadline: 5\ntest: Noise\ndays: 2\n"
+
+fn with_tool(scene: fn()) {
+  scenarios.run(main, autostart: false, files: [("in", one_test)], scene)
+}
+
+fn refusal(exit_code: u8, message: Str) -> CommandResult {
+  CommandResult { exit_code, stderr: "protoplan: {message}\n" }
+}
+
+test "a program is read from a file or from standard input" with scenarios {
+  with_tool(() => {
+    expected = CommandResult { stdout: "1 test\n" }
+    expect run_command("in") == expected
+    expect run_command("", input: one_test) == expected
+    expect run_command("-", input: one_test) == expected
+  })
+}
+
+test "input that can't be read exits with 2" with scenarios {
+  with_tool(() => {
+    write_file("latin1", [u8(0xe9)])
+    expect run_command("x") == refusal(2, "\"x\": no such file or folder")
+    expect run_command("latin1") == refusal(2, "the test program isn't UTF-8 text")
+    expect run_command("", input: "") == refusal(2, "there's no line such as 'deadline: 30 days'")
+    expect run_command("", input: "\ndeadline: 0")
+      == refusal(2, "line 2: 'deadline:' has to be at least 1")
+  })
+}
+
+test "a reader that goes away ends the tool with 141" with scenarios {
+  with_tool(() => {
+    process = start_command("in")
+    process.close_output()
+    expect process.wait_for_exit(1m) == 141
+  })
+}

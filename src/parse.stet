@@ -1,0 +1,237 @@
+// Reads a test program from its text. README.md describes the format.
+import ./program { BuildOption, Names, Positive, Program, Test }
+
+// `line` is none for a mistake that's about the whole file.
+pub data Mistake { line: Int?, message: Text }
+
+// A line of the form `key: value`, with its spacing normalized.
+type Line { number: Int, key: Text, value: Text }
+
+// A `test:` line, and the lines below it that describe that test.
+type TestLines { heading: Line, details: List<Line> = [] }
+
+const detail_keys: List<Text> = ["days", "samples", "build", "needs", "accepts", "leaves"]
+
+pub fn parse(text: Str) -> Program {
+  var deadline: Positive? = none, options = List<BuildOption>(), conditions = List<Text>()
+  var test_lines = List<TestLines>(), series_lines = List<Line>(), is_in_test = false
+  for line in split_lines(text) {
+    if detail_keys.has(line.key) {
+      if not is_in_test {
+        fail line.mistake("'{line.key}:' belongs below a 'test:' line")
+      }
+
+      test_lines[test_lines.size - 1].details.push(line)
+      continue
+    }
+
+    is_in_test = line.key == "test"
+    match line.key {
+      "test" => test_lines.push(TestLines { heading: line })
+      "same unit" => series_lines.push(line)
+      "conditions" => add_conditions(edit conditions, line)
+      "deadline" => {
+        if deadline is not none { fail line.mistake("the deadline is given twice") }
+        deadline = line.days()
+      }
+      else => add_option(edit options, line)
+    }
+  }
+
+  last_day = deadline
+    else fail Mistake { line: none, message: "there's no line such as 'deadline: 30 days'" }
+
+  // Tests and series come last, so that the file may declare what they name in any order.
+  var program = Program { deadline: last_day, options, conditions }
+  add_tests(edit program, test_lines)
+  for line in series_lines { add_series(edit program, line) }
+  program
+}
+
+fn split_lines(text: Str) -> List<Line> {
+  var lines = List<Line>()
+  for index, raw in text.trim_prefix("\u{feff}").lines() {
+    number = index + 1
+    tidy = raw.words().list().join(" ")
+    if tidy.is_empty() or tidy.starts_with("#") { continue }
+    if tidy.char_list().any(c => c.is_unsafe_to_print()) {
+      fail Mistake { line: number, message: "this line has a control character" }
+    }
+
+    (key, some(value)) = tidy.cut(':')
+      else fail Mistake { line: number, message: "expected a line such as 'days: 3', with a colon" }
+
+    line = Line { number, key: key.trim(), value: value.trim() }
+    if line.value.is_empty() { fail line.mistake("nothing follows '{line.key}:'") }
+    lines.push(line)
+  }
+
+  lines
+}
+
+fn add_option(edit options: List<BuildOption>, line: Line) {
+  name = line.key.strip_prefix("option ") else fail line.mistake("'{line.key}:' isn't known")
+  if name.has(',') or name.has('=') { fail line.mistake("an option's name can't have ',' or '='") }
+  if options.any(option => option.name == name) {
+    fail line.mistake("the option '{name}' is declared twice")
+  }
+
+  values = line.names(line.value, ",")
+  if values.any(value => value.words().has("or")) {
+    fail line.mistake("separate an option's values with commas, and not with 'or'")
+  }
+
+  options.push(BuildOption { name, values })
+}
+
+fn add_conditions(edit conditions: List<Text>, line: Line) {
+  for name in line.names(line.value, ",") {
+    if name == "new" or name == "destroyed" or name.words().first() == "anything" {
+      fail line.mistake("'{name}' has a meaning of its own, so it can't be declared")
+    }
+
+    if conditions.has(name) {
+      fail line.mistake("the condition '{name}' is declared twice")
+    }
+
+    conditions.push(name)
+  }
+}
+
+fn add_tests(edit program: Program, test_lines: [TestLines]) {
+  var names = Set<Text>(), total_days = 0
+  for lines in test_lines {
+    heading = lines.heading
+    if heading.value.has(',') { fail heading.mistake("a test's name can't have a comma") }
+    if not names.add(heading.value) { fail heading.mistake("'{heading.value}' is listed twice") }
+    listed = lines.test(program)
+
+    // Every later sum of days or samples is at most this one, so none of them can overflow.
+    total_days = Int.of(i128(listed.days) * listed.samples + total_days)
+      else fail heading.mistake("the tests take too many days to add up")
+
+    program.tests.push(listed)
+  }
+}
+
+fn TestLines.detail(self, key: Str) -> Line? { @details.first_where(line => line.key == key) }
+
+fn TestLines.test(self, program: Program) -> Test {
+  for at, line in @details {
+    if @details[..at].any(earlier => earlier.key == line.key) {
+      fail line.mistake("'{line.key}:' is given twice for this test")
+    }
+  }
+
+  days_line = @detail("days") else fail @heading.mistake("this test has no 'days:' line")
+  var listed = Test { name: @heading.value, days: days_line.days() }
+  if @detail("samples") is some(line) { listed.samples = line.positive(line.value) }
+  if @detail("build") is some(line) { listed.build = line.build(program.options) }
+  if @detail("needs") is some(line) and line.value != "new" {
+    listed.needs = line.conditions(line.names(line.value, ","), program.conditions)
+  }
+
+  if @detail("accepts") is some(line) {
+    if @detail("needs")?.value == "new" {
+      fail line.mistake("a test that needs a new unit can't accept anything else")
+    }
+
+    listed.accepts = line.accepted(program.conditions, listed.needs)
+  }
+
+  if @detail("leaves") is some(line) {
+    names = line.names(line.value, ",")
+    listed.is_destructive = names.has("destroyed")
+    listed.leaves = line.conditions(names.filter(name => name != "destroyed"), program.conditions)
+  }
+
+  listed
+}
+
+fn add_series(edit program: Program, line: Line) {
+  names = line.names(line.value, ",")
+  if names.size < 2 { fail line.mistake("'same unit:' takes at least two tests") }
+
+  var samples = Set<Int>()
+  for name in names {
+    listed = program.tests.first_where(listed => listed.name == name)
+      else fail line.mistake("no test is called '{name}'")
+
+    if program.series.any(other => other.has(name)) {
+      fail line.mistake("'{name}' is already on another 'same unit:' line")
+    }
+
+    samples.add(listed.samples)
+  }
+
+  if samples.size > 1 {
+    fail line.mistake("these tests need different numbers of samples")
+  }
+
+  program.series.push(names)
+}
+
+fn Line.mistake(self, message: Str) -> Mistake { Mistake { line: @number, message } }
+
+fn Line.positive(self, digits: Str) -> Positive {
+  number = digits.to_int() else fail @mistake("can't read '{digits}' as a whole number")
+  Positive.of(number) else fail @mistake("'{@key}:' has to be at least 1")
+}
+
+fn Line.days(self) -> Positive {
+  @positive(@value.strip_suffix(" days") else @value.trim_suffix(" day"))
+}
+
+// Splits a part of this line into names that are all different.
+fn Line.names(self, part: Str, separator: Str) -> Names {
+  var names = List<Text>()
+  for piece in part.split_text(separator) {
+    name = piece.trim()
+    if name.is_empty() { fail @mistake("a name is missing from this list") }
+    if names.has(name) { fail @mistake("'{name}' is in this list twice") }
+    names.push(name)
+  }
+
+  names
+}
+
+fn Line.conditions(self, take names: List<Text>, declared: [Text]) -> List<Text> {
+  for name in names {
+    if not declared.has(name) { fail @mistake("'{name}' isn't on a 'conditions:' line") }
+  }
+
+  names
+}
+
+fn Line.accepted(self, declared: [Text], needs: [Text]) -> List<Text> {
+  if @value == "anything" { return copy declared }
+  exceptions =
+    @value.strip_prefix("anything but ") else return @conditions(@names(@value, ","), declared)
+
+  refused = @conditions(@names(exceptions, ","), declared)
+  if needs.first_where(name => refused.has(name)) is some(name) {
+    fail @mistake("this test both needs and refuses '{name}'")
+  }
+
+  declared.filter(name => not refused.has(name))
+}
+
+fn Line.build(self, options: [BuildOption]) -> List<BuildOption> {
+  var build = List<BuildOption>()
+  for part in @names(@value, ",") {
+    (left, some(right)) = part.cut('=') else fail @mistake("expected 'option = value' in '{part}'")
+    name = left.trim()
+    option = options.first_where(option => option.name == name)
+      else fail @mistake("no option is called '{name}'")
+
+    if build.any(earlier => earlier.name == name) { fail @mistake("'{name}' is given twice") }
+    values = @names(right, " or ")
+    if values.first_where(value => not option.values.has(value)) is some(value) {
+      fail @mistake("{name} can't be '{value}', only {option.values.join(" or ")}")
+    }
+
+    build.push(BuildOption { name, values })
+  }
+
+  build
+}

@@ -1,0 +1,141 @@
+const every_part = """
+  # A comment.
+  same unit: Leak before, Slam
+  test: Leak before
+    days: 1 day
+    samples: 2
+    needs: new
+  test:   Slam
+    days: 10 days
+    samples: 2
+    build: door = steel or glass, ice maker=yes
+    accepts: anything but dropped
+    leaves: worn
+
+  test: Drop: corner #2
+    days: 1
+    needs: worn
+    accepts: dropped
+    leaves: dropped, destroyed
+  deadline: 30 days
+  option door: steel, glass, wood
+  option ice maker: no, yes
+  conditions: worn
+  conditions: dropped
+  """
+
+test "every part of the format is read, in any order" {
+  expect parse(every_part) == Program {
+    deadline: 30,
+    options: [
+      BuildOption { name: "door", values: ["steel", "glass", "wood"] },
+      BuildOption { name: "ice maker", values: ["no", "yes"] },
+    ],
+    conditions: ["worn", "dropped"],
+    tests: [
+      Test { name: "Leak before", days: 1, samples: 2 },
+      Test {
+        name: "Slam",
+        days: 10,
+        samples: 2,
+        build: [
+          BuildOption { name: "door", values: ["steel", "glass"] },
+          BuildOption { name: "ice maker", values: ["yes"] },
+        ],
+        accepts: ["worn"],
+        leaves: ["worn"],
+      },
+      Test {
+        name: "Drop: corner #2",
+        days: 1,
+        needs: ["worn"],
+        accepts: ["dropped"],
+        leaves: ["dropped"],
+        is_destructive: true,
+      },
+    ],
+    series: [["Leak before", "Slam"]],
+  }
+}
+
+test "a file from Windows reads the same" {
+  expect parse("\u{feff}" + every_part.replace("\n", "\r\n")) == parse(every_part)
+}
+
+test "'anything' accepts every condition" {
+  program = parse("deadline: 1\nconditions: a, b\ntest: T\ndays: 1\naccepts: anything")
+  expect program.tests[0].accepts == ["a", "b"]
+}
+
+// Adds lines, separated by semicolons, to a valid program of five lines that ends in a test.
+fn complaint(lines: Str) -> Text {
+  start = "deadline: 9\noption door: steel, glass\nconditions: worn\ntest: A\ndays: 1\n"
+  _ = parse(start + lines.replace(";", "\n")) catch e { return "{e.line else 0}: {e.message}" }
+  "accepted"
+}
+
+test "a mistake in a line's form is refused" {
+  expect complaint("samples 3") == "6: expected a line such as 'days: 3', with a colon"
+  expect complaint("needs:") == "6: nothing follows 'needs:'"
+  expect complaint("need: worn") == "6: 'need:' isn't known"
+  expect complaint("test: \u{1b}[2J") == "6: this line has a control character"
+  expect complaint("conditions: wet;samples: 2") == "7: 'samples:' belongs below a 'test:' line"
+  expect complaint("leaves: worn,") == "6: a name is missing from this list"
+  expect complaint("leaves: worn, worn") == "6: 'worn' is in this list twice"
+}
+
+test "a mistake in a number is refused" {
+  expect complaint("samples: 0") == "6: 'samples:' has to be at least 1"
+  expect complaint("test: B;days: 1.5") == "7: can't read '1.5' as a whole number"
+  expect complaint("test: B;days: 2 weeks") == "7: can't read '2 weeks' as a whole number"
+  expect complaint("test: B;days: {Int.max_value()}") == "6: the tests take too many days to add up"
+  expect complaint("deadline: 5") == "6: the deadline is given twice"
+  expect parse("") fails Mistake { line: none, .. }
+}
+
+test "a mistake in a declaration is refused" {
+  expect complaint("option door: wood") == "6: the option 'door' is declared twice"
+  expect complaint("option a=b: c") == "6: an option's name can't have ',' or '='"
+  expect complaint("option size: big or small")
+    == "6: separate an option's values with commas, and not with 'or'"
+  expect complaint("conditions: worn") == "6: the condition 'worn' is declared twice"
+  reserved = each("new", "destroyed", "anything", "anything but x")
+  expect complaint("conditions: {reserved}")
+    == "6: '{reserved}' has a meaning of its own, so it can't be declared"
+}
+
+test "a mistake in a test is refused" {
+  expect complaint("test: A") == "6: 'A' is listed twice"
+  expect complaint("test: B, C") == "6: a test's name can't have a comma"
+  expect complaint("test: B") == "6: this test has no 'days:' line"
+  expect complaint("days: 2") == "6: 'days:' is given twice for this test"
+  expect complaint("build: door") == "6: expected 'option = value' in 'door'"
+  expect complaint("build: dor = steel") == "6: no option is called 'dor'"
+  expect complaint("build: door = wood") == "6: door can't be 'wood', only steel or glass"
+  expect complaint("build: door = steel, door = glass") == "6: 'door' is given twice"
+  expect complaint("needs: new;accepts: worn")
+    == "7: a test that needs a new unit can't accept anything else"
+  expect complaint("needs: worn;accepts: anything but worn")
+    == "7: this test both needs and refuses 'worn'"
+}
+
+test "a misspelled condition is refused wherever it's named" {
+  start = each("needs:", "accepts:", "accepts: anything but", "leaves:")
+  expect complaint("{start} wron") == "6: 'wron' isn't on a 'conditions:' line"
+}
+
+test "a mistake in a series is refused" {
+  expect complaint("same unit: A") == "6: 'same unit:' takes at least two tests"
+  expect complaint("same unit: A, B") == "6: no test is called 'B'"
+  expect complaint("test: B;days: 1;samples: 2;same unit: A, B")
+    == "9: these tests need different numbers of samples"
+  expect complaint("test: B;days: 1;same unit: A, B;same unit: B, A")
+    == "9: 'B' is already on another 'same unit:' line"
+}
+
+test "damaged text is read or refused, without a panic" (position: u16, new_byte: u8?) {
+  var input = copy every_part.bytes
+  index = Int(position) % input.size
+  if new_byte is some(byte) { input[index] = byte } else { input.truncate(index) }
+  _ = parse(input.utf8_lossy()) catch _ { return }
+}

@@ -1,0 +1,28 @@
+// A test program, as the engineer lists it. Everything is referred to by its name.
+
+pub type Positive = Int where it >= 1
+pub type Names = List<Text> where it.size > 0
+
+pub data Program {
+  deadline: Positive,  // The last day on which a test may run. The first is day 1.
+  options: List<BuildOption> = [],
+  conditions: List<Text> = [],
+  tests: List<Test> = [],
+  // Each series names tests that run back to back on one unit, such as a measurement, a treatment
+  // and a second measurement. No test is in two series, and a series' tests have equal samples.
+  series: List<Names> = [],
+}
+
+// An option with the values that can be built, or with those that a test can use.
+pub data BuildOption { name: Text, values: Names }
+
+pub data Test {
+  name: Text,
+  days: Positive,
+  samples: Positive = 1,
+  build: List<BuildOption> = [],  // An option that isn't listed may have any value.
+  needs: List<Text> = [],         // The unit must already be in all of these conditions.
+  accepts: List<Text> = [],       // It may also be in these. Any other condition disqualifies it.
+  leaves: List<Text> = [],
+  is_destructive: Bool = false,
+}
