@@ -1,0 +1,144 @@
+// Turns a program into jobs, which are what the searches move between units. A job is one test, or
+// one series, so that no search can split a series.
+import bitset { BitSet }
+import ./program { Positive, Program, Test }
+
+// Conditions and options are numbered by their positions in the program, and an option's values by
+// their positions in that option.
+pub data Job {
+  tests: List<Test>,
+  days: Positive,
+  samples: Positive,
+  values: List<BitSet>,  // For each option, the values that the job can use.
+  needs: BitSet,
+  refuses: BitSet,
+  leaves: BitSet,
+  ends_in: BitSet,  // The conditions that the unit is sure to be in afterward.
+  is_destructive: Bool,
+}
+
+// No plan exists, however many units are built.
+pub data Impossible { reason: Text }
+
+pub fn jobs_of(program: Program) -> List<Job> {
+  var jobs = List<Job>()
+  for listed in program.tests {
+    match program.series.first_where(series => series.has(listed.name)) {
+      none => jobs.push(single_job(program, listed))
+      some(series) => if series[0] == listed.name { jobs.push(series_job(program, series)) }
+    }
+  }
+
+  if jobs.first_where(job => job.days > program.deadline) is some(job) {
+    fail Impossible {
+      reason: "{job.name()} takes {job.days} days, and the deadline is day {program.deadline}",
+    }
+  }
+
+  jobs
+}
+
+pub fn Job.name(self) -> Text {
+  first = @tests[0].name
+  if @tests.size == 1 { "'{first}'" } else { "the series from '{first}'" }
+}
+
+// Whether the later job is ruled out on any unit that has had the earlier one.
+pub fn rules_out(earlier: Job, later: Job) -> Bool {
+  earlier.is_destructive or earlier.ends_in.has_any(later.refuses)
+}
+
+// Says why `rules_out(earlier, later)` holds.
+pub fn why_ruled_out(program: Program, earlier: Job, later: Job) -> Text {
+  if earlier.is_destructive { return "{earlier.name()} destroys the unit" }
+  condition = first_shared(earlier.ends_in, later.refuses)
+  verb = if earlier.leaves.has(condition) { "leaves" } else { "needs" }
+  name = program.conditions[condition]
+  "{earlier.name()} {verb} the unit {name}, which {later.name()} doesn't accept"
+}
+
+fn first_shared(a: BitSet, b: BitSet) -> Size {
+  a.list().first_where(number => b.has(number)) else panic("the caller found that the sets overlap")
+}
+
+// Numbers the names that pass a test by their positions.
+fn positions(names: [Text], is_wanted: fn(Str) -> Bool) -> BitSet {
+  var found = BitSet.new()
+  for at, name in names {
+    if is_wanted(name) { found.add(at) }
+  }
+
+  found
+}
+
+fn single_job(program: Program, listed: Test) -> Job {
+  values = program.options.map(option => {
+    required = listed.build.first_where(required => required.name == option.name) else option
+    positions(option.values, value => required.values.has(value))
+  })
+
+  conditions = program.conditions
+  Job {
+    tests: [listed],
+    days: listed.days,
+    samples: listed.samples,
+    values,
+    needs: positions(conditions, name => listed.needs.has(name)),
+    refuses: positions(
+      conditions,
+      name => not listed.needs.has(name) and not listed.accepts.has(name),
+    ),
+    leaves: positions(conditions, name => listed.leaves.has(name)),
+    ends_in: positions(conditions, name => listed.needs.has(name) or listed.leaves.has(name)),
+    is_destructive: listed.is_destructive,
+  }
+}
+
+fn series_job(program: Program, series: [Text]) -> Job {
+  steps = series.map(name => {
+    listed = program.tests.first_where(listed => listed.name == name)
+    single_job(program, listed else panic("a series only names listed tests"))
+  })
+
+  var whole = steps[0]
+  for at in 1..steps.size {
+    step = steps[at]
+    if steps[..at].first_where(earlier => rules_out(earlier, step)) is some(earlier) {
+      fail broken_series(step, why_ruled_out(program, earlier, step))
+    }
+
+    whole.append(step)
+    if whole.values.find_where(values => values.is_empty()) is some(option) {
+      fail broken_series(step, "no {program.options[option].name} suits them all")
+    }
+
+    if whole.needs.has_any(whole.refuses) {
+      name = program.conditions[first_shared(whole.needs, whole.refuses)]
+      fail broken_series(
+        step,
+        "it needs the unit {name}, which they don't all accept and don't bring about",
+      )
+    }
+  }
+
+  whole
+}
+
+fn broken_series(step: Job, why: Str) -> Impossible {
+  Impossible {
+    reason: "{step.name()} can't follow the tests before it on its 'same unit:' line: {why}",
+  }
+}
+
+fn Job.append(edit self, step: Job) {
+  var still_needed = copy step.needs
+  still_needed.remove_all(@leaves)
+  @needs.add_all(still_needed)
+  @refuses.add_all(step.refuses)
+  @leaves.add_all(step.leaves)
+  @ends_in.add_all(step.ends_in)
+  for option, values in step.values { @values[option].retain_all(values) }
+  @tests.extend(step.tests)
+  @days += step.days
+  @is_destructive = step.is_destructive
+}
