@@ -1,0 +1,101 @@
+// Decides which jobs can share one unit, and in what order. Jobs are named by their positions.
+import bitset { BitSet }
+import ./jobs { Job, jobs_of, rules_out }
+import ./program { Program }
+
+pub type Problem {
+  pub readonly program: Program,
+  pub readonly jobs: List<Job>,
+  rivals: List<BitSet>,  // For each job, those that it clashes with.
+}
+
+// Why two jobs can't share a unit, whatever else is on it.
+pub type Clash = same_job | build(option: Size) | both_destructive | condition | too_long
+
+// Only `lacks` can be mended by adding a job, and that job has to leave one of those conditions.
+pub type Fit = in_order(List<Size>) | lacks(BitSet) | no_build(option: Size) | no_order | too_long
+
+pub fn Problem.new(program: Program) -> Problem {
+  var problem = Problem { program, jobs: jobs_of(program), rivals: [] }
+  for a in 0..problem.jobs.size {
+    var rivals = BitSet.new()
+    for b in 0..problem.jobs.size {
+      if problem.clash(a, b) is not none { rivals.add(b) }
+    }
+
+    problem.rivals.push(rivals)
+  }
+
+  problem
+}
+
+pub fn Problem.clash(self, a: Size, b: Size) -> Clash? {
+  if a == b { return :same_job }
+  first = @jobs[a]
+  second = @jobs[b]
+  for option, values in first.values {
+    if not values.has_any(second.values[option]) { return :build(option) }
+  }
+
+  if first.is_destructive and second.is_destructive { return :both_destructive }
+  if rules_out(first, second) and rules_out(second, first) { return :condition }
+  if first.days + second.days > @program.deadline { :too_long } else { none }
+}
+
+pub fn Problem.are_rivals(self, a: Size, b: Size) -> Bool { @rivals[a].has(b) }
+
+pub fn Problem.days(self, unit: [Size]) -> Int { unit.sum(job => @jobs[job].days) }
+
+// The first value of an option that suits all of a unit's jobs.
+pub fn Problem.value_for(self, unit: [Size], option: Size) -> Size? {
+  for value in 0..@program.options[option].values.size {
+    if unit.all(job => @jobs[job].values[option].has(value)) { return value }
+  }
+
+  none
+}
+
+// Finds an order for these different jobs on one unit, if there is any.
+pub fn Problem.fit(self, unit: [Size]) -> Fit {
+  for option in 0..@program.options.size {
+    if @value_for(unit, option) is none { return :no_build(option) }
+  }
+
+  if @days(unit) > @program.deadline { :too_long } else { @order(unit) }
+}
+
+// Runs any job whose needs are met and that rules out none of those left. That never has to be
+// undone, since a unit loses no condition, so the job can only help the others.
+fn Problem.order(self, unit: [Size]) -> Fit {
+  var order = List<Size>(), left = copy unit, reached = BitSet.new(), lacking = BitSet.new()
+  while not left.is_empty() {
+    done_before = order.size
+    lacking.clear()
+    var at = 0
+    while at < left.size {
+      job = @jobs[left[at]]
+      if @rules_out_any(left[at], left) {
+        at += 1
+      } else if reached.has_all(job.needs) {
+        reached.add_all(job.leaves)
+        order.push(left.remove(at))
+      } else {
+        lacking.add_all(job.needs)
+        at += 1
+      }
+    }
+
+    if order.size == done_before {
+      lacking.remove_all(reached)
+      return if lacking.is_empty() { :no_order } else { :lacks(lacking) }
+    }
+  }
+
+  :in_order(order)
+}
+
+fn Problem.rules_out_any(self, job: Size, others: [Size]) -> Bool {
+  earlier = @jobs[job]
+  if not earlier.is_destructive and earlier.ends_in.is_empty() { return false }
+  others.any(other => other != job and rules_out(earlier, @jobs[other]))
+}
