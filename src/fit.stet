@@ -44,6 +44,13 @@ pub fn Problem.clash(self, a: Size, b: Size) -> Clash? {
 
 pub fn Problem.are_rivals(self, a: Size, b: Size) -> Bool { @rivals[a].has(b) }
 
+// How many samples can't share a unit with this job, which is a guide to how hard it is to place.
+pub fn Problem.rival_samples(self, job: Size) -> Int { @samples(@rivals[job].list()) }
+
+pub fn Problem.all_jobs(self) -> List<Size> { List.filled_by(@jobs.size, job => Size(job)) }
+
+pub fn Problem.samples(self, jobs: [Size]) -> Int { jobs.sum(job => @jobs[job].samples) }
+
 pub fn Problem.days(self, unit: [Size]) -> Int { unit.sum(job => @jobs[job].days) }
 
 // The first value of an option that suits all of a unit's jobs.
@@ -62,6 +69,11 @@ pub fn Problem.fit(self, unit: [Size]) -> Fit {
   }
 
   if @days(unit) > @program.deadline { :too_long } else { @order(unit) }
+}
+
+// Roughly what `fit` costs. Searches count steps and not time, so that their results repeat.
+pub fn Problem.steps_to_fit(self, unit: [Size]) -> Int {
+  50 + unit.size * (unit.size + @program.options.size)
 }
 
 // Runs any job whose needs are met and that rules out none of those left. That never has to be

@@ -1,0 +1,188 @@
+// An exhaustive search for a way to put jobs on a given number of units. It's the only code that
+// may conclude that there is none, so it must never skip a placement that could work.
+import bitset { BitSet }
+import ./fit { Problem }
+
+// The jobs on each unit, in no particular order.
+pub type Units = List<List<Size>>
+
+pub type Answer = found(Units) | impossible | gave_up
+
+// Each choice puts a job on a unit. Undoing it closes that unit to the job, which is the other
+// branch. A unit is only ever closed to a job if no solution from here has the job there.
+type Change = placed(job: Size, unit: Size) | closed(job: Size, unit: Size)
+
+type Next = place(job: Size, unit: Size) | solved | dead_end
+
+type Search {
+  required: List<Size>,
+  units: Units,
+  free_days: List<Int>,
+  unplaced: List<Int>,        // For each job, the samples that have no unit yet.
+  is_open: List<List<Bool>>,  // By unit, and then by job.
+  open_count: List<Int>,      // For each job, the units that are open to it.
+  trouble: List<Int>,         // For each job, one more than the dead ends that it has caused.
+  trail: List<Change> = [],
+  steps_left: Int,
+}
+
+const dead_ends_before_restart = 50
+
+// Places every sample of the required jobs. It uses other jobs only to prepare units for those.
+pub fn search(problem: Problem, required: [Size], unit_count: Size, steps: Int) -> Answer {
+  job_count = problem.jobs.size
+  var state = Search {
+    required: required.sorted_by(job => (-problem.rival_samples(job), -problem.jobs[job].days)),
+    units: List.filled(unit_count, List<Size>()),
+    free_days: List.filled(unit_count, Int(problem.program.deadline)),
+    unplaced: problem.jobs.map(job => Int(job.samples)),
+    is_open: List.filled(unit_count, List.filled(job_count, true)),
+    open_count: List.filled(job_count, Int(unit_count)),
+    trouble: List.filled(job_count, 1),
+    steps_left: steps,
+  }
+
+  // Each restart begins with the jobs that have caused the most trouble so far.
+  var patience = dead_ends_before_restart
+  while state.steps_left > 0 {
+    answer = state.run(problem, patience)
+    if answer is not :gave_up { return answer }
+    while state.undo_choice(problem) is not none {}
+    patience *= 2
+  }
+
+  :gave_up
+}
+
+fn Search.run(edit self, problem: Problem, patience: Int) -> Answer {
+  var dead_ends = 0, changed_unit: Size? = none
+  while @steps_left > 0 and dead_ends < patience {
+    match @next(problem, changed_unit) {
+      :solved => return :found(@units.filter(unit => not unit.is_empty()))
+      :place(job, unit) => {
+        @place(problem, job, unit)
+        changed_unit = unit
+      }
+      :dead_end => {
+        (job, unit) = @undo_choice(problem) else return :impossible
+        @close_all_like(job, unit)
+        changed_unit = unit
+        dead_ends += 1
+      }
+    }
+  }
+
+  :gave_up
+}
+
+// A unit that lacks a condition is mended at once, so all but the changed unit are in order.
+fn Search.next(edit self, problem: Problem, changed_unit: Size?) -> Next {
+  @steps_left -= problem.jobs.size + @units.size
+  if changed_unit is some(unit) {
+    @steps_left -= problem.steps_to_fit(@units[unit])
+    match problem.fit(@units[unit]) {
+      :in_order(_) => {}
+      :lacks(conditions) => return @prepare(problem, unit, conditions)
+      :no_build(_) | :no_order | :too_long => return :dead_end
+    }
+  }
+
+  job = @hardest_job() else return :solved
+  if @open_count[job] < @unplaced[job] or not @has_enough_days(problem) {
+    @trouble[job] += 1
+    return :dead_end
+  }
+
+  :place(job, @is_open.find_where(open => open[job]) else panic("open_count counts these"))
+}
+
+fn Search.prepare(edit self, problem: Problem, unit: Size, conditions: BitSet) -> Next {
+  for job, candidate in problem.jobs {
+    if @can_take(unit, job) and candidate.leaves.has_any(conditions) { return :place(job, unit) }
+  }
+
+  for job in @units[unit] {
+    if problem.jobs[job].needs.has_any(conditions) { @trouble[job] += 1 }
+  }
+
+  :dead_end
+}
+
+fn Search.can_take(self, unit: Size, job: Size) -> Bool {
+  @unplaced[job] > 0 and @is_open[unit][job]
+}
+
+// The required job with the fewest units to spare, for the trouble that it has caused.
+fn Search.hardest_job(self) -> Size? {
+  var hardest: Size? = none, lowest = F64.infinity()
+  for job in @required {
+    if @unplaced[job] == 0 { continue }
+    score = F64(@open_count[job] - @unplaced[job] + 1) / F64(@trouble[job])
+    if score < lowest { (hardest, lowest) = (job, score) }
+  }
+
+  hardest
+}
+
+// A unit's free days only count as far as jobs that it can take could fill them.
+fn Search.has_enough_days(edit self, problem: Problem) -> Bool {
+  var missing = @required.sum(job => @unplaced[job] * problem.jobs[job].days)
+  for unit in reverse 0..@units.size {
+    var usable = 0
+    for job in @required {
+      @steps_left -= 1
+      if @can_take(unit, job) { usable += problem.jobs[job].days }
+      if usable >= @free_days[unit] { break }
+    }
+
+    missing -= min(usable, @free_days[unit])
+    if missing <= 0 { return true }
+  }
+
+  false
+}
+
+fn Search.place(edit self, problem: Problem, job: Size, unit: Size) {
+  @trail.push(:placed(job, unit))
+  @units[unit].push(job)
+  @free_days[unit] -= problem.jobs[job].days
+  @unplaced[job] -= 1
+  for other, candidate in problem.jobs {
+    if candidate.days > @free_days[unit] or problem.are_rivals(job, other) { @close(other, unit) }
+  }
+}
+
+fn Search.close(edit self, job: Size, unit: Size) {
+  if not @can_take(unit, job) { return }
+  @trail.push(:closed(job, unit))
+  @is_open[unit][job] = false
+  @open_count[job] -= 1
+}
+
+// A job that led nowhere on one unit would lead nowhere on any other with the same jobs.
+// Every job takes time, so a unit with as many free days and no other jobs has the same ones.
+fn Search.close_all_like(edit self, job: Size, unit: Size) {
+  for other in 0..@units.size {
+    is_alike = @free_days[other] == @free_days[unit]
+      and @units[other].all(placed => @units[unit].has(placed))
+    if is_alike { @close(job, other) }
+  }
+}
+
+// Undoes the latest placement and all that followed from it, and returns its job and unit.
+fn Search.undo_choice(edit self, problem: Problem) -> (Size, Size)? {
+  loop {
+    match try @trail.pop() {
+      :closed(job, unit) => {
+        @is_open[unit][job] = true
+        @open_count[job] += 1
+      }
+      :placed(job, unit) => {
+        _ = @units[unit].pop()
+        @free_days[unit] += problem.jobs[job].days
+        @unplaced[job] += 1
+        return (job, unit)
+      }
+    }
+  }
+}
