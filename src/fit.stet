@@ -54,7 +54,7 @@ pub fn Problem.samples(self, jobs: [Size]) -> Int { jobs.sum(job => @jobs[job].s
 pub fn Problem.days(self, unit: [Size]) -> Int { unit.sum(job => @jobs[job].days) }
 
 // The first value of an option that suits all of a unit's jobs.
-pub fn Problem.value_for(self, unit: [Size], option: Size) -> Size? {
+fn Problem.value_for(self, unit: [Size], option: Size) -> Size? {
   for value in 0..@program.options[option].values.size {
     if unit.all(job => @jobs[job].values[option].has(value)) { return value }
   }
@@ -69,6 +69,20 @@ pub fn Problem.fit(self, unit: [Size]) -> Fit {
   }
 
   if @days(unit) > @program.deadline { :too_long } else { @order(unit) }
+}
+
+// The value of each option for a unit that fits.
+pub fn Problem.variant(self, unit: [Size]) -> List<Size> {
+  List.filled_by(@program.options.size, option => {
+    @value_for(unit, option) else panic("the unit fits")
+  })
+}
+
+// The order for a unit that fits. Where there's a choice, it favors jobs that don't alter the unit.
+pub fn Problem.in_order(self, unit: [Size]) -> List<Size> {
+  preferred = unit.sorted_by(job => (not @jobs[job].leaves.is_empty(), job))
+  :in_order(order) = @fit(preferred) else panic("the unit fits")
+  order
 }
 
 // Roughly what `fit` costs. Searches count steps and not time, so that their results repeat.

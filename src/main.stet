@@ -1,14 +1,26 @@
-// protoplan [FILE]
+// protoplan [--effort N] [FILE]
 //
-// Reads a test program from the named file, or from standard input if there's none.
+// Reads a test program from the named file, or from standard input if there's none, and prints a
+// plan for it.
 import cli
 import io
 import system
+import ./jobs { Impossible }
 import ./parse
+import ./planner { GaveUp, Solution }
 import ./program { Program }
+import ./report
+
+const steps_per_effort = 100_000_000
+const max_effort = 1_000_000_000  // This only keeps the count of steps within an Int.
+
+type Effort = Int where 1 <= it <= max_effort
 
 // Plans a test program on as few prototypes as it can.
-data Options { file: cli.FileOrDash? }
+data Options {
+  file: cli.FileOrDash?,
+  effort: Effort = 1,  // search N times as long before giving up
+}
 
 Options is cli.Cli { file as "FILE" }
 
@@ -25,9 +37,23 @@ fn read_program(file: cli.FileOrDash?) -> Program {
   }
 }
 
+fn solve(program: Program, steps: Int) -> Solution {
+  planner.solve(program, steps) catch e {
+    fail match e {
+      Impossible(impossible) => Failure {
+        exit_code: 1,
+        message: "no plan exists: {impossible.reason}",
+      }
+      GaveUp(_) => Failure {
+        exit_code: 4,
+        message: "no plan was found, though there may be one; try a higher --effort",
+      }
+    }
+  }
+}
+
 fn run(options: Options) {
-  program = read_program(options.file)
-  output = "{program.tests.size.with_noun("test", "tests")}\n"
+  output = report.text(solve(read_program(options.file), options.effort * steps_per_effort))
   io.with_stdout(printer => printer(output)) catch e {
     fail Failure { exit_code: 3, message: "the output is incomplete: {e.text()}" }
   }

@@ -2,6 +2,13 @@
 import server/scenarios { CommandResult, run_command, start_command, write_file }
 
 const one_test = "deadline: 5\ntest: Noise\ndays: 2\n"
+const one_test_plan = """
+  Build 1 prototype. No plan has fewer. Testing ends on day 2 of 5.
+
+  P1
+    days 1-2  Noise
+
+  """
 
 fn with_tool(scene: fn()) {
   scenarios.run(main, autostart: false, files: [("in", one_test)], scene)
@@ -13,7 +20,7 @@ fn refusal(exit_code: u8, message: Str) -> CommandResult {
 
 test "a program is read from a file or from standard input" with scenarios {
   with_tool(() => {
-    expected = CommandResult { stdout: "1 test\n" }
+    expected = CommandResult { stdout: one_test_plan }
     expect run_command("in") == expected
     expect run_command("", input: one_test) == expected
     expect run_command("-", input: one_test) == expected
@@ -29,6 +36,17 @@ test "input that can't be read exits with 2" with scenarios {
     expect run_command("", input: "\ndeadline: 0")
       == refusal(2, "line 2: 'deadline:' has to be at least 1")
   })
+}
+
+test "a program that has no plan exits with 1" with scenarios {
+  with_tool(() => {
+    expect run_command("", input: "deadline: 5\ntest: Life\ndays: 6")
+      == refusal(1, "no plan exists: 'Life' takes 6 days, and the deadline is day 5")
+  })
+}
+
+test "a search that gives up exits with 4" {
+  expect solve(parse.parse(one_test), 0) fails Failure { exit_code: 4, .. }
 }
 
 test "a reader that goes away ends the tool with 141" with scenarios {

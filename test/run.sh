@@ -20,7 +20,7 @@ expect_text() {
 
 printf 'deadline: 5\ntest: Noise\ndays: 2\n' > in
 expect_exit 0 "$PROGRAM" in
-expect_text out '1 test'
+expect_text out 'Build 1 prototype.'
 
 expect_exit 2 "$PROGRAM" missing
 expect_text err 'no such file or folder'

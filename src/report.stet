@@ -1,0 +1,62 @@
+// Writes a solution out for the engineer.
+import unicode
+import ./planner { Solution }
+import ./program { Test }
+import ./rules { Plan }
+
+pub fn text(solution: Solution) -> Text {
+  if solution.plan.prototypes.is_empty() { return "There are no tests, so build nothing.\n" }
+  sections: List<Text> = [summary(solution)] + schedules(solution.plan)
+  sections.join("\n")
+}
+
+fn summary(solution: Solution) -> Text {
+  plan = solution.plan
+  count = plan.prototypes.size
+  verdict = if solution.at_least == count {
+    "No plan has fewer."
+  } else {
+    "Fewer may be possible, but not fewer than {solution.at_least}."
+  }
+
+  last_day = plan.prototypes.map(unit => unit.tests.sum(run => run.days)).max() else 0
+  "Build {count.with_noun("prototype", "prototypes")}. {verdict} "
+    + "Testing ends on day {last_day} of {plan.program.deadline}.\n"
+}
+
+fn schedules(plan: Plan) -> List<Text> {
+  var sections = List<Text>(), samples_seen = Map<Text, Int>()
+  for index, unit in plan.prototypes {
+    var rows = List<List<Text>>(), days_done = 0
+    for run in unit.tests {
+      samples_seen.increment(run.name)
+
+      // The empty first cell indents the table.
+      rows.push([
+        "",
+        days(days_done + 1, days_done + run.days),
+        run.name,
+        remarks(run, samples_seen[run.name]),
+      ])
+      days_done += run.days
+    }
+
+    variant = unit.variant.map(choice => "{choice.option} = {choice.value}").join(", ")
+    heading = if variant.is_empty() { "P{index + 1}" } else { "P{index + 1}: {variant}" }
+    sections.push("{heading}\n{unicode.format_table(rows, [])}")
+  }
+
+  sections
+}
+
+fn days(first: Int, last: Int) -> Text {
+  if first == last { "day {first}" } else { "days {first}-{last}" }
+}
+
+fn remarks(run: Test, sample: Int) -> Text {
+  var parts = List<Text>()
+  if run.samples > 1 { parts.push("sample {sample} of {run.samples}") }
+  if not run.leaves.is_empty() { parts.push("leaves it {run.leaves.join(", ")}") }
+  if run.is_destructive { parts.push("destroys it") }
+  parts.join("; ")
+}

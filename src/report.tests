@@ -1,0 +1,28 @@
+import ./helpers { listing }
+import ./planner
+
+fn report_of(deadline: Int, lines: Str) -> Text {
+  text(planner.solve(listing(deadline, lines), 1_000_000))
+}
+
+test "each prototype has its variant, and its tests with their days" {
+  expect report_of(9, """
+    test: Fire; days: 1; accepts: anything; build: door = glass; leaves: destroyed
+    test: Slam; days: 5; leaves: worn, dented; build: door = glass or wood
+    test: Noise; days: 2; samples: 2
+    """)
+    == """
+      Build 2 prototypes. No plan has fewer. Testing ends on day 8 of 9.
+
+      P1: door = steel
+        days 1-2  Noise  sample 1 of 2
+
+      P2: door = glass
+        days 1-2  Noise  sample 2 of 2
+        days 3-7  Slam   leaves it worn, dented
+        day 8     Fire   destroys it
+
+      """
+}
+
+expect report_of(9, "") == "There are no tests, so build nothing.\n"
