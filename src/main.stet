@@ -11,7 +11,7 @@ import ./planner { GaveUp, Solution }
 import ./program { Program }
 import ./report
 
-const steps_per_effort = 100_000_000
+const steps_per_effort = 500_000_000
 const max_effort = 1_000_000_000  // This only keeps the count of steps within an Int.
 
 type Effort = Int where 1 <= it <= max_effort

@@ -1,5 +1,6 @@
 // These tests run the real main on a simulated machine.
 import server/scenarios { CommandResult, run_command, start_command, write_file }
+import ./helpers { listing }
 
 const one_test = "deadline: 5\ntest: Noise\ndays: 2\n"
 const one_test_plan = """
@@ -46,7 +47,8 @@ test "a program that has no plan exits with 1" with scenarios {
 }
 
 test "a search that gives up exits with 4" {
-  expect solve(parse.parse(one_test), 0) fails Failure { exit_code: 4, .. }
+  program = listing(9, "test: Hinge; days: 1; needs: worn")
+  expect solve(program, 0) fails Failure { exit_code: 4, .. }
 }
 
 test "a reader that goes away ends the tool with 141" with scenarios {

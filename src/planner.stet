@@ -2,8 +2,9 @@
 import ./fit { Problem }
 import ./jobs { Impossible }
 import ./program { Program }
+import ./repack { repack }
 import ./rules { Choice, Plan, Prototype }
-import ./search { Units, search }
+import ./search { Answer, Units, search }
 
 // `at_least` is a number of prototypes that no plan can go below.
 pub data Solution { plan: Plan, at_least: Int }
@@ -11,21 +12,16 @@ pub data Solution { plan: Plan, at_least: Int }
 // No plan was found, but there may be one.
 pub data GaveUp {}
 
+const first_turn_steps = 10_000
+
 // `steps` limits the work that's spent on each question that has no quick answer.
 pub fn solve(program: Program, steps: Int) -> Solution {
   claim if succeeds { result.plan.program == program }
 
   problem = Problem(program)
-  all = problem.all_jobs()
-  var units = match search(problem, all, problem.samples(all), steps) {
-    :found(found) => found
-    :impossible => fail Impossible { reason: "no unit can be prepared for some of the tests" }
-    :gave_up => fail GaveUp {}
-  }
-
-  var at_least = 0
+  var units = first_plan(problem, steps), at_least = 0
   while units.size > at_least {
-    match search(problem, all, units.size - 1, steps) {
+    match place(problem, units, problem.all_jobs(), units.size - 1, steps) {
       :found(fewer) => units = fewer
       :impossible => at_least = units.size
       :gave_up => break
@@ -35,6 +31,34 @@ pub fn solve(program: Program, steps: Int) -> Solution {
   prototypes = in_build_order(problem, units).map(unit => prototype(problem, unit))
   plan = Plan.checked(program, prototypes) else panic("the search broke one of the rules")
   Solution { plan, at_least }
+}
+
+// With a unit for every sample, only the jobs that need a prepared unit can be hard to place.
+fn first_plan(problem: Problem, steps: Int) -> Units {
+  demanding = problem.all_jobs().filter(job => not problem.jobs[job].needs.is_empty())
+  match place(problem, [], demanding, problem.samples(problem.all_jobs()), steps) {
+    :found(units) => units
+    :impossible => fail Impossible { reason: "no unit can be prepared for some of the tests" }
+    :gave_up => fail GaveUp {}
+  }
+}
+
+// Puts every job on `unit_count` units. Either search may be the quick one, so they take turns of
+// growing length. The exhaustive one only places the `hard` jobs, so the rest have to be sure to
+// fit on the units that those leave empty.
+fn place(problem: Problem, start: Units, hard: [Size], unit_count: Size, steps: Int) -> Answer {
+  var turn = min(first_turn_steps, steps)
+  loop {
+    if repack(problem, start, unit_count, turn) is some(units) { return :found(units) }
+    match search(problem, hard, min(unit_count, problem.samples(hard)), turn) {
+      :found(units) =>
+        return :found(repack(problem, units, unit_count, 0) else panic("the rest fit"))
+      :impossible => return :impossible
+      :gave_up => if turn == steps { return :gave_up }
+    }
+
+    turn = min(4 * turn, steps)
+  }
 }
 
 // Units of one variant come together, the busiest first.

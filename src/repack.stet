@@ -1,0 +1,176 @@
+// A local search for a way to put every job on a given number of units. It finds good plans for
+// large programs, but it can never show that there is none.
+//
+// Each round takes some jobs off a few units, and then puts back as many waiting jobs as it can.
+// A job gains weight for every round that it waits, until it pushes others out.
+import random
+import ./fit { Problem }
+import ./search { Units }
+
+// Every unit always fits.
+type Packing {
+  units: Units,
+  free_days: List<Int>,
+  waiting: List<Int>,  // For each job, the samples that have no unit.
+}
+
+type Repacker { style: Style, rng: random.Rng, weights: List<F64>, steps_left: Int }
+
+const most_units_disturbed = 4
+
+// A job's weight starts as its days, and gains a share of them in each round. These numbers were
+// tuned by trial. The first style suits programs that are short of time, and the second those whose
+// tests mostly get in each other's way.
+table Style | gain: F64 | reward_for_gaps: F64 {
+  patient   | 0.001     | 1.0
+  restless  | 0.1       | 0.0
+}
+
+// Starts from the fullest of the `start` units, which have to fit. However few the steps, it tries
+// once to place every other job.
+pub fn repack(problem: Problem, start: Units, unit_count: Size, steps: Int) -> Units? {
+  for style in Style.all {
+    if repack_in(style, problem, start, unit_count, steps / 2) is some(units) { return units }
+  }
+
+  none
+}
+
+fn repack_in(style: Style, problem: Problem, start: Units, unit_count: Size, steps: Int) -> Units? {
+  weights = problem.jobs.map(job => F64(job.days))
+  var repacker = Repacker { style, rng: random.new(steps), weights, steps_left: steps }
+  var current = Packing(problem, start, unit_count)
+  repacker.refill(problem, edit current)
+  while not current.is_complete() {
+    if repacker.steps_left <= 0 { return none }
+    repacker.steps_left -= 4 * problem.jobs.size + 20 * unit_count
+    var next = copy current
+    repacker.disturb(problem, edit next)
+    repacker.refill(problem, edit next)
+    is_no_worse = repacker.cost(problem, next) <= repacker.cost(problem, current)
+    if is_no_worse or next.is_complete() { current = next }
+    repacker.add_weight(problem, current)
+  }
+
+  current.units.filter(unit => not unit.is_empty())
+}
+
+fn Packing.new(problem: Problem, start: Units, unit_count: Size) -> Packing {
+  var packing = Packing {
+    units: List.filled(unit_count, List<Size>()),
+    free_days: List.filled(unit_count, Int(problem.program.deadline)),
+    waiting: problem.jobs.map(job => Int(job.samples)),
+  }
+
+  for unit, jobs in start.sorted_by(jobs => -problem.days(jobs)).first_items(unit_count) {
+    packing.assign(problem, unit, jobs)
+  }
+
+  packing
+}
+
+fn Packing.is_complete(self) -> Bool { @waiting.all(samples => samples == 0) }
+
+// Replaces a unit's jobs.
+fn Packing.assign(edit self, problem: Problem, unit: Size, take jobs: List<Size>) {
+  for job in @units[unit] { @waiting[job] += 1 }
+  for job in jobs { @waiting[job] -= 1 }
+  @free_days[unit] = problem.program.deadline - problem.days(jobs)
+  @units[unit] = jobs
+}
+
+// A quick test that rules out most units before `fit` has to.
+fn may_join(problem: Problem, job: Size, jobs: [Size], free_days: Int) -> Bool {
+  problem.jobs[job].days <= free_days and not jobs.any(other => problem.are_rivals(job, other))
+}
+
+// Free days are worth more on one unit than spread over several, since a waiting job may fit there.
+fn Repacker.cost(self, problem: Problem, packing: Packing) -> F64 {
+  var weight = 0.0, gaps = 0.0
+  for job, samples in packing.waiting { weight += F64(samples) * @weights[job] }
+  for days in packing.free_days { gaps += F64(days) * F64(days) }
+  weight - @style.reward_for_gaps * gaps / F64(problem.program.deadline)
+}
+
+fn Repacker.add_weight(edit self, problem: Problem, packing: Packing) {
+  for job, samples in packing.waiting {
+    if samples > 0 { @weights[job] += @style.gain * F64(problem.jobs[job].days) }
+  }
+}
+
+fn Repacker.disturb(edit self, problem: Problem, edit packing: Packing) {
+  var used = List<Size>()
+  for unit, jobs in packing.units {
+    if not jobs.is_empty() { used.push(unit) }
+  }
+
+  for _ in 0..@rng.between(1, most_units_disturbed) {
+    unit = @rng.choice(used) else return
+    share = @rng.float()
+    @steps_left -= problem.steps_to_fit(packing.units[unit])
+
+    // A job also has to go if what prepared the unit for it has gone.
+    var kept = List<Size>()
+    for job in problem.in_order(packing.units[unit]) {
+      is_prepared = problem.jobs[job].needs.list().all(condition => {
+        kept.any(earlier => problem.jobs[earlier].leaves.has(condition))
+      })
+
+      if is_prepared and not @rng.chance(share) { kept.push(job) }
+    }
+
+    packing.assign(problem, unit, kept)
+  }
+}
+
+// The heaviest jobs tend to go first.
+fn Repacker.refill(edit self, problem: Problem, edit packing: Packing) {
+  var queue = List<(F64, Size)>()
+  for job, samples in packing.waiting {
+    if samples > 0 { queue.push((-@weights[job] * @rng.float(), job)) }
+  }
+
+  queue.sort_by(entry => entry.0)
+  for (_, job) in queue { @place_samples(problem, edit packing, job) }
+}
+
+// Uses the fullest units that will take the job.
+fn Repacker.place_samples(edit self, problem: Problem, edit packing: Packing, job: Size) {
+  var candidates = List<Size>()
+  for unit, jobs in packing.units {
+    if may_join(problem, job, jobs, packing.free_days[unit]) { candidates.push(unit) }
+  }
+
+  @steps_left -= 20 + 2 * packing.units.size
+  candidates.sort_by(unit => packing.free_days[unit])
+  for unit in candidates {
+    if packing.waiting[job] == 0 { return }
+    if @prepared(problem, packing, packing.units[unit] + [job]) is some(jobs) {
+      packing.assign(problem, unit, jobs)
+    }
+  }
+}
+
+// Adds waiting jobs to these until they lack no condition. Returns none if they don't then fit.
+fn Repacker.prepared(
+  edit self,
+  problem: Problem,
+  packing: Packing,
+  take jobs: List<Size>,
+) -> List<Size>? {
+  loop {
+    @steps_left -= problem.steps_to_fit(jobs)
+    fit = problem.fit(jobs)
+    if fit is :in_order(_) { return jobs }
+    :lacks(conditions) = fit else return none
+    free_days = problem.program.deadline - problem.days(jobs)
+    @steps_left -= problem.jobs.size
+    var helpers = List<Size>()
+    for job, samples in packing.waiting {
+      is_useful = samples > 0 and problem.jobs[job].leaves.has_any(conditions)
+      if is_useful and may_join(problem, job, jobs, free_days) { helpers.push(job) }
+    }
+
+    jobs.push(try @rng.choice(helpers))
+  }
+}

@@ -1,0 +1,30 @@
+import ./helpers { listing }
+import ./model
+
+test "it reaches the model's count on small programs" {
+  for seed in 0..200 {
+    program = model.small_program(seed)
+    count = model.fewest_units(program) else continue
+    problem = Problem(program)
+    expect repack(problem, [], count, 10_000_000) is some(units)
+      and units.size == count
+      and units.all(unit => problem.fit(unit) is :in_order(_))
+      and problem.all_jobs().all(job => {
+        units.count(unit => unit.has(job)) == problem.jobs[job].samples
+      })
+  }
+}
+
+test "it packs units to the last day" {
+  // These are 20 triples that each add up to 100 days.
+  days = List
+    .filled_by(20, i => [26 + i % 7, 27 + i % 11, 47 - i % 7 - i % 11])
+    .flat_map(triple => copy triple[..])
+  lines = List.filled_by(days.size, i => "test: T{i}; days: {days[i]}")
+  expect repack(Problem(listing(100, lines.join(";"))), [], 20, 100_000_000) is not none
+}
+
+test "it gives up when there's no way" {
+  problem = Problem(listing(9, "test: Noise; days: 1; samples: 2"))
+  expect repack(problem, [], each(0, 1), 10_000) is none
+}
