@@ -1,13 +1,15 @@
 // Finds a plan, and then keeps trying for one with fewer units.
+import ./bound { lower_bound }
 import ./fit { Problem }
 import ./jobs { Impossible }
+import ./minimum { Minimum, by_counting, by_search }
 import ./program { Program }
 import ./repack { repack }
 import ./rules { Choice, Plan, Prototype }
 import ./search { Answer, Units, search }
 
-// `at_least` is a number of prototypes that no plan can go below.
-pub data Solution { plan: Plan, at_least: Int }
+// The plan has more prototypes than the minimum only if the searches gave up.
+pub data Solution { plan: Plan, minimum: Minimum }
 
 // No plan was found, but there may be one.
 pub data GaveUp {}
@@ -19,18 +21,19 @@ pub fn solve(program: Program, steps: Int) -> Solution {
   claim if succeeds { result.plan.program == program }
 
   problem = Problem(program)
-  var units = first_plan(problem, steps), at_least = 0
-  while units.size > at_least {
+  var units = first_plan(problem, steps)
+  var minimum = by_counting(problem, lower_bound(problem))
+  while units.size > minimum.units {
     match place(problem, units, problem.all_jobs(), units.size - 1, steps) {
       :found(fewer) => units = fewer
-      :impossible => at_least = units.size
+      :impossible => minimum = by_search(units.size)
       :gave_up => break
     }
   }
 
   prototypes = in_build_order(problem, units).map(unit => prototype(problem, unit))
   plan = Plan.checked(program, prototypes) else panic("the search broke one of the rules")
-  Solution { plan, at_least }
+  Solution { plan, minimum }
 }
 
 // With a unit for every sample, only the jobs that need a prepared unit can be hard to place.

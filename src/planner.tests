@@ -6,7 +6,7 @@ fn agrees_with_model(seed: Int) -> Bool {
   program = model.small_program(seed)
   fewest = model.fewest_units(program)
   solution = solve(program, plenty) catch Impossible(_) { return fewest is none }
-  solution.plan.prototypes.size == fewest and solution.at_least == fewest
+  solution.plan.prototypes.size == fewest and solution.minimum.units == fewest
 }
 
 test "a plan has as few prototypes as the model's, or neither has a plan" (seed: u32) {

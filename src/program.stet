@@ -1,4 +1,5 @@
 // A test program, as the engineer lists it. Everything is referred to by its name.
+import bitset { BitSet }
 
 pub type Positive = Int where it >= 1
 pub type Names = List<Text> where it.size > 0
@@ -25,4 +26,10 @@ pub data Test {
   accepts: List<Text> = [],       // It may also be in these. Any other condition disqualifies it.
   leaves: List<Text> = [],
   is_destructive: Bool = false,
+}
+
+// Writes some of an option's values, which are given by position, as a `build:` line would.
+pub fn Program.requirement(self, option: Size, values: BitSet) -> Text {
+  declared = @options[option]
+  "{declared.name} = {values.list().map(value => declared.values[value]).join(" or ")}"
 }

@@ -1,22 +1,27 @@
 // Writes a solution out for the engineer.
 import unicode
+import unicode/wrapping
+import ./minimum { Minimum }
 import ./planner { Solution }
 import ./program { Test }
 import ./rules { Plan }
 
+const page_width = 100
+
 pub fn text(solution: Solution) -> Text {
   if solution.plan.prototypes.is_empty() { return "There are no tests, so build nothing.\n" }
-  sections: List<Text> = [summary(solution)] + schedules(solution.plan)
+  var sections: List<Text> = [summary(solution)] + schedules(solution.plan)
+  if solution.minimum.units > 1 { sections.push(why_not_fewer(solution.minimum)) }
   sections.join("\n")
 }
 
 fn summary(solution: Solution) -> Text {
   plan = solution.plan
   count = plan.prototypes.size
-  verdict = if solution.at_least == count {
+  verdict = if solution.minimum.units == count {
     "No plan has fewer."
   } else {
-    "Fewer may be possible, but not fewer than {solution.at_least}."
+    "Fewer may be possible, but not fewer than {solution.minimum.units}."
   }
 
   last_day = plan.prototypes.map(unit => unit.tests.sum(run => run.days)).max() else 0
@@ -59,4 +64,16 @@ fn remarks(run: Test, sample: Int) -> Text {
   if not run.leaves.is_empty() { parts.push("leaves it {run.leaves.join(", ")}") }
   if run.is_destructive { parts.push("destroys it") }
   parts.join("; ")
+}
+
+fn why_not_fewer(minimum: Minimum) -> Text {
+  "Why no plan has fewer than {minimum.units}\n"
+    + minimum.argument.map(line => indented(2, line)).join("")
+}
+
+// Wraps a line, and indents its later rows a little further.
+fn indented(depth: Size, line: Str) -> Text {
+  margin = " ".repeat(depth)
+  rows = wrapping.at_spaces(line, F64(page_width - depth - 2), word => F64(word.char_count()))
+  "{margin}{rows.join("\n  " + margin)}\n"
 }

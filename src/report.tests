@@ -22,6 +22,9 @@ test "each prototype has its variant, and its tests with their days" {
         days 3-7  Slam   leaves it worn, dented
         day 8     Fire   destroys it
 
+      Why no plan has fewer than 2
+        2 units for 'Noise'
+
       """
 }
 

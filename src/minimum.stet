@@ -1,0 +1,62 @@
+// Puts into words why no plan can have fewer units.
+import bitset { BitSet }
+import ./bound { Bound, Group }
+import ./fit { Clash, Problem }
+import ./program { Program }
+
+pub data Minimum { units: Int, argument: List<Text> }
+
+pub fn by_counting(problem: Problem, bound: Bound) -> Minimum {
+  var argument = bound.groups.map(group => need_text(problem, group))
+  if bound.groups.size > 1 {
+    argument.push(
+      "No unit can serve two of those lines, because their tests {clashes_text(problem, bound)}."
+    )
+  }
+
+  Minimum { units: bound.units(), argument }
+}
+
+pub fn by_search(units: Int) -> Minimum {
+  Minimum { units, argument: ["An exhaustive search found no way to use only {units - 1}."] }
+}
+
+fn need_text(problem: Problem, group: Group) -> Text {
+  units = group.units.with_noun("unit", "units")
+  match group.need {
+    :samples(job) => "{units} for {problem.jobs[job].name()}"
+    :time(values, days) =>
+      "{units} for {tests_text(problem.program, values)}, which take {days} days in all"
+  }
+}
+
+fn tests_text(program: Program, values: [BitSet]) -> Text {
+  var limits = List<Text>()
+  for at, option in program.options {
+    if values[at].count() < option.values.size { limits.push(program.requirement(at, values[at])) }
+  }
+
+  if limits.is_empty() { "the tests" } else { "the tests that need {limits.join(" and ")}" }
+}
+
+fn clashes_text(problem: Problem, bound: Bound) -> Text {
+  var kinds = Set<Text>()
+  for at, group in bound.groups {
+    earlier_jobs = bound.groups[..at].flat_map(earlier => earlier.jobs.list())
+    for job in group.jobs.list() {
+      for other in earlier_jobs {
+        kinds.add(kind_text(problem.clash(job, other) else panic("the groups are apart")))
+      }
+    }
+  }
+
+  kinds.keys().join(", or ")
+}
+
+table kind_text(clash: Clash) -> Str {
+  :same_job         => "are the same"
+  :build(_)         => "need different builds"
+  :both_destructive => "both destroy it"
+  :condition        => "disqualify it for each other"
+  :too_long         => "would pass the deadline together"
+}
