@@ -48,13 +48,22 @@ pub fn rules_out(earlier: Job, later: Job) -> Bool {
   earlier.is_destructive or earlier.ends_in.has_any(later.refuses)
 }
 
-// Says why `rules_out(earlier, later)` holds.
+// Says why `rules_out(earlier, later)` holds, and names the very tests of a series that cause it.
 pub fn why_ruled_out(program: Program, earlier: Job, later: Job) -> Text {
-  if earlier.is_destructive { return "{earlier.name()} destroys the unit" }
-  condition = first_shared(earlier.ends_in, later.refuses)
-  verb = if earlier.leaves.has(condition) { "leaves" } else { "needs" }
-  name = program.conditions[condition]
-  "{earlier.name()} {verb} the unit {name}, which {later.name()} doesn't accept"
+  if earlier.tests.first_where(run => run.is_destructive) is some(run) {
+    return "'{run.name}' destroys the unit"
+  }
+
+  condition = program.conditions[first_shared(earlier.ends_in, later.refuses)]
+  cause = earlier.tests.first_where(run => run.needs.has(condition) or run.leaves.has(condition))
+  victim = later.tests.first_where(run => refuses(run, condition))
+  (some(first), some(second)) = (cause, victim) else panic("a job's sets come from its tests")
+  verb = if first.needs.has(condition) { "needs" } else { "leaves" }
+  "'{first.name}' {verb} the unit {condition}, which '{second.name}' doesn't accept"
+}
+
+fn refuses(listed: Test, condition: Text) -> Bool {
+  not listed.needs.has(condition) and not listed.accepts.has(condition)
 }
 
 fn first_shared(a: BitSet, b: BitSet) -> Size {
@@ -84,10 +93,7 @@ fn single_job(program: Program, listed: Test) -> Job {
     samples: listed.samples,
     values,
     needs: positions(conditions, name => listed.needs.has(name)),
-    refuses: positions(
-      conditions,
-      name => not listed.needs.has(name) and not listed.accepts.has(name),
-    ),
+    refuses: positions(conditions, name => refuses(listed, name)),
     leaves: positions(conditions, name => listed.leaves.has(name)),
     ends_in: positions(conditions, name => listed.needs.has(name) or listed.leaves.has(name)),
     is_destructive: listed.is_destructive,

@@ -10,6 +10,13 @@ pub fn fewest_units(program: Program) -> Int? {
   cover(program.tests.map(listed => Int(listed.samples)), possible.keys(), edit known)
 }
 
+pub fn can_share_a_unit(program: Program, tests: [Test]) -> Bool {
+  var possible = Set<List<Bool>>()
+  collect_units(program, [], edit possible)
+  Set.of(tests.map(run => run.name)).size == tests.size
+    and possible.has(program.tests.map(listed => tests.has(listed)))
+}
+
 // Tries every order of tests, and notes which sets of them one unit can go through.
 fn collect_units(program: Program, done: [Test], edit possible: Set<List<Bool>>) {
   if program.series.all(series => is_whole_or_absent(series, done)) {

@@ -4,12 +4,13 @@ import ./fit { Problem }
 import ./jobs { Impossible }
 import ./minimum { Minimum, by_counting, by_search }
 import ./program { Program }
+import ./reasons { Reason, reasons, settled }
 import ./repack { repack }
 import ./rules { Choice, Plan, Prototype }
 import ./search { Answer, Units, search }
 
 // The plan has more prototypes than the minimum only if the searches gave up.
-pub data Solution { plan: Plan, minimum: Minimum }
+pub data Solution { plan: Plan, reasons: List<Reason>, minimum: Minimum }
 
 // No plan was found, but there may be one.
 pub data GaveUp {}
@@ -31,9 +32,10 @@ pub fn solve(program: Program, steps: Int) -> Solution {
     }
   }
 
-  prototypes = in_build_order(problem, units).map(unit => prototype(problem, unit))
+  units = settled(problem, in_build_order(problem, units))
+  prototypes = units.map(unit => prototype(problem, unit))
   plan = Plan.checked(program, prototypes) else panic("the search broke one of the rules")
-  Solution { plan, minimum }
+  Solution { plan, reasons: reasons(problem, units), minimum }
 }
 
 // With a unit for every sample, only the jobs that need a prepared unit can be hard to place.

@@ -4,6 +4,7 @@ import unicode/wrapping
 import ./minimum { Minimum }
 import ./planner { Solution }
 import ./program { Test }
+import ./reasons { Reason }
 import ./rules { Plan }
 
 const page_width = 100
@@ -11,6 +12,7 @@ const page_width = 100
 pub fn text(solution: Solution) -> Text {
   if solution.plan.prototypes.is_empty() { return "There are no tests, so build nothing.\n" }
   var sections: List<Text> = [summary(solution)] + schedules(solution.plan)
+  if not solution.reasons.is_empty() { sections.push(why_each(solution.reasons)) }
   if solution.minimum.units > 1 { sections.push(why_not_fewer(solution.minimum)) }
   sections.join("\n")
 }
@@ -47,7 +49,7 @@ fn schedules(plan: Plan) -> List<Text> {
     }
 
     variant = unit.variant.map(choice => "{choice.option} = {choice.value}").join(", ")
-    heading = if variant.is_empty() { "P{index + 1}" } else { "P{index + 1}: {variant}" }
+    heading = if variant.is_empty() { label(index) } else { "{label(index)}: {variant}" }
     sections.push("{heading}\n{unicode.format_table(rows, [])}")
   }
 
@@ -64,6 +66,39 @@ fn remarks(run: Test, sample: Int) -> Text {
   if not run.leaves.is_empty() { parts.push("leaves it {run.leaves.join(", ")}") }
   if run.is_destructive { parts.push("destroys it") }
   parts.join("; ")
+}
+
+fn why_each(reasons: [Reason]) -> Text {
+  var section = "Why each additional prototype is needed\n"
+  for reason in reasons {
+    section.add(
+      indented(2, "{label(reason.unit)} is needed for {reason.job_name}, which can't go on")
+    )
+    for objection in reason.objections {
+      section.add(indented(4, "{labels(objection.units)}: {objection.text}"))
+    }
+  }
+
+  section
+}
+
+fn label(unit: Size) -> Text { "P{unit + 1}" }
+
+// Shortens each stretch of three or more units, as in "P1-P3, P5, P6".
+fn labels(units: [Size]) -> Text {
+  var parts = List<Text>(), start = 0
+  for at, unit in units {
+    if units.get(at + 1) == unit + 1 { continue }
+    if at - start >= 2 {
+      parts.push("{label(units[start])}-{label(unit)}")
+    } else {
+      parts.extend(units[start..=at].map(label))
+    }
+
+    start = at + 1
+  }
+
+  parts.join(", ")
 }
 
 fn why_not_fewer(minimum: Minimum) -> Text {

@@ -22,6 +22,10 @@ test "each prototype has its variant, and its tests with their days" {
         days 3-7  Slam   leaves it worn, dented
         day 8     Fire   destroys it
 
+      Why each additional prototype is needed
+        P2 is needed for 'Noise', which can't go on
+          P1: its 2 samples have to be different units
+
       Why no plan has fewer than 2
         2 units for 'Noise'
 
@@ -29,3 +33,4 @@ test "each prototype has its variant, and its tests with their days" {
 }
 
 expect report_of(9, "") == "There are no tests, so build nothing.\n"
+expect labels([0, 1, 2, 4, 5, 7]) == "P1-P3, P5, P6, P8"

@@ -1,0 +1,62 @@
+import ./helpers { listing }
+import ./model
+import ./repack { repack }
+
+// What stops the last of these tests from joining all the others on one unit.
+fn objection(details: [Str]) -> Text {
+  lines = List.filled_by(details.size, i => "test: T{i}; days: 1; {details[i]}")
+  problem = Problem(listing(3, lines.join(";")))
+  last = details.size - 1
+  kind = obstacle(problem, problem.all_jobs()[..last], last) else return "nothing"
+  describe(problem, last, kind)
+}
+
+test "each obstacle is put into words" {
+  expect objection(["", ""]) == "nothing"
+  expect objection([
+    "build: door = steel or glass",
+    "build: door = glass or wood",
+    "build: door = wood",
+  ]) == "it needs door = wood, and the tests there need door = glass"
+  expect objection(["leaves: destroyed", "leaves: destroyed"])
+    == "it destroys the unit, and so does the last test there"
+  expect objection(["leaves: wet", "leaves: destroyed"])
+    == "'T0' leaves the unit wet, which 'T1' doesn't accept, and 'T1' destroys the unit"
+  expect objection(["", "", "", ""]) == "its 1 day would run past the deadline"
+  expect objection(["", "needs: worn"]) == "it needs the unit worn, and no test there leaves it so"
+  expect objection([
+    "leaves: worn; accepts: wet",
+    "leaves: wet; accepts: dented",
+    "leaves: dented; accepts: worn",
+  ]) == "in every order, some test would get the unit in the wrong condition"
+}
+
+test "a unit that has no reason is emptied into earlier ones" {
+  problem = Problem(listing(2, "test: A; days: 1; test: B; days: 1; test: C; days: 1"))
+  expect settled(problem, [[0], [1], [2]]) == [[0, 1], [2]]
+}
+
+test "the model agrees that no earlier unit can take the job that's named" {
+  for seed in 0..500 {
+    program = model.small_program(seed)
+    if model.fewest_units(program) is none { continue }
+    problem = Problem(program)
+    first =
+      repack(problem, [], problem.samples(problem.all_jobs()), 1_000_000) else panic("no plan")
+    units = settled(problem, first.reversed())
+    found = reasons(problem, units)
+    expect found.size == units.size - 1
+    for at, reason in found {
+      job = units[at + 1].first_where(job => problem.jobs[job].name() == reason.job_name) else {
+        panic("the job isn't on its unit")
+      }
+
+      earlier = reason.objections.flat_map(objection => objection.units).sorted()
+      expect reason.unit == at + 1 and earlier == List.filled_by(at + 1, unit => Size(unit))
+      for unit in earlier {
+        tests = (units[unit] + [job]).flat_map(each_job => problem.jobs[each_job].tests)
+        expect not model.can_share_a_unit(program, tests)
+      }
+    }
+  }
+}
