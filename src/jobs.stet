@@ -18,7 +18,7 @@ pub data Job {
 }
 
 // No plan exists, however many units are built.
-pub data Impossible { reason: Text }
+pub data Impossible { reason: Text, details: List<Text> = [] }
 
 pub fn jobs_of(program: Program) -> List<Job> {
   var jobs = List<Job>()

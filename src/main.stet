@@ -4,7 +4,6 @@
 // plan for it.
 import cli
 import io
-import system
 import ./jobs { Impossible }
 import ./parse
 import ./planner { GaveUp, Solution }
@@ -40,9 +39,9 @@ fn read_program(file: cli.FileOrDash?) -> Program {
 fn solve(program: Program, steps: Int) -> Solution {
   planner.solve(program, steps) catch e {
     fail match e {
-      Impossible(impossible) => Failure {
-        exit_code: 1,
-        message: "no plan exists: {impossible.reason}",
+      Impossible(impossible) => {
+        lines: List<Text> = ["no plan exists: {impossible.reason}"] + impossible.details
+        Failure { exit_code: 1, message: lines.join("\n  ") }
       }
       GaveUp(_) => Failure {
         exit_code: 4,
@@ -62,7 +61,8 @@ fn run(options: Options) {
 fn main() -> u8 {
   options = cli.read<Options>("protoplan") catch e { return cli.report(e) }
   run(options) catch failure {
-    return io.report(failure.exit_code, "protoplan: {system.unquoted_line(failure.message)}")
+    io.print_error("protoplan: {failure.message}")
+    return failure.exit_code
   }
 
   0

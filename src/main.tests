@@ -43,6 +43,12 @@ test "a program that has no plan exits with 1" with scenarios {
   with_tool(() => {
     expect run_command("", input: "deadline: 5\ntest: Life\ndays: 6")
       == refusal(1, "no plan exists: 'Life' takes 6 days, and the deadline is day 5")
+    expect run_command("", input: "deadline: 5\nconditions: worn\ntest: Pull\ndays: 1\nneeds: worn")
+      == refusal(
+        1,
+        "no plan exists: too few units can be put in the condition that a test needs\n"
+          + "  'Pull' needs 1 unit left worn\n  no test leaves a unit worn",
+      )
   })
 }
 

@@ -17,8 +17,10 @@ pub fn by_counting(problem: Problem, bound: Bound) -> Minimum {
   Minimum { units: bound.units(), argument }
 }
 
-pub fn by_search(units: Int) -> Minimum {
-  Minimum { units, argument: ["An exhaustive search found no way to use only {units - 1}."] }
+pub fn by_search(problem: Problem, culprits: [Size], units: Int) -> Minimum {
+  names = culprits.map(job => problem.jobs[job].name()).join(", ")
+  finding = "An exhaustive search found no way to run even these on {(units - 1).with_noun("unit", "units")}:"
+  Minimum { units, argument: ["{finding} {names}."] }
 }
 
 fn need_text(problem: Problem, group: Group) -> Text {

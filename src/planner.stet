@@ -1,7 +1,7 @@
 // Finds a plan, and then keeps trying for one with fewer units.
 import ./bound { lower_bound }
+import ./culprits { culprits, unprepared }
 import ./fit { Problem }
-import ./jobs { Impossible }
 import ./minimum { Minimum, by_counting, by_search }
 import ./program { Program }
 import ./reasons { Reason, reasons, settled }
@@ -27,7 +27,10 @@ pub fn solve(program: Program, steps: Int) -> Solution {
   while units.size > minimum.units {
     match place(problem, units, problem.all_jobs(), units.size - 1, steps) {
       :found(fewer) => units = fewer
-      :impossible => minimum = by_search(units.size)
+      :impossible => {
+        to_blame = culprits(problem, problem.all_jobs(), units.size - 1, steps)
+        minimum = by_search(problem, to_blame, units.size)
+      }
       :gave_up => break
     }
   }
@@ -41,9 +44,10 @@ pub fn solve(program: Program, steps: Int) -> Solution {
 // With a unit for every sample, only the jobs that need a prepared unit can be hard to place.
 fn first_plan(problem: Problem, steps: Int) -> Units {
   demanding = problem.all_jobs().filter(job => not problem.jobs[job].needs.is_empty())
-  match place(problem, [], demanding, problem.samples(problem.all_jobs()), steps) {
+  unit_count = problem.samples(problem.all_jobs())
+  match place(problem, [], demanding, unit_count, steps) {
     :found(units) => units
-    :impossible => fail Impossible { reason: "no unit can be prepared for some of the tests" }
+    :impossible => fail unprepared(problem, culprits(problem, demanding, unit_count, steps))
     :gave_up => fail GaveUp {}
   }
 }
@@ -55,7 +59,7 @@ fn place(problem: Problem, start: Units, hard: [Size], unit_count: Size, steps: 
   var turn = min(first_turn_steps, steps)
   loop {
     if repack(problem, start, unit_count, turn) is some(units) { return :found(units) }
-    match search(problem, hard, min(unit_count, problem.samples(hard)), turn) {
+    match search(problem, hard, unit_count, turn) {
       :found(units) =>
         return :found(repack(problem, units, unit_count, 0) else panic("the rest fit"))
       :impossible => return :impossible
@@ -67,8 +71,9 @@ fn place(problem: Problem, start: Units, hard: [Size], unit_count: Size, steps: 
 }
 
 // Units of one variant come together, the busiest first.
-fn in_build_order(problem: Problem, units: Units) -> Units {
-  units.sorted_by(unit => (problem.variant(unit), -problem.days(unit)))
+fn in_build_order(problem: Problem, take units: Units) -> Units {
+  units.sort_by(unit => (problem.variant(unit), -problem.days(unit)))
+  units
 }
 
 fn prototype(problem: Problem, unit: [Size]) -> Prototype {

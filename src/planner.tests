@@ -1,3 +1,5 @@
+import ./helpers { listing }
+import ./jobs { Impossible }
 import ./model
 
 const plenty = 100_000_000
@@ -11,4 +13,43 @@ fn agrees_with_model(seed: Int) -> Bool {
 
 test "a plan has as few prototypes as the model's, or neither has a plan" (seed: u32) {
   expect agrees_with_model(seed)
+}
+
+test "when counting isn't enough, the tests that force the last prototype are named" {
+  program = listing(9, """
+    test: A; days: 1; build: door = steel or glass
+    test: Noise; days: 1
+    test: B; days: 1; build: door = glass or wood
+    test: C; days: 1; build: door = wood or steel
+    """)
+
+  expect solve(program, plenty).minimum.argument
+    == ["An exhaustive search found no way to run even these on 1 unit: 'A', 'B', 'C'."]
+}
+
+fn why_impossible(lines: Str) -> Text {
+  _ = solve(listing(9, lines), plenty) catch Impossible(e) { return e.details.join("\n") }
+  "it's possible"
+}
+
+test "tests that compete for too few prepared units are named, and others aren't" {
+  expect why_impossible("""
+    test: Slam; days: 1; leaves: worn
+    test: Pull; days: 1; needs: worn; leaves: destroyed
+    test: Look; days: 1; needs: worn
+    test: Cut; days: 1; needs: worn; leaves: destroyed
+    """)
+    == "'Pull' needs 1 unit left worn\n'Cut' needs 1 unit left worn\n'Slam' leaves 1 unit worn"
+}
+
+test "a treatment that can't prepare a unit says why" {
+  pull = "test: Pull; days: 2; needs: worn; build: door = wood"
+  expect why_impossible(pull) == "'Pull' needs 1 unit left worn\nno test leaves a unit worn"
+  expect why_impossible("{pull}; leaves: worn").ends_with("but it can't prepare a unit for itself")
+  expect why_impossible("{pull}; test: Slam; days: 8; leaves: worn")
+    .ends_with("but 'Pull' would then pass the deadline")
+  expect why_impossible("{pull}; test: Slam; days: 1; leaves: worn; build: door = steel")
+    .ends_with("but 'Pull' needs a different door")
+  expect why_impossible("{pull}; test: Slam; days: 1; leaves: worn, dented")
+    .ends_with("but 'Slam' leaves the unit dented, which 'Pull' doesn't accept")
 }

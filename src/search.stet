@@ -29,7 +29,8 @@ type Search {
 const dead_ends_before_restart = 50
 
 // Places every sample of the required jobs. It uses other jobs only to prepare units for those.
-pub fn search(problem: Problem, required: [Size], unit_count: Size, steps: Int) -> Answer {
+pub fn search(problem: Problem, required: [Size], most_units: Size, steps: Int) -> Answer {
+  unit_count = min(most_units, problem.samples(required))  // Any more would have nothing required.
   job_count = problem.jobs.size
   var state = Search {
     required: required.sorted_by(job => (-problem.rival_samples(job), -problem.jobs[job].days)),

@@ -1,0 +1,60 @@
+// When the exhaustive search rules a placement out, narrows that down to a few jobs to blame.
+import ./fit { Problem }
+import ./jobs { Impossible, rules_out, why_ruled_out }
+import ./search { search }
+
+// Given jobs that can't be placed on so many units, returns some of them that still can't. A job is
+// only let off when a search confirms that, so running out of steps just leaves the list longer.
+pub fn culprits(problem: Problem, jobs: [Size], unit_count: Size, steps: Int) -> List<Size> {
+  var kept = copy jobs
+  for job in jobs.sorted_by(job => (problem.rival_samples(job), problem.jobs[job].days)) {
+    rest = kept.filter(other => other != job)
+    if search(problem, rest, unit_count, steps / jobs.size) is :impossible { kept = rest }
+  }
+
+  kept
+}
+
+// Explains jobs that can't all get prepared units, however many units there are.
+pub fn unprepared(problem: Problem, jobs: [Size]) -> Impossible {
+  var conditions = List<Size>(), details = List<Text>()
+  for at in jobs {
+    job = problem.jobs[at]
+    needs = job.needs.list()
+    names = needs.map(condition => problem.program.conditions[condition]).join(" and ")
+    details.push("{job.name()} needs {units_text(job.samples)} left {names}")
+    for condition in needs { conditions.push_unique(condition) }
+  }
+
+  for condition in conditions {
+    name = problem.program.conditions[condition]
+    sources = problem.all_jobs().filter(job => problem.jobs[job].leaves.has(condition))
+    if sources.is_empty() { details.push("no test leaves a unit {name}") }
+    for source in sources {
+      job = problem.jobs[source]
+      details.push("{job.name()} leaves {units_text(job.samples)} {name}")
+      for waiting in jobs.filter(other => problem.jobs[other].needs.has(condition)) {
+        if hindrance(problem, source, waiting) is some(why) { details.push("  but {why}") }
+      }
+    }
+  }
+
+  Impossible { reason: "too few units can be put in the condition that a test needs", details }
+}
+
+// What stops one job from preparing a unit for another, if the two alone show it.
+fn hindrance(problem: Problem, source: Size, waiting: Size) -> Text? {
+  earlier = problem.jobs[source]
+  later = problem.jobs[waiting]
+  match problem.clash(source, waiting) {
+    some(:same_job) => "it can't prepare a unit for itself"
+    some(:build(option)) =>
+      "{later.name()} needs a different {problem.program.options[option].name}"
+    some(:too_long) => "{later.name()} would then pass the deadline"
+    some(:both_destructive | :condition) | none => {
+      if rules_out(earlier, later) { why_ruled_out(problem.program, earlier, later) } else { none }
+    }
+  }
+}
+
+fn units_text(count: Int) -> Text { count.with_noun("unit", "units") }
