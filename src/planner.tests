@@ -53,3 +53,19 @@ test "a treatment that can't prepare a unit says why" {
   expect why_impossible("{pull}; test: Slam; days: 1; leaves: worn, dented")
     .ends_with("but 'Slam' leaves the unit dented, which 'Pull' doesn't accept")
 }
+
+test "a search that's cut short never says more than it knows" {
+  for seed in 0..300 {
+    program = model.small_program(seed)
+    fewest = model.fewest_units(program)
+    for steps in [0, 300, 3000] {
+      solution = solve(program, steps) catch e {
+        if e is Impossible(_) { expect fewest is none }
+        continue
+      }
+
+      expect fewest is some(count)
+        and solution.minimum.units <= count <= solution.plan.prototypes.size
+    }
+  }
+}

@@ -34,3 +34,14 @@ test "each prototype has its variant, and its tests with their days" {
 
 expect report_of(9, "") == "There are no tests, so build nothing.\n"
 expect labels([0, 1, 2, 4, 5, 7]) == "P1-P3, P5, P6, P8"
+
+test "a plan that may not be the smallest says so" {
+  program = listing(9, """
+    test: A; days: 1; build: door = steel or glass
+    test: B; days: 1; build: door = glass or wood
+    test: C; days: 1; build: door = wood or steel
+    """)
+
+  expect text(planner.solve(program, 0))
+    .starts_with("Build 2 prototypes. Fewer may be possible, but not fewer than 1.")
+}

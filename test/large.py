@@ -1,0 +1,87 @@
+#!/usr/bin/env python3
+"""Runs the built program on large test programs, and checks the text that it prints.
+
+Each program is made by inventing tests for a hidden set of units, so a plan with that many exists.
+"""
+import os
+import random
+import re
+import subprocess
+
+DEADLINE = 40
+OPTIONS = {"voltage": ["230V", "120V"], "door": ["steel", "glass", "wood"], "ice": ["no", "yes"]}
+CONDITIONS = ["worn", "wet", "dented", "aged", "drilled", "hot"]
+
+
+def invent_tests(rng, unit_count):
+    units = [
+        {"build": {name: rng.choice(values) for name, values in OPTIONS.items()},
+         "conditions": set(), "free": rng.randint(DEADLINE // 2, DEADLINE)}
+        for _ in range(unit_count)
+    ]
+    tests = {}
+    while live := [unit for unit in units if unit["free"] > 0]:
+        chosen = rng.sample(live, min(len(live), rng.choice([1, 1, 1, 2, 3])))
+        had = [unit["conditions"] for unit in chosen]
+        test = {
+            "days": min(rng.choice([1, 2, 3, 5, 10, 14]), *(unit["free"] for unit in chosen)),
+            "samples": len(chosen),
+            "build": {name: sorted({unit["build"][name] for unit in chosen})
+                      for name in OPTIONS if rng.random() < 0.7},
+            "needs": [name for name in sorted(set.intersection(*had)) if rng.random() < 0.2],
+            "accepts": sorted(set.union(*had)),
+            "leaves": [rng.choice(CONDITIONS)] if rng.random() < 0.4 else [],
+        }
+        for unit in chosen:
+            unit["conditions"].update(test["leaves"])
+            unit["free"] -= test["days"]
+        if all(unit["free"] == 0 for unit in chosen) and rng.random() < 0.5:
+            test["leaves"].append("destroyed")
+        tests[f"T{len(tests)}"] = test
+    return dict(rng.sample(list(tests.items()), len(tests)))
+
+
+def listing(tests):
+    lines = [f"deadline: {DEADLINE}", "conditions: " + ", ".join(CONDITIONS)]
+    lines += [f"option {name}: " + ", ".join(values) for name, values in OPTIONS.items()]
+    for name, test in tests.items():
+        lines += [f"test: {name}", f"days: {test['days']}", f"samples: {test['samples']}"]
+        build = [f"{option} = " + " or ".join(values) for option, values in test["build"].items()]
+        lists = {"build": build, **{key: test[key] for key in ("needs", "accepts", "leaves")}}
+        lines += [f"{key}: " + ", ".join(items) for key, items in lists.items() if items]
+    return "\n".join(lines)
+
+
+def check_unit(section, tests):
+    """Walks one printed schedule, and returns the names of its tests."""
+    heading, *rows = section.splitlines()
+    build = dict(re.findall(r"(\w+) = (\w+)", heading))
+    conditions, day, names = set(), 0, []
+    for row in rows:
+        first, last, name = re.match(r"  days? (\d+)(?:-(\d+))? +(\w+)", row).groups()
+        test = tests[name]
+        assert (int(first), int(last or first)) == (day + 1, day + test["days"]), row
+        assert all(build[option] in values for option, values in test["build"].items()), row
+        assert set(test["needs"]) <= conditions <= set(test["needs"] + test["accepts"]), row
+        conditions.update(test["leaves"])  # No test accepts "destroyed".
+        day += test["days"]
+        names.append(name)
+    assert day <= DEADLINE, section
+    return set(names)
+
+
+def check(seed, unit_count):
+    tests = invent_tests(random.Random(seed), unit_count)
+    output = subprocess.run([os.environ["PROGRAM"]], input=listing(tests), text=True,
+                            stdout=subprocess.PIPE, check=True).stdout
+    units = [check_unit(part, tests) for part in output.split("\n\n") if part.startswith("P")]
+    print(f"seed {seed}, {len(tests)} tests: {output.splitlines()[0]}")
+    assert output.startswith(f"Build {len(units)} prototypes.") and len(units) <= unit_count
+    for name, test in tests.items():
+        assert sum(name in unit for unit in units) == test["samples"], name
+    for number in range(2, len(units) + 1):
+        assert re.search(rf"P{number} is needed for '(\w+)'", output)[1] in units[number - 1]
+
+
+for seed, unit_count in enumerate([5, 10, 10, 20, 20, 50, 200]):
+    check(seed, unit_count)
