@@ -99,7 +99,7 @@ fn add_conditions(edit conditions: List<Text>, line: Line) {
 }
 
 fn add_tests(edit program: Program, test_lines: [TestLines]) {
-  var names = Set<Text>(), total_days = 0
+  var names = Set<Text>(), total_days = 0, total_samples = i32(0)
   for lines in test_lines {
     heading = lines.heading
     if heading.value.has(',') { fail heading.mistake("a test's name can't have a comma") }
@@ -109,6 +109,10 @@ fn add_tests(edit program: Program, test_lines: [TestLines]) {
     // Every later sum of days or samples is at most this one, so none of them can overflow.
     total_days = Int.of(i128(listed.days) * listed.samples + total_days)
       else fail heading.mistake("the tests take too many days to add up")
+
+    // The planner starts with a unit for each sample, so they have to fit in a list.
+    total_samples = i32.of(i128(listed.samples) + total_samples)
+      else fail heading.mistake("the tests need too many samples to count")
 
     program.tests.push(listed)
   }
