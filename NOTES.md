@@ -23,3 +23,16 @@
 5. Every unit finishes by the deadline.
 6. When I'm told that no plan has fewer prototypes, or that there is no plan, that's true.
 7. Every prototype after the first comes with a true reason why it's needed.
+
+## Other rules that a user would notice
+
+- An option that no test on a unit cares about gets its first listed value.
+- The same input and effort always give the same plan.
+- Only the number of prototypes is minimized, and not the finishing day or the number of variants.
+- The tests of a series need equal samples, and a test can be in only one series. To use a
+  measurement twice, list it under two names.
+- Names are case-sensitive and can't have commas. Options and conditions have to be declared, so a
+  misspelled one is refused. Only the first mistake in a file is reported.
+- A prototype's reason is about the plan as printed: one of its tests can't be added to any earlier
+  unit. It's the last section that shows that no rearrangement could do better.
+- A program is refused if its samples add up to 2^31 or more, or its days over all samples to 2^63.

@@ -1,3 +1,115 @@
 # protoplan
 
-Threads a test program through as few prototype refrigerators as it can.
+Threads a test program through as few prototype refrigerators as it can. It decides which variants
+to build, gives each unit an order of tests that ends by the deadline, and explains why each
+additional prototype is needed.
+
+    stet build -o tmp/protoplan
+    tmp/protoplan examples/small.txt
+
+With no file it reads standard input. examples/fridge.txt is a fuller program.
+
+## An example
+
+examples/small.txt lists these tests:
+
+    deadline: 20 days
+    option voltage: 230V, 120V
+    conditions: worn, dropped
+
+    test: Energy use
+      days: 5
+      samples: 2
+      build: voltage = 230V
+
+    test: Leak before
+      days: 1
+    test: Door endurance
+      days: 10
+      leaves: worn
+    test: Leak after
+      days: 1
+      needs: worn
+    same unit: Leak before, Door endurance, Leak after
+
+    test: Drop
+      days: 1
+      leaves: dropped
+
+    test: Flammability
+      days: 1
+      build: voltage = 120V
+      accepts: anything
+      leaves: destroyed
+
+and gets this plan:
+
+    Build 3 prototypes. No plan has fewer. Testing ends on day 17 of 20.
+
+    P1: voltage = 230V
+      days 1-5   Energy use      sample 1 of 2
+      day 6      Leak before
+      days 7-16  Door endurance  leaves it worn
+      day 17     Leak after
+
+    P2: voltage = 230V
+      days 1-5  Energy use  sample 2 of 2
+      day 6     Drop        leaves it dropped
+
+    P3: voltage = 120V
+      day 1  Flammability  destroys it
+
+    Why each additional prototype is needed
+      P2 is needed for 'Energy use', which can't go on
+        P1: its 2 samples have to be different units
+      P3 is needed for 'Flammability', which can't go on
+        P1, P2: it needs voltage = 120V, and the tests there need voltage = 230V
+
+    Why no plan has fewer than 3
+      2 units for 'Energy use'
+      1 unit for 'Flammability'
+      No unit can serve two of those lines, because their tests need different builds.
+
+## Listing the tests
+
+Each line is `key: value`. Indentation is optional, and a line that starts with `#` is a comment.
+
+| Line | Meaning |
+|-|-|
+| `deadline: 30 days` | The last day of testing. Every unit starts on day 1. |
+| `option door: steel, glass` | A build option and its values. |
+| `conditions: worn, dropped` | The lasting conditions that tests can leave a unit in. |
+| `same unit: A, B, C` | A series: these tests run back to back on one unit, in this order. Use it for a measurement, a treatment and a second measurement. |
+| `test: Name` | Starts a test, which the lines below describe. Only `days:` is required. |
+| `days: 5` | How many whole days it takes. |
+| `samples: 3` | How many different units it's run on. The default is 1. |
+| `build: door = steel or glass, voltage = 230V` | The options that it requires. |
+| `needs: worn` | Conditions that earlier tests must have left the unit in. The default is `new`. |
+| `accepts: worn` | Other conditions that it puts up with, or `anything`, or `anything but dropped`. **Any condition that it doesn't need or accept disqualifies the unit.** |
+| `leaves: worn` | The conditions that it leaves behind. `destroyed` makes it a destructive test. |
+
+## How few is it?
+
+The first line says "No plan has fewer" when counting or an exhaustive search has shown it. Programs
+of a few hundred tests usually get there within a second. If the searches give up, which takes some
+seconds, it says "Fewer may be possible", and how few. `--effort 10` searches ten times as long.
+
+It exits with 0 for a plan, 1 if no plan exists (and says why), 2 for a mistake in the input, 3 if
+the output was lost, and 4 if it gave up before finding any plan.
+
+## What's proved, checked and tested
+
+**Checked on every run.** The searches aren't proved. Their answer goes through a separate check
+(src/rules.stet), and the program stops with a panic if that fails. It's **proved** that in any plan
+that passes the check:
+
+- No test gets a unit whose options or earlier treatment disqualify it.
+- Nothing follows a destructive test.
+- Each test is run on exactly as many different units as it has samples.
+- A unit that gets one test of a series gets them all, back to back and in order.
+- No unit's tests take longer than the deadline.
+
+**Only tested:** reading the file, printing the plan, that a plan is found, "No plan has fewer", "no
+plan exists", and the explanations. The counts, and each test that's said not to fit on earlier
+units, are compared with a brute-force planner on small random programs. test/large.py checks the
+printed plans of programs with up to some 800 tests.

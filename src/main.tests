@@ -11,6 +11,10 @@ const one_test_plan = """
 
   """
 
+const small_example: [u8] = embed "../examples/small.txt"
+const small_plan: [u8] = embed "../examples/small.out"
+const fridge_example: [u8] = embed "../examples/fridge.txt"
+
 fn with_tool(scene: fn()) {
   scenarios.run(main, autostart: false, files: [("in", one_test)], scene)
 }
@@ -25,6 +29,16 @@ test "a program is read from a file or from standard input" with scenarios {
     expect run_command("in") == expected
     expect run_command("", input: one_test) == expected
     expect run_command("-", input: one_test) == expected
+  })
+}
+
+test "the README's examples" with scenarios {
+  with_tool(() => {
+    write_file("small", small_example)
+    write_file("fridge", fridge_example)
+    expect run_command("small") == CommandResult { stdout: small_plan.utf8_lossy() }
+    expect run_command("--effort 10 fridge").stdout
+      .starts_with("Build 6 prototypes. No plan has fewer.")
   })
 }
 
