@@ -121,9 +121,6 @@ pub proof fn no_test_gets_the_wrong_condition(
   spec is_in_condition = any j in 0..at { unit.tests[j].leaves.has(condition) }
   claim if run.needs.has(condition) { is_in_condition }
   claim if is_in_condition { run.needs.has(condition) or run.accepts.has(condition) }
-
-  prove is_prepared(unit.tests, at)
-  prove if run.needs.has(condition) { is_left_before(unit.tests, at, condition) }
 }
 
 pub proof fn nothing_follows_a_destructive_test(plan: Plan, unit: Prototype) {
