@@ -6,8 +6,7 @@ fn bound_of(deadline: Int, lines: Str) -> Int {
 }
 
 test "the bound is never above the model's count" {
-  for seed in 0..1000 {
-    program = model.small_program(seed)
+  for program in model.programs(1000) {
     fewest = model.fewest_units(program) else continue
     expect lower_bound(Problem(program)).units() <= fewest
   }

@@ -24,6 +24,7 @@ fn collect_units(program: Program, done: [Test], edit possible: Set<List<Bool>>)
   }
 
   for next in program.tests {
+    if splits_a_series(program, done, next) { continue }
     if can_run_next(program, done, next) { collect_units(program, done + [next], edit possible) }
   }
 }
@@ -33,13 +34,20 @@ fn is_whole_or_absent(series: [Text], done: [Test]) -> Bool {
   not series.any(name => names.has(name)) or ",{names.join(",")},".contains(",{series.join(",")},")
 }
 
+// This only saves time, by dropping orders that `is_whole_or_absent` would reject in the end.
+fn splits_a_series(program: Program, done: [Test], next: Test) -> Bool {
+  program.series.any(series => {
+    series.find(next.name) is some(step) and step > 0 and done.last()?.name != series[step - 1]
+  })
+}
+
 fn can_run_next(program: Program, done: [Test], next: Test) -> Bool {
-  conditions = done.flat_map(run => run.leaves)
+  had = done.flat_map(run => run.leaves)
   requirements = (done + [next]).flat_map(run => run.build)
   not done.any(run => run == next or run.is_destructive)
     and done.sum(run => run.days) + next.days <= program.deadline
-    and next.needs.all(needed => conditions.has(needed))
-    and conditions.all(had => next.needs.has(had) or next.accepts.has(had))
+    and next.needs.all(needed => had.has(needed))
+    and had.all(condition => next.needs.has(condition) or next.accepts.has(condition))
     and program.options.all(option => {
       option.values.any(value => {
         requirements.all(required => required.name != option.name or required.values.has(value))
@@ -70,22 +78,37 @@ fn some_of(edit rng: random.Rng, names: [Text], chance: F64) -> List<Text> {
   chosen
 }
 
-pub fn small_program(seed: Int) -> Program {
-  var rng = random.new(seed)
-  options: List<BuildOption> = [
-    BuildOption { name: "door", values: ["steel", "glass", "wood"] },
-    BuildOption { name: "voltage", values: ["230V", "120V"] },
-  ]
+const options: List<BuildOption> = [
+  BuildOption { name: "door", values: ["steel", "glass", "wood"] },
+  BuildOption { name: "voltage", values: ["230V", "120V"] },
+]
 
-  var program = Program {
-    deadline: rng.between(5, 13),
-    options,
-    conditions: ["worn", "wet", "hot"],
+const conditions: List<Text> = ["worn", "wet", "hot"]
+
+// This many programs of each of the two kinds below.
+pub fn programs(count: Size) -> List<Program> {
+  List.filled_by(count, small_program) + List.filled_by(count, series_program)
+}
+
+fn some_build(edit rng: random.Rng, chance: F64) -> List<BuildOption> {
+  var build = List<BuildOption>()
+  for option in options {
+    values = some_of(edit rng, option.values, 0.6)
+    if not values.is_empty() and rng.chance(chance) {
+      build.push(BuildOption { name: option.name, values })
+    }
   }
 
+  build
+}
+
+// Mostly single tests, with one series at most.
+pub fn small_program(seed: Int) -> Program {
+  var rng = random.new(seed)
+  var program = Program { deadline: rng.between(5, 13), options, conditions }
   tolerance = 0.4 + 0.6 * rng.float()
   for number in 0..rng.between(3, 7) {
-    var listed = Test {
+    program.tests.push(Test {
       name: "T{number}",
       days: rng.between(1, 4),
       samples: if rng.chance(0.6) { 1 } else { rng.between(2, 3) },
@@ -93,16 +116,8 @@ pub fn small_program(seed: Int) -> Program {
       accepts: some_of(edit rng, program.conditions, tolerance),
       leaves: some_of(edit rng, program.conditions, 0.25),
       is_destructive: rng.chance(0.15),
-    }
-
-    for option in options {
-      values = some_of(edit rng, option.values, 0.6)
-      if not values.is_empty() and rng.chance(0.4) {
-        listed.build.push(BuildOption { name: option.name, values })
-      }
-    }
-
-    program.tests.push(listed)
+      build: some_build(edit rng, 0.4),
+    })
   }
 
   if rng.chance(0.3) {
@@ -113,4 +128,49 @@ pub fn small_program(seed: Int) -> Program {
 
   rng.shuffle(edit program.tests)
   program
+}
+
+// Two or three series and a few single tests, which may need several conditions from each other.
+pub fn series_program(seed: Int) -> Program {
+  var rng = random.new(seed)
+  var program = Program { deadline: rng.between(6, 16), options, conditions }
+  var lengths = List<Int>()
+  for _ in 0..rng.between(2, 3) { lengths.push(rng.between(2, 3)) }
+  for _ in 0..rng.between(0, 3) { lengths.push(1) }
+  rng.shuffle(edit lengths)
+  tolerance = 0.4 + 0.6 * rng.float()
+  for length in lengths {
+    steps = some_steps(edit rng, program.tests, length, tolerance)
+    if length > 1 { program.series.push(steps.map(step => step.name)) }
+    program.tests.extend(steps)
+  }
+
+  rng.shuffle(edit program.tests)
+  rng.shuffle(edit program.series)
+  program
+}
+
+// A step usually accepts what the steps before it bring, or few series would be possible at all.
+fn some_steps(edit rng: random.Rng, others: [Test], length: Int, tolerance: F64) -> List<Test> {
+  samples = if rng.chance(0.6) { 1 } else { rng.between(2, 3) }
+  available = conditions.filter(condition => others.any(run => run.leaves.has(condition)))
+  shared_needs = some_of(edit rng, available, 0.2)
+  var steps = List<Test>()
+  for at in 0..length {
+    brought = shared_needs + steps.flat_map(step => step.leaves)
+    needs = some_of(edit rng, brought, 0.5) + some_of(edit rng, conditions, 0.01)
+    accepts = some_of(edit rng, brought, 0.95) + some_of(edit rng, conditions, tolerance)
+    steps.push(Test {
+      name: "T{others.size + at}",
+      days: rng.between(1, 3),
+      samples,
+      build: some_build(edit rng, 0.25),
+      needs: Set.of(needs).keys(),
+      accepts: Set.of(accepts).keys(),
+      leaves: some_of(edit rng, conditions, 0.2),
+      is_destructive: rng.chance(if at == length - 1 { 0.15 } else { 0.01 }),
+    })
+  }
+
+  steps
 }

@@ -4,15 +4,35 @@ import ./model
 
 const plenty = 100_000_000
 
-fn agrees_with_model(seed: Int) -> Bool {
-  program = model.small_program(seed)
+fn agrees_with_model(program: Program) -> Bool {
   fewest = model.fewest_units(program)
   solution = solve(program, plenty) catch Impossible(_) { return fewest is none }
   solution.plan.prototypes.size == fewest and solution.minimum.units == fewest
 }
 
 test "a plan has as few prototypes as the model's, or neither has a plan" (seed: u32) {
-  expect agrees_with_model(seed)
+  expect agrees_with_model(model.small_program(seed))
+  expect agrees_with_model(model.series_program(seed))
+}
+
+test "in the drawn programs, series meet on a unit, prepare it for each other, and run out" {
+  var shared_units = 0, prepared_units = 0, searches = 0, shortages = 0
+  for seed in 0..300 {
+    program = model.series_program(seed)
+    solution = solve(program, plenty) catch Impossible(e) {
+      shortages += Int(not e.details.is_empty())
+      continue
+    }
+
+    searches += Int(solution.minimum.argument[0].starts_with("An exhaustive search"))
+    for unit in solution.plan.prototypes {
+      starts = unit.tests.filter(run => program.series.any(series => series[0] == run.name))
+      shared_units += Int(starts.size > 1)
+      prepared_units += Int(starts.size > 1 and not starts[1].needs.is_empty())
+    }
+  }
+
+  expect min(min(shared_units, prepared_units), min(searches, shortages)) >= 10
 }
 
 test "when counting isn't enough, the tests that force the last prototype are named" {
@@ -55,8 +75,7 @@ test "a treatment that can't prepare a unit says why" {
 }
 
 test "a search that's cut short never says more than it knows" {
-  for seed in 0..300 {
-    program = model.small_program(seed)
+  for program in model.programs(300) {
     fewest = model.fewest_units(program)
     for steps in [0, 300, 3000] {
       solution = solve(program, steps) catch e {

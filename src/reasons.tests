@@ -37,8 +37,7 @@ test "a unit that has no reason is emptied into earlier ones" {
 }
 
 test "the model agrees that no earlier unit can take the job that's named" {
-  for seed in 0..500 {
-    program = model.small_program(seed)
+  for program in model.programs(500) {
     if model.fewest_units(program) is none { continue }
     problem = Problem(program)
     first =

@@ -2,8 +2,7 @@ import ./helpers { listing }
 import ./model
 
 test "it reaches the model's count on small programs" {
-  for seed in 0..200 {
-    program = model.small_program(seed)
+  for program in model.programs(200) {
     count = model.fewest_units(program) else continue
     problem = Problem(program)
     expect repack(problem, [], count, 10_000_000) is some(units)
