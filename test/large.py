@@ -13,15 +13,20 @@ OPTIONS = {"voltage": ["230V", "120V"], "door": ["steel", "glass", "wood"], "ice
 CONDITIONS = ["worn", "wet", "dented", "aged", "drilled", "hot"]
 
 
-def invent_tests(rng, unit_count):
+def invent_tests(rng, unit_count, series_chance):
+    """Returns the tests by name, and the names in each series."""
     units = [
         {"build": {name: rng.choice(values) for name, values in OPTIONS.items()},
          "conditions": set(), "free": rng.randint(DEADLINE // 2, DEADLINE)}
         for _ in range(unit_count)
     ]
-    tests = {}
+    tests, stretches, chosen = {}, [], []
     while live := [unit for unit in units if unit["free"] > 0]:
-        chosen = rng.sample(live, min(len(live), rng.choice([1, 1, 1, 2, 3])))
+        # A series is a stretch of tests on the same units.
+        can_go_on = series_chance and chosen and all(unit["free"] > 0 for unit in chosen)
+        if not (can_go_on and rng.random() < series_chance):
+            chosen = rng.sample(live, min(len(live), rng.choice([1, 1, 1, 2, 3])))
+            stretches.append([])
         had = [unit["conditions"] for unit in chosen]
         test = {
             "days": min(rng.choice([1, 2, 3, 5, 10, 14]), *(unit["free"] for unit in chosen)),
@@ -37,11 +42,13 @@ def invent_tests(rng, unit_count):
             unit["free"] -= test["days"]
         if all(unit["free"] == 0 for unit in chosen) and rng.random() < 0.5:
             test["leaves"].append("destroyed")
-        tests[f"T{len(tests)}"] = test
-    return dict(rng.sample(list(tests.items()), len(tests)))
+        stretches[-1].append(f"T{len(tests)}")
+        tests[stretches[-1][-1]] = test
+    shuffled = dict(rng.sample(list(tests.items()), len(tests)))
+    return shuffled, [names for names in stretches if len(names) > 1]
 
 
-def listing(tests):
+def listing(tests, series):
     lines = [f"deadline: {DEADLINE}", "conditions: " + ", ".join(CONDITIONS)]
     lines += [f"option {name}: " + ", ".join(values) for name, values in OPTIONS.items()]
     for name, test in tests.items():
@@ -49,10 +56,10 @@ def listing(tests):
         build = [f"{option} = " + " or ".join(values) for option, values in test["build"].items()]
         lists = {"build": build, **{key: test[key] for key in ("needs", "accepts", "leaves")}}
         lines += [f"{key}: " + ", ".join(items) for key, items in lists.items() if items]
-    return "\n".join(lines)
+    return "\n".join(lines + ["same unit: " + ", ".join(names) for names in series])
 
 
-def check_unit(section, tests):
+def check_unit(section, tests, series):
     """Walks one printed schedule, and returns the names of its tests."""
     heading, *rows = section.splitlines()
     build = dict(re.findall(r"(\w+) = (\w+)", heading))
@@ -66,22 +73,29 @@ def check_unit(section, tests):
         conditions.update(test["leaves"])  # No test accepts "destroyed".
         day += test["days"]
         names.append(name)
-    assert day <= DEADLINE, section
+    assert day <= DEADLINE and len(set(names)) == len(names), section
+    for steps in series:
+        if set(steps) & set(names):
+            start = names.index(steps[0])
+            assert names[start:start + len(steps)] == steps, section
     return set(names)
 
 
-def check(seed, unit_count):
-    tests = invent_tests(random.Random(seed), unit_count)
-    output = subprocess.run([os.environ["PROGRAM"]], input=listing(tests), text=True,
+def check(seed, unit_count, series_chance):
+    tests, series = invent_tests(random.Random(seed), unit_count, series_chance)
+    output = subprocess.run([os.environ["PROGRAM"]], input=listing(tests, series), text=True,
                             stdout=subprocess.PIPE, check=True).stdout
-    units = [check_unit(part, tests) for part in output.split("\n\n") if part.startswith("P")]
-    print(f"seed {seed}, {len(tests)} tests: {output.splitlines()[0]}")
+    sections = [part for part in output.split("\n\n") if part.startswith("P")]
+    units = [check_unit(section, tests, series) for section in sections]
+    print(f"seed {seed}, {len(tests)} tests, {len(series)} series: {output.splitlines()[0]}")
     assert output.startswith(f"Build {len(units)} prototypes.") and len(units) <= unit_count
     for name, test in tests.items():
         assert sum(name in unit for unit in units) == test["samples"], name
     for number in range(2, len(units) + 1):
-        assert re.search(rf"P{number} is needed for '(\w+)'", output)[1] in units[number - 1]
+        reason = re.search(rf"P{number} is needed for (?:the series from )?'(\w+)'", output)
+        assert reason[1] in units[number - 1]
 
 
 for seed, unit_count in enumerate([5, 10, 10, 20, 20, 50, 200]):
-    check(seed, unit_count)
+    check(seed, unit_count, series_chance=0)
+    check(seed, unit_count, series_chance=0.4)
