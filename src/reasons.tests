@@ -1,5 +1,7 @@
+import ./facts
 import ./helpers { listing }
 import ./model
+import ./planner
 import ./repack { repack }
 
 // What stops the last of these tests from joining all the others on one unit.
@@ -55,6 +57,60 @@ test "the model agrees that no earlier unit can take the job that's named" {
       for unit in earlier {
         tests = (units[unit] + [job]).flat_map(each_job => problem.jobs[each_job].tests)
         expect not model.can_share_a_unit(program, tests)
+      }
+    }
+  }
+}
+
+// Every set of jobs that fits on one unit, in its order.
+fn possible_units(problem: Problem) -> Units {
+  var sets: Units = [[]]
+  for job in problem.all_jobs() { sets.append(sets.map(jobs => jobs + [job])) }
+  sets[1..].filter(jobs => problem.fit(jobs) is :in_order(_)).map(jobs => problem.in_order(jobs))
+}
+
+test "whichever job meets whichever unit, the cause that's given is true" {
+  var orderless = 0
+  for program in model.programs(200) {
+    problem = Problem(program) catch _ { continue }
+    for unit in possible_units(problem) {
+      tests = unit.flat_map(job => problem.jobs[job].tests)
+      for job, wanted in problem.jobs {
+        // No job of one sample is ever offered to its own unit.
+        if wanted.samples == 1 and unit.has(job) { continue }
+        causes = facts.objections(program, wanted.tests, tests)
+        match obstacle(problem, unit, job) {
+          some(kind) => {
+            expect causes.has(describe(problem, job, kind))
+            orderless += Int(kind is :no_order)
+          }
+          none => expect causes.is_empty()
+        }
+      }
+    }
+  }
+
+  expect orderless >= 10  // This is the rarest cause.
+}
+
+test "a solution's reasons are true of its prototypes, as they're numbered" {
+  steps = each(0, 100_000_000)
+  for program in model.programs(300) {
+    solution = planner.solve(program, steps) catch _ { continue }
+    units = solution.plan.prototypes.map(unit => unit.tests)
+    expect solution.reasons.size == units.size - 1
+    for at, reason in solution.reasons {
+      [block] = facts.blocks(program).filter(block => facts.title(block) == reason.job_name) else {
+        panic("no such test")
+      }
+
+      expect reason.unit == at + 1 and units[reason.unit].has(block[0])
+      expect reason.objections.flat_map(objection => objection.units).sorted()
+        == List.filled_by(at + 1, unit => Size(unit))
+      for objection in reason.objections {
+        for unit in objection.units {
+          expect facts.objections(program, block, units[unit]).has(objection.text)
+        }
       }
     }
   }
