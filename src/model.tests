@@ -4,10 +4,14 @@ import random
 import ./program { BuildOption, Program, Test }
 
 // The fewest units that the program can be run on, or none if it can't be run.
-pub fn fewest_units(program: Program) -> Int? {
+pub fn fewest_units(program: Program) -> Int? { fewest_units_for(program, program.tests) }
+
+// The same for just some tests. The others may be run too, but no more often than they're listed.
+pub fn fewest_units_for(program: Program, required: [Test]) -> Int? {
   var possible = Set<List<Bool>>(), known = Map<List<Int>, Int?>()
   collect_units(program, [], edit possible)
-  cover(program.tests.map(listed => Int(listed.samples)), possible.keys(), edit known)
+  samples = program.tests.map(listed => Int(listed.samples))
+  cover(samples, program.tests.map(listed => required.has(listed)), possible.keys(), edit known)
 }
 
 pub fn can_share_a_unit(program: Program, tests: [Test]) -> Bool {
@@ -55,14 +59,20 @@ fn can_run_next(program: Program, done: [Test], next: Test) -> Bool {
     })
 }
 
-fn cover(samples: [Int], possible: [List<Bool>], edit known: Map<List<Int>, Int?>) -> Int? {
-  first = samples.find_where(count => count > 0) else return 0
+fn cover(
+  samples: [Int],
+  is_required: [Bool],
+  possible: [List<Bool>],
+  edit known: Map<List<Int>, Int?>,
+) -> Int? {
+  first =
+    List.filled_by(samples.size, i => is_required[i] and samples[i] > 0).find(true) else return 0
   if known.get(samples) is some(answer) { return answer }
   var counts = List<Int>()
   for unit in possible {
     rest = List.filled_by(samples.size, i => samples[i] - Int(unit[i]))
     if not unit[first] or rest.any(count => count < 0) { continue }
-    if cover(rest, possible, edit known) is some(count) { counts.push(count + 1) }
+    if cover(rest, is_required, possible, edit known) is some(count) { counts.push(count + 1) }
   }
 
   known[copy samples] = counts.min()
