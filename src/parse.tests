@@ -1,3 +1,6 @@
+import ./model
+import ./writer
+
 const every_part = """
   # A comment.
   same unit: Leak before, Slam
@@ -139,4 +142,11 @@ test "damaged text is read or refused, without a panic" (position: u16, new_byte
   index = Int(position) % input.size
   if new_byte is some(byte) { input[index] = byte } else { input.truncate(index) }
   _ = parse(input.utf8_lossy()) catch _ { return }
+}
+
+test "a drawn program reads back the same, however it's named and laid out" {
+  for seed, drawn in model.programs(500) {
+    program = writer.with_awkward_names(drawn, seed)
+    expect parse(writer.written(program, seed)) == program
+  }
 }
