@@ -52,6 +52,13 @@ fn split_lines(text: Str) -> List<Line> {
   var lines = List<Line>()
   for index, raw in text.trim_prefix("\u{feff}").lines() {
     number = index + 1
+
+    // An editor may show what follows as a line of its own, which a comment or a name would
+    // swallow.
+    if raw.trim().char_list().any(c => c is '\r' | '\u{85}' | '\u{2028}' | '\u{2029}') {
+      fail Mistake { line: number, message: "this line has a line break that isn't LF or CR LF" }
+    }
+
     tidy = raw.words().list().join(" ")
     if tidy.is_empty() or tidy.starts_with("#") { continue }
     if tidy.char_list().any(c => c.is_unsafe_to_print()) {

@@ -87,6 +87,14 @@ test "a mistake in a line's form is refused" {
   expect complaint("leaves: worn, worn") == "6: 'worn' is in this list twice"
 }
 
+test "a stray line break can't hide a line in a comment or a name" {
+  start = each("# A note.", "test: B")
+  line_break = each("\r", "\u{85}", "\u{2028}", "\u{2029}")
+  expect complaint("{start}{line_break}leaves: destroyed;days: 1")
+    == "6: this line has a line break that isn't LF or CR LF"
+  expect complaint("# A note.\r\r;\rsamples: 2\r\r;") == "accepted"
+}
+
 test "a mistake in a number is refused" {
   expect complaint("samples: 0") == "6: 'samples:' has to be at least 1"
   expect complaint("test: B;days: 1.5") == "7: can't read '1.5' as a whole number"
