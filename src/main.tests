@@ -1,6 +1,8 @@
 // These tests run the real main on a simulated machine.
 import server/scenarios { CommandResult, run_command, start_command, write_file }
 import ./helpers { listing }
+import ./model
+import ./writer
 
 const one_test = "deadline: 5\ntest: Noise\ndays: 2\n"
 const one_test_plan = """
@@ -39,6 +41,22 @@ test "the README's examples" with scenarios {
     expect run_command("small") == CommandResult { stdout: small_plan.utf8_lossy() }
     expect run_command("--effort 10 fridge").stdout
       .starts_with("Build 6 prototypes. No plan has fewer.")
+  })
+}
+
+test "a drawn program's text gets the answer for that program, whole" with scenarios {
+  with_tool(() => {
+    for seed, drawn in model.programs(15) {
+      program = writer.with_awkward_names(drawn, seed)
+      outcome = run_command("", input: writer.written(program, seed))
+      solution = planner.solve(program, steps_per_effort) catch Impossible(e) {
+        details = e.details.map(line => "\n  {line}").join("")
+        expect outcome == refusal(1, "no plan exists: {e.reason}{details}")
+        continue
+      }
+
+      expect outcome == CommandResult { stdout: report.text(solution) }
+    }
   })
 }
 

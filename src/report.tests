@@ -1,5 +1,7 @@
 import ./helpers { listing }
+import ./model
 import ./planner
+import ./writer
 
 fn report_of(deadline: Int, lines: Str) -> Text {
   text(planner.solve(listing(deadline, lines), 1_000_000))
@@ -44,4 +46,92 @@ test "a plan that may not be the smallest says so" {
 
   expect text(planner.solve(program, 0))
     .starts_with("Build 2 prototypes. Fewer may be possible, but not fewer than 1.")
+}
+
+// The words of a text, however it's spaced and wrapped.
+fn words(printed: Str) -> Text { printed.words().list().join(" ") }
+
+// The lines that a prototype's section should have, worked out from a calendar of its days.
+fn expected_schedule(plan: Plan, at: Size) -> List<Text> {
+  unit = plan.prototypes[at]
+  variant = unit.variant.map(choice => "{choice.option} = {choice.value}")
+  calendar = unit.tests.flat_map(run => List.filled(run.days, run.name))
+  var lines: List<Text> = ["P{at + 1}: {variant.join(", ")}"]
+  for run in unit.tests {
+    first = 1 + (calendar.find(run.name) else panic("every test takes a day"))
+    last = 1 + (calendar.find_last_where(name => name == run.name) else panic("as above"))
+    sample = plan.prototypes[..=at].count(other => other.tests.has(run))
+    notes = [
+      (run.samples > 1, "sample {sample} of {run.samples}"),
+      (not run.leaves.is_empty(), "leaves it {run.leaves.join(", ")}"),
+      (run.is_destructive, "destroys it"),
+    ]
+      .filter(note => note.0)
+      .map(note => note.1)
+
+    dates = if run.days == 1 { "day {first}" } else { "days {first}-{last}" }
+    lines.push(words("{dates} {run.name} {notes.join("; ")}"))
+  }
+
+  lines
+}
+
+fn expected_summary(solution: Solution) -> Text {
+  units = solution.plan.prototypes
+  ends =
+    units.map(unit => unit.tests.flat_map(run => List.filled(run.days, run.name)).size).sorted()
+  verdict = if solution.minimum.units < units.size {
+    "Fewer may be possible, but not fewer than {solution.minimum.units}."
+  } else {
+    "No plan has fewer."
+  }
+
+  "Build {units.size} prototype{if units.size > 1 { "s" } else { "" }}. {verdict} "
+    + "Testing ends on day {ends[ends.size - 1]} of {solution.plan.program.deadline}."
+}
+
+fn expected_explanations(solution: Solution) -> List<Text> {
+  reasons = solution.reasons.map(reason => {
+    objections = reason.objections.map(objection => "{labels(objection.units)}: {objection.text}")
+    "P{reason.unit + 1} is needed for {reason.job_name}, which can't go on {objections.join(" ")}"
+  })
+
+  minimum = solution.minimum
+  [
+    (
+      solution.plan.prototypes.size > 1,
+      "Why each additional prototype is needed {reasons.join(" ")}",
+    ),
+    (minimum.units > 1, "Why no plan has fewer than {minimum.units} {minimum.argument.join(" ")}"),
+  ]
+    .filter(section => section.0)
+    .map(section => section.1)
+}
+
+test "what's printed is the plan that was checked, word for word" {
+  steps = each(0, 100_000_000)
+  for seed, drawn in model.programs(200) {
+    solution = planner.solve(writer.with_awkward_names(drawn, seed), steps) catch _ { continue }
+    sections = text(solution).split_text("\n\n")
+    count = solution.plan.prototypes.size
+    expect sections[0] == expected_summary(solution)
+    for at in 0..count {
+      expect sections[at + 1].lines().map(line => words(line))
+        == expected_schedule(solution.plan, at)
+    }
+
+    expect sections[count + 1..].map(section => words(section)) == expected_explanations(solution)
+  }
+}
+
+test "a shortened list of units reads back as the same units" {
+  bits = each(1..512)
+  units = List.filled_by(9, unit => Size(unit)).filter(unit => ((bits >> unit) & 1) == 1)
+  var read = List<Size>()
+  for part in labels(units).split_text(", ") {
+    ends = part.split('-').map(end => end.strip_prefix("P")?.to_int() else panic("not a label"))
+    for number in ends[0]..=ends[ends.size - 1] { read.push(number - 1) }
+  }
+
+  expect read == units
 }
