@@ -1,5 +1,7 @@
 // Reads a test program from its text. README.md describes the format.
-import ./program { BuildOption, Names, Positive, Program, Test }
+import ./program {
+  BuildOption, Names, Positive, Program, Test, are_listed_once, are_named_once, is_listed,
+}
 
 // `line` is none for a mistake that's about the whole file.
 pub data Mistake { line: Int?, message: Text }
@@ -13,9 +15,13 @@ type TestLines { heading: Line, details: List<Line> = [] }
 const detail_keys: List<Text> = ["days", "samples", "build", "needs", "accepts", "leaves"]
 
 pub fn parse(text: Str) -> Program {
+  claim if succeeds { result.is_well_formed() }
+
   var deadline: Positive? = none, options = List<BuildOption>(), conditions = List<Text>()
   var test_lines = List<TestLines>(), series_lines = List<Line>(), is_in_test = false
   for line in split_lines(text) {
+    invariant are_named_once(options)
+
     if detail_keys.has(line.key) {
       if not is_in_test {
         fail line.mistake("'{line.key}:' belongs below a 'test:' line")
@@ -44,7 +50,12 @@ pub fn parse(text: Str) -> Program {
   // Tests and series come last, so that the file may declare what they name in any order.
   var program = Program { deadline: last_day, options, conditions }
   add_tests(edit program, test_lines)
-  for line in series_lines { add_series(edit program, line) }
+  for line in series_lines {
+    invariant program.is_well_formed()
+
+    add_series(edit program, line)
+  }
+
   program
 }
 
@@ -77,6 +88,8 @@ fn split_lines(text: Str) -> List<Line> {
 }
 
 fn add_option(edit options: List<BuildOption>, line: Line) {
+  claim if are_named_once(old options) { are_named_once(options) }
+
   name = line.key.strip_prefix("option ") else fail line.mistake("'{line.key}:' isn't known")
   if name.has(',') or name.has('=') { fail line.mistake("an option's name can't have ',' or '='") }
   if options.any(option => option.name == name) {
@@ -106,8 +119,15 @@ fn add_conditions(edit conditions: List<Text>, line: Line) {
 }
 
 fn add_tests(edit program: Program, test_lines: [TestLines]) {
+  proved require program.tests.is_empty()
+  claim are_listed_once(program.tests)
+  claim program.options == old program.options and program.series == old program.series
+
   var names = Set<Text>(), total_days = 0, total_samples = i32(0)
   for lines in test_lines {
+    invariant are_listed_once(program.tests)
+    invariant every earlier in program.tests { names.has(earlier.name) }
+
     heading = lines.heading
     if heading.value.has(',') { fail heading.mistake("a test's name can't have a comma") }
     if not names.add(heading.value) { fail heading.mistake("'{heading.value}' is listed twice") }
@@ -128,6 +148,8 @@ fn add_tests(edit program: Program, test_lines: [TestLines]) {
 fn TestLines.detail(self, key: Str) -> Line? { @details.first_where(line => line.key == key) }
 
 fn TestLines.test(self, program: Program) -> Test {
+  claim if succeeds { result.name == @heading.value }
+
   for at, line in @details {
     if @details[..at].any(earlier => earlier.key == line.key) {
       fail line.mistake("'{line.key}:' is given twice for this test")
@@ -160,11 +182,17 @@ fn TestLines.test(self, program: Program) -> Test {
 }
 
 fn add_series(edit program: Program, line: Line) {
+  claim if (old program).is_well_formed() { program.is_well_formed() }
+
   names = line.names(line.value, ",")
   if names.size < 2 { fail line.mistake("'same unit:' takes at least two tests") }
 
   var samples = Set<Int>()
-  for name in names {
+  for at, name in names {
+    invariant every earlier in names[..at] {
+      is_listed(program.tests, earlier) and every other in program.series { not other.has(earlier) }
+    }
+
     listed = program.tests.first_where(listed => listed.name == name)
       else fail line.mistake("no test is called '{name}'")
 

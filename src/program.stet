@@ -28,6 +28,40 @@ pub data Test {
   is_destructive: Bool = false,
 }
 
+// Every name means one thing, and each series is made of listed tests that no other series has.
+pub spec fn Program.is_well_formed(self) -> Bool {
+  are_named_once(@options)
+    and are_listed_once(@tests)
+    and are_separate(@series)
+    and every series in @series {
+      every name in series { is_listed(@tests, name) }
+    }
+}
+
+pub spec fn are_named_once(options: [BuildOption]) -> Bool {
+  every j in 0..options.size {
+    every i in 0..j { options[i].name != options[j].name }
+  }
+}
+
+pub spec fn are_listed_once(tests: [Test]) -> Bool {
+  every j in 0..tests.size {
+    every i in 0..j { tests[i].name != tests[j].name }
+  }
+}
+
+pub spec fn are_separate(series: [Names]) -> Bool {
+  every j in 0..series.size {
+    every i in 0..j {
+      every name in series[j] { not series[i].has(name) }
+    }
+  }
+}
+
+pub spec fn is_listed(tests: [Test], name: Text) -> Bool {
+  any listed in tests { listed.name == name }
+}
+
 // Writes some of an option's values, which are given by position, as a `build:` line would.
 pub fn Program.requirement(self, option: Size, values: BitSet) -> Text {
   declared = @options[option]
