@@ -2,6 +2,7 @@
 import bitset { BitSet }
 import ./jobs { Job, jobs_of, rules_out }
 import ./program { Program }
+import ./rules { has_no_plan }
 
 pub type Problem {
   pub readonly program: Program,
@@ -16,6 +17,9 @@ pub type Clash = same_job | build(option: Size) | both_destructive | condition |
 pub type Fit = in_order(List<Size>) | lacks(BitSet) | no_build(option: Size) | no_order | too_long
 
 pub fn Problem.new(program: Program) -> Problem {
+  proved require program.is_well_formed()
+  claim if fails { has_no_plan(program) }
+
   var problem = Problem { program, jobs: jobs_of(program), rivals: [] }
   for a in 0..problem.jobs.size {
     var rivals = BitSet.new()

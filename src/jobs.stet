@@ -1,7 +1,10 @@
 // Turns a program into jobs, which are what the searches move between units. A job is one test, or
 // one series, so that no search can split a series.
+part proofs/jobs
+
 import bitset { BitSet }
 import ./program { Positive, Program, Test }
+import ./rules { Plan, Prototype, each_sample_is_a_different_unit, every_unit_obeys, has_no_plan }
 
 // Conditions and options are numbered by their positions in the program, and an option's values by
 // their positions in that option.
@@ -21,8 +24,21 @@ pub data Job {
 pub data Impossible { reason: Text, details: List<Text> = [] }
 
 pub fn jobs_of(program: Program) -> List<Job> {
+  proved require program.is_well_formed()
+  claim if succeeds { are_jobs_of(program, result) }
+  claim if fails { has_no_plan(program) }
+
   var jobs = List<Job>()
-  for listed in program.tests {
+  for at, listed in program.tests {
+    invariant every job in jobs { job.is_faithful(program) and is_block(program, job.tests) }
+    invariant every job in jobs { program.tests[..at].has(job.tests[0]) }
+    invariant start_apart(jobs)
+    invariant every done in program.tests[..at] {
+      if block_names(program, done.name)[0] == done.name {
+        any job in jobs { job.tests[0] == done }
+      }
+    }
+
     match program.series.first_where(series => series.has(listed.name)) {
       none => jobs.push(single_job(program, listed))
       some(series) => if series[0] == listed.name { jobs.push(series_job(program, series)) }
@@ -30,6 +46,7 @@ pub fn jobs_of(program: Program) -> List<Job> {
   }
 
   if jobs.first_where(job => job.days > program.deadline) is some(job) {
+    proof too_long_a_job(program, job)
     fail Impossible {
       reason: "{job.name()} takes {job.days} days, and the deadline is day {program.deadline}",
     }
@@ -72,8 +89,12 @@ fn first_shared(a: BitSet, b: BitSet) -> Size {
 
 // Numbers the names that pass a test by their positions.
 fn positions(names: [Text], is_wanted: fn(Str) -> Bool) -> BitSet {
+  claim every i: Size { result.has(i) == (i < names.size and is_wanted(names[i])) }
+
   var found = BitSet.new()
   for at, name in names {
+    invariant every i: Size { found.has(i) == (i < at and is_wanted(names[i])) }
+
     if is_wanted(name) { found.add(at) }
   }
 
@@ -81,6 +102,8 @@ fn positions(names: [Text], is_wanted: fn(Str) -> Bool) -> BitSet {
 }
 
 fn single_job(program: Program, listed: Test) -> Job {
+  claim result.tests == [listed] and result.restates(program, listed)
+
   values = program.options.map(option => {
     required = listed.build.first_where(required => required.name == option.name) else option
     positions(option.values, value => required.values.has(value))
@@ -101,24 +124,48 @@ fn single_job(program: Program, listed: Test) -> Job {
 }
 
 fn series_job(program: Program, series: [Text]) -> Job {
+  proved require program.is_well_formed(), any listed in program.series { listed == series }
+  claim if succeeds {
+    result.is_faithful(program) and are_named(program, result.tests, series)
+  }
+
+  claim if fails { has_no_plan(program) }
+
   steps = series.map(name => {
     listed = program.tests.first_where(listed => listed.name == name)
     single_job(program, listed else panic("a series only names listed tests"))
   })
 
+  spec tests = steps.map(step => step.tests[0])
+  prove are_named(program, tests, series)
+  prove every at, step in steps { step.tests == [tests[at]] and step.is_faithful(program) }
+  prove is_block(program, tests)
+
   var whole = steps[0]
   for at in 1..steps.size {
+    invariant whole.is_faithful(program) and whole.tests == tests[..at]
+
     step = steps[at]
     if steps[..at].first_where(earlier => rules_out(earlier, step)) is some(earlier) {
+      prove every k in 0..at {
+        if rules_out(steps[k], step) { has_no_plan(program) }
+      } by {
+        step_ruled_out(program, tests, steps[k], k, step, at)
+      }
+
       fail broken_series(step, why_ruled_out(program, earlier, step))
     }
 
+    spec before = whole
     whole.append(step)
+    proof joined_is_faithful(program, before, step, whole)
     if whole.values.find_where(values => values.is_empty()) is some(option) {
+      proof no_value_left(program, tests, whole, option)
       fail broken_series(step, "no {program.options[option].name} suits them all")
     }
 
     if whole.needs.has_any(whole.refuses) {
+      proof needs_what_it_refuses(program, tests, whole)
       name = program.conditions[first_shared(whole.needs, whole.refuses)]
       fail broken_series(
         step,
@@ -137,13 +184,28 @@ fn broken_series(step: Job, why: Str) -> Impossible {
 }
 
 fn Job.append(edit self, step: Job) {
+  proved require @values.size == step.values.size
+  claim @joins(old self, step)
+
   var still_needed = copy step.needs
   still_needed.remove_all(@leaves)
   @needs.add_all(still_needed)
   @refuses.add_all(step.refuses)
   @leaves.add_all(step.leaves)
   @ends_in.add_all(step.ends_in)
-  for option, values in step.values { @values[option].retain_all(values) }
+  spec before = self
+  for option, values in step.values {
+    invariant @values.size == step.values.size
+    invariant every i in option..@values.size { @values[i] == before.values[i] }
+    invariant every i in 0..option {
+      every value: Size {
+        @values[i].has(value) == (before.values[i].has(value) and step.values[i].has(value))
+      }
+    }
+
+    @values[option].retain_all(values)
+  }
+
   @tests.extend(step.tests)
   @days += step.days
   @is_destructive = step.is_destructive

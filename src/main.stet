@@ -37,6 +37,8 @@ fn read_program(file: cli.FileOrDash?) -> Program {
 }
 
 fn solve(program: Program, steps: Int) -> Solution {
+  proved require program.is_well_formed()
+
   planner.solve(program, steps) catch e {
     fail match e {
       Impossible(impossible) => {

@@ -19,6 +19,7 @@ const first_turn_steps = 10_000
 
 // `steps` limits the work that's spent on each question that has no quick answer.
 pub fn solve(program: Program, steps: Int) -> Solution {
+  proved require program.is_well_formed()
   claim if succeeds { result.plan.program == program }
 
   problem = Problem(program)

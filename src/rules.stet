@@ -1,6 +1,8 @@
 // The rules that a plan has to follow. They are stated on the program as the engineer wrote it,
 // and share no code with the search, so a slip there can't produce a Plan that breaks them.
-import ./program { BuildOption, Names, Program, Test }
+part proofs/rules
+
+import ./program { BuildOption, Names, Program, Test, are_listed_once }
 
 pub data Choice { option: Text, value: Text }
 
@@ -18,6 +20,11 @@ pub fn Plan.checked(program: Program, take prototypes: List<Prototype>) -> Plan?
   }
 
   if follows_rules(program, prototypes) { Plan { program, prototypes } } else { none }
+}
+
+// What "no plan exists" means.
+pub spec fn has_no_plan(program: Program) -> Bool {
+  every plan: Plan { plan.program != program }
 }
 
 fn follows_rules(program: Program, prototypes: [Prototype]) -> Bool {
