@@ -1,6 +1,6 @@
 // Decides which jobs can share one unit, and in what order. Jobs are named by their positions.
 import bitset { BitSet }
-import ./jobs { Job, jobs_of, rules_out }
+import ./jobs { Job, are_jobs_of, jobs_of, rules_out }
 import ./program { Program }
 import ./rules { has_no_plan }
 
@@ -9,6 +9,7 @@ pub type Problem {
   pub readonly jobs: List<Job>,
   rivals: List<BitSet>,  // For each job, those that it clashes with.
 }
+  claim @program.is_well_formed() and are_jobs_of(@program, @jobs)
 
 // Why two jobs can't share a unit, whatever else is on it.
 pub type Clash = same_job | build(option: Size) | both_destructive | condition | too_long

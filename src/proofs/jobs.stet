@@ -3,6 +3,7 @@ part of jobs
 
 // The jobs divide up the program's tests, and each is faithful to its own.
 pub spec fn are_jobs_of(program: Program, jobs: [Job]) -> Bool {
+  opaque
   (every job in jobs { job.is_faithful(program) and is_block(program, job.tests) })
     and start_apart(jobs)
     and every listed in program.tests {
