@@ -1,6 +1,9 @@
 // Decides which jobs can share one unit, and in what order. Jobs are named by their positions.
+part proofs/fit
+
 import bitset { BitSet }
 import ./jobs { Job, are_jobs_of, jobs_of, rules_out }
+import ./layout { Route, are_on, days_fit_in }
 import ./program { Program }
 import ./rules { has_no_plan }
 
@@ -10,6 +13,7 @@ pub type Problem {
   rivals: List<BitSet>,  // For each job, those that it clashes with.
 }
   claim @program.is_well_formed() and are_jobs_of(@program, @jobs)
+  claim every a, rivals in @rivals { all_clash(@program, @jobs, a, rivals) }
 
 // Why two jobs can't share a unit, whatever else is on it.
 pub type Clash = same_job | build(option: Size) | both_destructive | condition | too_long
@@ -19,12 +23,17 @@ pub type Fit = in_order(List<Size>) | lacks(BitSet) | no_build(option: Size) | n
 
 pub fn Problem.new(program: Program) -> Problem {
   proved require program.is_well_formed()
+  claim if succeeds { result.program == program }
   claim if fails { has_no_plan(program) }
 
   var problem = Problem { program, jobs: jobs_of(program), rivals: [] }
   for a in 0..problem.jobs.size {
+    invariant problem.rivals.size == a
+
     var rivals = BitSet.new()
     for b in 0..problem.jobs.size {
+      invariant all_clash(problem.program, problem.jobs, a, rivals)
+
       if problem.clash(a, b) is not none { rivals.add(b) }
     }
 
@@ -35,6 +44,8 @@ pub fn Problem.new(program: Program) -> Problem {
 }
 
 pub fn Problem.clash(self, a: Size, b: Size) -> Clash? {
+  claim result is none or a == b or do_clash(@program, @jobs[a], @jobs[b])
+
   if a == b { return :same_job }
   first = @jobs[a]
   second = @jobs[b]
@@ -47,7 +58,20 @@ pub fn Problem.clash(self, a: Size, b: Size) -> Clash? {
   if first.days + second.days > @program.deadline { :too_long } else { none }
 }
 
-pub fn Problem.are_rivals(self, a: Size, b: Size) -> Bool { @rivals[a].has(b) }
+pub fn Problem.are_rivals(self, a: Size, b: Size) -> Bool {
+  claim if result and a != b { @never_meet(a, b) }
+
+  are_rivals = @rivals[a].has(b)
+  proof if are_rivals and a != b { clashing_jobs_never_meet(self, a, b) }
+  are_rivals
+}
+
+// No unit of any plan has both jobs.
+pub spec fn Problem.never_meet(self, a: Int, b: Int) -> Bool {
+  every route: Route {
+    if route.is_possible(self) { not (route.has(a) and route.has(b)) }
+  }
+}
 
 // How many samples can't share a unit with this job, which is a guide to how hard it is to place.
 pub fn Problem.rival_samples(self, job: Size) -> Int { @samples(@rivals[job].list()) }

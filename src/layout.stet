@@ -81,6 +81,12 @@ pub spec fn Layout.serves(self, problem: Problem, required: [Size]) -> Bool {
   }
 }
 
+pub spec fn every_job(problem: Problem) -> List<Size> {
+  claim result.size == problem.jobs.size and every at, job in result { job == at }
+
+  range_list(0, problem.jobs.size).map(job => Size(job))
+}
+
 // It takes at least this many units to run the required jobs.
 pub spec fn takes_at_least(problem: Problem, required: [Size], units: Int) -> Bool {
   every layout: Layout {
@@ -94,5 +100,33 @@ pub proof fn no_plan_has_fewer(problem: Problem, required: [Size], units: Int) {
     if plan.program == problem.program { plan.prototypes.size >= units }
   } by {
     every_plan_has_a_layout(problem, plan, required)
+  }
+}
+
+// These are different jobs, and the route has them all.
+pub spec fn are_on(route: Route, jobs: [Size]) -> Bool {
+  are_different(jobs) and every job in jobs { route.has(job) }
+}
+
+pub spec fn are_different(jobs: [Size]) -> Bool {
+  every j in 0..jobs.size {
+    every i in 0..j { jobs[i] != jobs[j] }
+  }
+}
+
+pub proof fn days_fit_in(problem: Problem, route: Route, jobs: [Size]) {
+  require are_on(route, jobs), route.places.size == problem.jobs.size
+  claim jobs.sum(job => days_of(problem, job)) <= route.days(problem)
+  decreases jobs.size
+
+  if jobs.last() is some(last) {
+    rest = Route { places: route.places.with_item_at(last, -1) }
+    days_fit_in(problem, rest, jobs[..jobs.size - 1])
+    sum_differs_at(
+      range_list(0, problem.jobs.size),
+      last,
+      job => if route.has(job) { days_of(problem, job) } else { 0 },
+      job => if rest.has(job) { days_of(problem, job) } else { 0 },
+    )
   }
 }

@@ -7,6 +7,8 @@ import ./program { Program }
 pub data Minimum { units: Int, argument: List<Text> }
 
 pub fn by_counting(problem: Problem, bound: Bound) -> Minimum {
+  claim result.units == bound.groups.sum(group => group.units)
+
   var argument = bound.groups.map(group => need_text(problem, group))
   if bound.groups.size > 1 {
     argument.push(

@@ -1,0 +1,161 @@
+// Each group needs its units, and no unit serves two of the chosen groups, so their units add up.
+part of bound
+
+spec fn Group.is_on(self, route: Route) -> Bool {
+  any job: Size { @jobs.has(job) and route.has(job) }
+}
+
+spec fn Group.is_needed(self, problem: Problem) -> Bool {
+  opaque
+  every layout: Layout {
+    if layout.serves(problem, every_job(problem)) {
+      layout.routes.count(route => @is_on(route)) >= @units
+    }
+  }
+}
+
+spec fn are_apart(problem: Problem, a: Group, b: Group) -> Bool {
+  every route: Route {
+    if route.is_possible(problem) { not (a.is_on(route) and b.is_on(route)) }
+  }
+}
+
+spec fn keeps_apart(problem: Problem, groups: [Group], apart: [BitSet]) -> Bool {
+  apart.size == groups.size and every a, first in groups {
+    every b, second in groups {
+      if apart[a].has(b) { are_apart(problem, first, second) }
+    }
+  }
+}
+
+spec fn are_all_apart(apart: [BitSet], chosen: [Size]) -> Bool {
+  (every group in chosen { group < apart.size }) and every j in 0..chosen.size {
+    every i in 0..j {
+      apart[chosen[i]].has(chosen[j]) or apart[chosen[j]].has(chosen[i])
+    }
+  }
+}
+
+proof fn samples_are_needed(problem: Problem, group: Group) {
+  require any at, job in problem.jobs { group.jobs.has(at) and group.units == job.samples }
+  claim group.is_needed(problem)
+
+  unfold group.is_needed(problem)
+  prove every layout: Layout {
+    every at, job in problem.jobs {
+      if layout.serves(problem, every_job(problem)) and group.jobs.has(at) {
+        layout.routes.count(route => group.is_on(route)) >= job.samples
+      }
+    }
+  } by {
+    prove every_job(problem)[at] == at
+    prove layout.samples(at) <= layout.routes.count(route => group.is_on(route))
+  }
+}
+
+// The days that a route spends on these jobs.
+spec fn days_on(problem: Problem, route: Route, jobs: [Size]) -> Int {
+  jobs.sum(job => if route.has(job) { days_of(problem, job) } else { 0 })
+}
+
+proof fn time_is_needed(problem: Problem, group: Group, jobs: [Size]) {
+  require are_different(jobs), every job in jobs { job < problem.jobs.size and group.jobs.has(job) }
+  require (group.units - 1) * problem.program.deadline
+    < jobs.sum(job => problem.jobs[job].days * problem.jobs[job].samples)
+  claim group.is_needed(problem)
+
+  unfold group.is_needed(problem)
+  deadline = problem.program.deadline
+  prove every layout: Layout {
+    if layout.serves(problem, every_job(problem)) {
+      layout.routes.count(route => group.is_on(route)) >= group.units
+    }
+  } by {
+    routes = layout.routes
+    prove every route in routes {
+      days_on(problem, route, jobs) <= deadline * Int(group.is_on(route))
+    } by {
+      unfold route.is_possible(problem)
+      filter_sum(jobs, job => route.has(job), job => days_of(problem, job))
+      days_fit_in(problem, route, jobs.filter(job => route.has(job)))
+    }
+
+    prove every job in jobs {
+      routes.sum(route => if route.has(job) { days_of(problem, job) } else { 0 })
+        == problem.jobs[job].days * problem.jobs[job].samples
+    } by {
+      prove every_job(problem)[job] == job
+      sum_scaled(
+        routes,
+        days_of(problem, job),
+        route => Int(route.has(job)),
+        route => if route.has(job) { days_of(problem, job) } else { 0 },
+      )
+    }
+
+    sum_by_rows_or_columns(
+      routes,
+      jobs,
+      (route, job) => if route.has(job) { days_of(problem, job) } else { 0 },
+      route => days_on(problem, route, jobs),
+      job => problem.jobs[job].days * problem.jobs[job].samples,
+    )
+    sum_le(
+      routes,
+      route => days_on(problem, route, jobs),
+      route => deadline * Int(group.is_on(route)),
+    )
+    sum_scaled(
+      routes,
+      deadline,
+      route => Int(group.is_on(route)),
+      route => deadline * Int(group.is_on(route)),
+    )
+  }
+}
+
+spec fn is_any_on(groups: [Group], chosen: [Size], route: Route) -> Bool {
+  any group in chosen { group < groups.size and groups[group].is_on(route) }
+}
+
+// Each further group takes units that none of the earlier ones are on.
+proof fn units_add_up(
+  problem: Problem,
+  groups: [Group],
+  apart: [BitSet],
+  chosen: [Size],
+  layout: Layout,
+) {
+  require keeps_apart(problem, groups, apart), are_all_apart(apart, chosen)
+  require every group in groups { group.is_needed(problem) },
+    layout.serves(problem, every_job(problem))
+  claim chosen.sum(group => groups[group].units)
+    <= layout.routes.count(route => is_any_on(groups, chosen, route))
+  decreases chosen.size
+
+  if chosen.last() is some(last) {
+    rest = chosen[..chosen.size - 1]
+    units_add_up(problem, groups, apart, rest, layout)
+    unfold groups[last].is_needed(problem)
+    prove every route in layout.routes {
+      Int(is_any_on(groups, rest, route)) + Int(groups[last].is_on(route))
+        <= Int(is_any_on(groups, chosen, route))
+    }
+
+    prove layout.routes.count(route => is_any_on(groups, rest, route))
+        + layout.routes.count(route => groups[last].is_on(route))
+      <= layout.routes.count(route => is_any_on(groups, chosen, route))
+  }
+}
+
+proof fn needs_add_up(problem: Problem, groups: [Group], apart: [BitSet], chosen: [Size]) {
+  require keeps_apart(problem, groups, apart), are_all_apart(apart, chosen)
+  require every group in groups { group.is_needed(problem) }
+  claim every layout: Layout {
+    if layout.serves(problem, every_job(problem)) {
+      layout.routes.size >= chosen.sum(group => groups[group].units)
+    }
+  } by {
+    units_add_up(problem, groups, apart, chosen, layout)
+  }
+}
