@@ -3,7 +3,7 @@ part proofs/fit
 
 import bitset { BitSet }
 import ./jobs { Job, are_jobs_of, jobs_of, rules_out }
-import ./layout { Route, are_on, days_fit_in }
+import ./layout { Route, are_on, days_fit_in, days_of }
 import ./program { Program }
 import ./rules { has_no_plan }
 
@@ -80,11 +80,19 @@ pub fn Problem.all_jobs(self) -> List<Size> { List.filled_by(@jobs.size, job => 
 
 pub fn Problem.samples(self, jobs: [Size]) -> Int { jobs.sum(job => @jobs[job].samples) }
 
-pub fn Problem.days(self, unit: [Size]) -> Int { unit.sum(job => @jobs[job].days) }
+pub fn Problem.days(self, unit: [Size]) -> Int {
+  claim result == unit.sum(job => days_of(self, job))
+
+  unit.sum(job => @jobs[job].days)
+}
 
 // The first value of an option that suits all of a unit's jobs.
 fn Problem.value_for(self, unit: [Size], option: Size) -> Size? {
+  claim if result is none { @has_no_value(unit, option) }
+
   for value in 0..@program.options[option].values.size {
+    invariant every earlier in 0..value { @bars(unit, option, earlier) }
+
     if unit.all(job => @jobs[job].values[option].has(value)) { return value }
   }
 
@@ -93,11 +101,32 @@ fn Problem.value_for(self, unit: [Size], option: Size) -> Size? {
 
 // Finds an order for these different jobs on one unit, if there is any.
 pub fn Problem.fit(self, unit: [Size]) -> Fit {
+  claim @is_true(result, unit)
+
   for option in 0..@program.options.size {
-    if @value_for(unit, option) is none { return :no_build(option) }
+    if @value_for(unit, option) is none {
+      proof no_value_no_route(self, unit, option)
+      return :no_build(option)
+    }
   }
 
+  proof too_long_for_any_route(self, unit)
   if @days(unit) > @program.deadline { :too_long } else { @order(unit) }
+}
+
+// What `fit` says of some jobs holds for every route that has them, whatever else it has.
+pub spec fn Problem.is_true(self, fit: Fit, unit: [Size]) -> Bool {
+  every route: Route {
+    if route.is_possible(self) and are_on(route, unit) {
+      match fit {
+        :in_order(_) => true
+        :lacks(conditions) => any at, job in @jobs {
+          route.has(at) and not unit.has(at) and job.leaves.has_any(conditions)
+        }
+        :no_build(_) | :no_order | :too_long => false
+      }
+    }
+  }
 }
 
 // The value of each option for a unit that fits.
@@ -122,12 +151,23 @@ pub fn Problem.steps_to_fit(self, unit: [Size]) -> Int {
 // Runs any job whose needs are met and that rules out none of those left. That never has to be
 // undone, since a unit loses no condition, so the job can only help the others.
 fn Problem.order(self, unit: [Size]) -> Fit {
+  claim @is_true(result, unit)
+
   var order = List<Size>(), left = copy unit, reached = BitSet.new(), lacking = BitSet.new()
   while not left.is_empty() {
+    invariant @is_under_way(unit, left, reached)
+
     done_before = order.size
     lacking.clear()
     var at = 0
     while at < left.size {
+      invariant @is_under_way(unit, left, reached), order.size >= done_before
+      invariant if order.size == done_before {
+        left.size > 0
+          and at <= left.size
+          and every k in 0..at { @is_held_up(left[k], left, reached, lacking) }
+      }
+
       job = @jobs[left[at]]
       if @rules_out_any(left[at], left) {
         at += 1
@@ -141,7 +181,14 @@ fn Problem.order(self, unit: [Size]) -> Fit {
     }
 
     if order.size == done_before {
+      spec wanted = lacking
       lacking.remove_all(reached)
+      prove every route: Route {
+        if route.is_possible(self) and are_on(route, unit) { @mends(route, unit, lacking) }
+      } by {
+        another_job_is_needed(self, route, unit, left, reached, wanted, lacking)
+      }
+
       return if lacking.is_empty() { :no_order } else { :lacks(lacking) }
     }
   }
