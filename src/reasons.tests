@@ -39,6 +39,7 @@ test "a unit that has no reason is emptied into earlier ones" {
 }
 
 test "the model agrees that no earlier unit can take the job that's named" {
+  set_time_limit(120s)
   for program in model.programs(500) {
     if model.fewest_units(program) is none { continue }
     problem = Problem(program)
