@@ -27,6 +27,12 @@ pub spec fn days_of(problem: Problem, job: Int) -> Int {
   if 0 <= job < problem.jobs.size { problem.jobs[job].days } else { 0 }
 }
 
+pub spec fn samples_of(problem: Problem, job: Int) -> Int {
+  claim result >= 0
+
+  if 0 <= job < problem.jobs.size { problem.jobs[job].samples } else { 0 }
+}
+
 pub spec fn Route.days(self, problem: Problem) -> Int {
   range_list(0, problem.jobs.size).sum(job => if @has(job) { days_of(problem, job) } else { 0 })
 }

@@ -1,7 +1,10 @@
 // An exhaustive search for a way to put jobs on a given number of units. It's the only code that
 // may conclude that there is none, so it must never skip a placement that could work.
+part proofs/dead_ends
+
 import bitset { BitSet }
 import ./fit { Problem }
+import ./layout { Layout, Route, are_different, are_on, days_fit_in, days_of, samples_of }
 
 // The jobs on each unit, in no particular order.
 pub type Units = List<List<Size>>
@@ -78,18 +81,28 @@ fn Search.run(edit self, problem: Problem, patience: Int) -> Answer {
 
 // A unit that lacks a condition is mended at once, so all but the changed unit are in order.
 fn Search.next(edit self, problem: Problem, changed_unit: Size?) -> Next {
+  claim @has_the_board_of(old self)
+  claim if result is :dead_end and (old self).is_accurate(problem) {
+    is_hopeless(problem, @required, @units)
+  }
+
   @steps_left -= problem.jobs.size + @units.size
   if changed_unit is some(unit) {
     @steps_left -= problem.steps_to_fit(@units[unit])
     match problem.fit(@units[unit]) {
       :in_order(_) => {}
       :lacks(conditions) => return @prepare(problem, unit, conditions)
-      :no_build(_) | :no_order | :too_long => return :dead_end
+      :no_build(_) | :no_order | :too_long => {
+        proof unit_does_not_fit(self, problem, unit)
+        return :dead_end
+      }
     }
   }
 
   job = @hardest_job() else return :solved
   if @open_count[job] < @unplaced[job] or not @has_enough_days(problem) {
+    proof too_few_open_units(old self, problem, job)
+    proof too_few_days(old self, problem, job)
     @trouble[job] += 1
     return :dead_end
   }
@@ -98,10 +111,21 @@ fn Search.next(edit self, problem: Problem, changed_unit: Size?) -> Next {
 }
 
 fn Search.prepare(edit self, problem: Problem, unit: Size, conditions: BitSet) -> Next {
+  proved require unit < @units.size, problem.is_true(:lacks(conditions), @units[unit])
+  claim @has_the_board_of(old self)
+  claim if result is :dead_end and (old self).is_accurate(problem) {
+    is_hopeless(problem, @required, @units)
+  }
+
   for job, candidate in problem.jobs {
+    invariant every earlier in 0..job {
+      not (@offers(unit, earlier) and problem.jobs[earlier].leaves.has_any(conditions))
+    }
+
     if @can_take(unit, job) and candidate.leaves.has_any(conditions) { return :place(job, unit) }
   }
 
+  proof nothing_prepares(self, problem, unit, conditions)
   for job in @units[unit] {
     if problem.jobs[job].needs.has_any(conditions) { @trouble[job] += 1 }
   }
@@ -110,13 +134,19 @@ fn Search.prepare(edit self, problem: Problem, unit: Size, conditions: BitSet) -
 }
 
 fn Search.can_take(self, unit: Size, job: Size) -> Bool {
+  claim result == @offers(unit, job)
+
   @unplaced[job] > 0 and @is_open[unit][job]
 }
 
 // The required job with the fewest units to spare, for the trouble that it has caused.
 fn Search.hardest_job(self) -> Size? {
+  claim if result is some(job) { @required.has(job) }
+
   var hardest: Size? = none, lowest = F64.infinity()
   for job in @required {
+    invariant if hardest is some(found) { @required.has(found) }
+
     if @unplaced[job] == 0 { continue }
     score = F64(@open_count[job] - @unplaced[job] + 1) / F64(@trouble[job])
     if score < lowest { (hardest, lowest) = (job, score) }
@@ -127,10 +157,19 @@ fn Search.hardest_job(self) -> Size? {
 
 // A unit's free days only count as far as jobs that it can take could fill them.
 fn Search.has_enough_days(edit self, problem: Problem) -> Bool {
+  claim @has_the_board_of(old self)
+  claim result or (old self).is_short_of_days(problem)
+
+  spec start = self
   var missing = @required.sum(job => @unplaced[job] * problem.jobs[job].days)
   for unit in reverse 0..@units.size {
+    invariant missing == start.days_to_place(problem) - start.usable_days_from(problem, unit)
+    invariant unit == @units.size or missing > 0
+
     var usable = 0
-    for job in @required {
+    for at, job in @required {
+      invariant usable == @required[..at].sum(earlier => start.days_offered(problem, unit, earlier))
+
       @steps_left -= 1
       if @can_take(unit, job) { usable += problem.jobs[job].days }
       if usable >= @free_days[unit] { break }
