@@ -1,13 +1,19 @@
 // When the exhaustive search rules a placement out, narrows that down to a few jobs to blame.
 import ./fit { Problem }
 import ./jobs { Impossible, rules_out, why_ruled_out }
-import ./search { search }
+import ./layout { are_different }
+import ./search { are_too_few, search }
 
 // Given jobs that can't be placed on so many units, returns some of them that still can't. A job is
 // only let off when a search confirms that, so running out of steps just leaves the list longer.
 pub fn culprits(problem: Problem, jobs: [Size], unit_count: Size, steps: Int) -> List<Size> {
+  proved require are_different(jobs), are_too_few(problem, jobs, unit_count)
+  claim are_too_few(problem, result, unit_count)
+
   var kept = copy jobs
   for job in jobs.sorted_by(job => (problem.rival_samples(job), problem.jobs[job].days)) {
+    invariant are_different(kept), are_too_few(problem, kept, unit_count)
+
     rest = kept.filter(other => other != job)
     if search(problem, rest, unit_count, steps / jobs.size) is :impossible { kept = rest }
   }

@@ -3,7 +3,7 @@ part proofs/fit
 
 import bitset { BitSet }
 import ./jobs { Job, are_jobs_of, jobs_of, rules_out }
-import ./layout { Route, are_on, days_fit_in, days_of }
+import ./layout { Route, are_on, days_fit_in, days_of, samples_of }
 import ./program { Program }
 import ./rules { has_no_plan }
 
@@ -78,7 +78,11 @@ pub fn Problem.rival_samples(self, job: Size) -> Int { @samples(@rivals[job].lis
 
 pub fn Problem.all_jobs(self) -> List<Size> { List.filled_by(@jobs.size, job => Size(job)) }
 
-pub fn Problem.samples(self, jobs: [Size]) -> Int { jobs.sum(job => @jobs[job].samples) }
+pub fn Problem.samples(self, jobs: [Size]) -> Int {
+  claim result == jobs.sum(job => samples_of(self, job)), every job in jobs { job < @jobs.size }
+
+  jobs.sum(job => @jobs[job].samples)
+}
 
 pub fn Problem.days(self, unit: [Size]) -> Int {
   claim result == unit.sum(job => days_of(self, job))

@@ -2,12 +2,13 @@
 import ./bound { lower_bound }
 import ./culprits { culprits, unprepared }
 import ./fit { Problem }
+import ./layout { are_different }
 import ./minimum { Minimum, by_counting, by_search }
 import ./program { Program }
 import ./reasons { Reason, reasons, settled }
 import ./repack { repack }
 import ./rules { Choice, Plan, Prototype }
-import ./search { Answer, Units, search }
+import ./search { Answer, Units, are_too_few, search }
 
 // The plan has more prototypes than the minimum only if the searches gave up.
 pub data Solution { plan: Plan, reasons: List<Reason>, minimum: Minimum }
@@ -57,6 +58,9 @@ fn first_plan(problem: Problem, steps: Int) -> Units {
 // growing length. The exhaustive one only places the `hard` jobs, so the rest have to be sure to
 // fit on the units that those leave empty.
 fn place(problem: Problem, start: Units, hard: [Size], unit_count: Size, steps: Int) -> Answer {
+  proved require are_different(hard)
+  claim if result is :impossible { are_too_few(problem, hard, unit_count) }
+
   var turn = min(first_turn_steps, steps)
   loop {
     if repack(problem, start, unit_count, turn) is some(units) { return :found(units) }

@@ -1,6 +1,6 @@
 // An exhaustive search for a way to put jobs on a given number of units. It's the only code that
 // may conclude that there is none, so it must never skip a placement that could work.
-part proofs/dead_ends
+part proofs/dead_ends, proofs/search
 
 import bitset { BitSet }
 import ./fit { Problem }
@@ -31,8 +31,20 @@ type Search {
 
 const dead_ends_before_restart = 50
 
+// There's no way on that many units. If they're enough for every sample, there's no way on any.
+pub spec fn are_too_few(problem: Problem, required: [Size], units: Int) -> Bool {
+  every layout: Layout {
+    if layout.serves(problem, required) {
+      units < layout.routes.size and units < required.sum(job => samples_of(problem, job))
+    }
+  }
+}
+
 // Places every sample of the required jobs. It uses other jobs only to prepare units for those.
 pub fn search(problem: Problem, required: [Size], most_units: Size, steps: Int) -> Answer {
+  proved require are_different(required)
+  claim if result is :impossible { are_too_few(problem, required, most_units) }
+
   unit_count = min(most_units, problem.samples(required))  // Any more would have nothing required.
   job_count = problem.jobs.size
   var state = Search {
@@ -46,12 +58,26 @@ pub fn search(problem: Problem, required: [Size], most_units: Size, steps: Int) 
     steps_left: steps,
   }
 
+  spec start = state
+  prove are_different(state.required)
+    and every job: Size { state.required.has(job) == required.has(job) }
+  proof starts_sound(state, problem)
+
   // Each restart begins with the jobs that have caused the most trouble so far.
   var patience = dead_ends_before_restart
   while state.steps_left > 0 {
+    invariant state.is_sound(problem), state.has_the_goal_of(start)
+
     answer = state.run(problem, patience)
+    proof if answer is :impossible {
+      no_way_on_fewer(problem, required, state.required, most_units, unit_count)
+    }
+
     if answer is not :gave_up { return answer }
-    while state.undo_choice(problem) is not none {}
+    while state.undo_choice(problem) is not none {
+      invariant state.is_sound(problem), state.has_the_goal_of(start)
+    }
+
     patience *= 2
   }
 
@@ -59,8 +85,15 @@ pub fn search(problem: Problem, required: [Size], most_units: Size, steps: Int) 
 }
 
 fn Search.run(edit self, problem: Problem, patience: Int) -> Answer {
+  proved require @is_sound(problem)
+  claim @is_sound(problem), @has_the_goal_of(old self)
+  claim if result is :impossible { has_no_layout(problem, @required, @units.size) }
+
   var dead_ends = 0, changed_unit: Size? = none
   while @steps_left > 0 and dead_ends < patience {
+    invariant @is_sound(problem), @has_the_goal_of(old self)
+
+    proof sound_is_accurate(self, problem)
     match @next(problem, changed_unit) {
       :solved => return :found(@units.filter(unit => not unit.is_empty()))
       :place(job, unit) => {
@@ -69,7 +102,7 @@ fn Search.run(edit self, problem: Problem, patience: Int) -> Answer {
       }
       :dead_end => {
         (job, unit) = @undo_choice(problem) else return :impossible
-        @close_all_like(job, unit)
+        @close_all_like(problem, job, unit)
         changed_unit = unit
         dead_ends += 1
       }
@@ -183,44 +216,86 @@ fn Search.has_enough_days(edit self, problem: Problem) -> Bool {
 }
 
 fn Search.place(edit self, problem: Problem, job: Size, unit: Size) {
+  require not @units[unit].has(job)
+  proved require @is_sound(problem)
+  claim @is_sound(problem), @has_the_goal_of(old self)
+
   @trail.push(:placed(job, unit))
   @units[unit].push(job)
   @free_days[unit] -= problem.jobs[job].days
   @unplaced[job] -= 1
+  proof placing_is_sound(old self, self, problem, job, unit)
   for other, candidate in problem.jobs {
-    if candidate.days > @free_days[unit] or problem.are_rivals(job, other) { @close(other, unit) }
+    invariant @is_sound(problem),
+      @has_the_goal_of(old self),
+      unit < @units.size,
+      @units[unit].has(job)
+
+    if candidate.days > @free_days[unit] or problem.are_rivals(job, other) {
+      proof no_room_for(self, problem, job, other, unit)
+      @close(problem, other, unit)
+    }
   }
 }
 
-fn Search.close(edit self, job: Size, unit: Size) {
+fn Search.close(edit self, _problem: Problem, job: Size, unit: Size) {
+  proved require @is_sound(_problem), is_futile(_problem, @required, @units, job, unit)
+  claim @is_sound(_problem), @required == old @required, @units == old @units
+
   if not @can_take(unit, job) { return }
   @trail.push(:closed(job, unit))
   @is_open[unit][job] = false
   @open_count[job] -= 1
+  proof closing_is_sound(old self, self, _problem, job, unit)
 }
 
 // A job that led nowhere on one unit would lead nowhere on any other with the same jobs.
 // Every job takes time, so a unit with as many free days and no other jobs has the same ones.
-fn Search.close_all_like(edit self, job: Size, unit: Size) {
+fn Search.close_all_like(edit self, problem: Problem, job: Size, unit: Size) {
+  proved require @is_sound(problem),
+    unit < @units.size,
+    is_refuted(problem, @required, @units, job, unit)
+  claim @is_sound(problem), @has_the_goal_of(old self)
+
   for other in 0..@units.size {
+    invariant @is_sound(problem), @required == old @required, @units == old @units
+
     is_alike = @free_days[other] == @free_days[unit]
       and @units[other].all(placed => @units[unit].has(placed))
-    if is_alike { @close(job, other) }
+    if is_alike {
+      proof alike_is_futile(self, problem, job, unit, other)
+      @close(problem, job, other)
+    }
   }
 }
 
 // Undoes the latest placement and all that followed from it, and returns its job and unit.
 fn Search.undo_choice(edit self, problem: Problem) -> (Size, Size)? {
+  proved require @is_sound(problem)
+  claim @is_sound(problem), @has_the_goal_of(old self)
+  claim if is_hopeless(problem, @required, old @units) {
+    match result {
+      some((job, unit)) => unit < @units.size and is_refuted(problem, @required, @units, job, unit)
+      none => has_no_layout(problem, @required, @units.size)
+    }
+  }
+
   loop {
+    invariant @is_sound(problem), @required == old @required, @units == old @units
+
+    spec before = self
+    proof if @trail.is_empty() { nothing_left_to_undo(self, problem) }
     match try @trail.pop() {
       :closed(job, unit) => {
         @is_open[unit][job] = true
         @open_count[job] += 1
+        proof reopening_is_sound(before, self, problem, job, unit)
       }
       :placed(job, unit) => {
         _ = @units[unit].pop()
         @free_days[unit] += problem.jobs[job].days
         @unplaced[job] += 1
+        proof taking_back_is_sound(before, self, problem, job, unit)
         return (job, unit)
       }
     }
