@@ -8,7 +8,7 @@ import ./jobs {
   runs_whole_block,
 }
 import ./program { Test }
-import ./rules { Plan, Prototype, each_sample_is_a_different_unit, every_unit_obeys }
+import ./rules { Plan, Prototype, each_sample_is_a_different_unit, every_unit_obeys, has_no_plan }
 
 // One unit's way through the lab. Each job has a place in its order, which is -1 if it's left out.
 pub spec data Route { places: List<Int> }
@@ -105,6 +105,15 @@ pub proof fn no_plan_has_fewer(problem: Problem, required: [Size], units: Int) {
   claim every plan: Plan {
     if plan.program == problem.program { plan.prototypes.size >= units }
   } by {
+    every_plan_has_a_layout(problem, plan, required)
+  }
+}
+
+pub proof fn no_plan_at_all(problem: Problem, required: [Size]) {
+  require every layout: Layout { not layout.serves(problem, required) }
+  claim has_no_plan(problem.program)
+
+  prove every plan: Plan { plan.program != problem.program } by {
     every_plan_has_a_layout(problem, plan, required)
   }
 }

@@ -9,6 +9,7 @@ import ./parse
 import ./planner { GaveUp, Solution }
 import ./program { Program }
 import ./report
+import ./rules { has_no_plan }
 
 const steps_per_effort = 500_000_000
 const max_effort = 1_000_000_000  // This only keeps the count of steps within an Int.
@@ -38,6 +39,10 @@ fn read_program(file: cli.FileOrDash?) -> Program {
 
 fn solve(program: Program, steps: Int) -> Solution {
   proved require program.is_well_formed()
+  claim if succeeds { result.plan.program == program }
+
+  // Exit code 1, and its "no plan exists", are never given for a search that only gave up.
+  claim if fails Failure { exit_code: 1, .. } { has_no_plan(program) }
 
   planner.solve(program, steps) catch e {
     fail match e {

@@ -20,6 +20,8 @@ pub fn by_counting(problem: Problem, bound: Bound) -> Minimum {
 }
 
 pub fn by_search(problem: Problem, culprits: [Size], units: Int) -> Minimum {
+  claim result.units == units
+
   names = culprits.map(job => problem.jobs[job].name()).join(", ")
   finding = "An exhaustive search found no way to run even these on {(units - 1).with_noun("unit", "units")}:"
   Minimum { units, argument: ["{finding} {names}."] }

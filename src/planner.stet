@@ -2,16 +2,25 @@
 import ./bound { lower_bound }
 import ./culprits { culprits, unprepared }
 import ./fit { Problem }
-import ./layout { are_different }
+import ./jobs { Impossible }
+import ./layout {
+  are_different, every_job, no_plan_at_all, no_plan_has_fewer, samples_of, takes_at_least,
+}
 import ./minimum { Minimum, by_counting, by_search }
 import ./program { Program }
 import ./reasons { Reason, reasons, settled }
 import ./repack { repack }
-import ./rules { Choice, Plan, Prototype }
+import ./rules { Choice, Plan, Prototype, has_no_plan, has_no_plan_below }
 import ./search { Answer, Units, are_too_few, search }
 
 // The plan has more prototypes than the minimum only if the searches gave up.
-pub data Solution { plan: Plan, reasons: List<Reason>, minimum: Minimum }
+pub type Solution {
+  pub readonly plan: Plan,
+  pub readonly reasons: List<Reason>,
+  pub readonly minimum: Minimum,
+}
+  // No plan has fewer prototypes than the minimum.
+  claim has_no_plan_below(@plan.program, @minimum.units)
 
 // No plan was found, but there may be one.
 pub data GaveUp {}
@@ -23,10 +32,15 @@ pub fn solve(program: Program, steps: Int) -> Solution {
   proved require program.is_well_formed()
   claim if succeeds { result.plan.program == program }
 
+  // A program is only called impossible if it has no plan, on any number of prototypes.
+  claim if fails Impossible(_) { has_no_plan(program) }
+
   problem = Problem(program)
   var units = first_plan(problem, steps)
   var minimum = by_counting(problem, lower_bound(problem))
   while units.size > minimum.units {
+    invariant takes_at_least(problem, every_job(problem), minimum.units)
+
     match place(problem, units, problem.all_jobs(), units.size - 1, steps) {
       :found(fewer) => units = fewer
       :impossible => {
@@ -40,16 +54,27 @@ pub fn solve(program: Program, steps: Int) -> Solution {
   units = settled(problem, in_build_order(problem, units))
   prototypes = units.map(unit => prototype(problem, unit))
   plan = Plan.checked(program, prototypes) else panic("the search broke one of the rules")
+  proof no_plan_has_fewer(problem, every_job(problem), minimum.units)
   Solution { plan, reasons: reasons(problem, units), minimum }
 }
 
 // With a unit for every sample, only the jobs that need a prepared unit can be hard to place.
 fn first_plan(problem: Problem, steps: Int) -> Units {
+  claim if fails Impossible(_) { has_no_plan(problem.program) }
+
   demanding = problem.all_jobs().filter(job => not problem.jobs[job].needs.is_empty())
   unit_count = problem.samples(problem.all_jobs())
   match place(problem, [], demanding, unit_count, steps) {
     :found(units) => units
-    :impossible => fail unprepared(problem, culprits(problem, demanding, unit_count, steps))
+    :impossible => {
+      proof filter_sum(
+        problem.all_jobs(),
+        job => not problem.jobs[job].needs.is_empty(),
+        job => samples_of(problem, job),
+      )
+      proof no_plan_at_all(problem, demanding)
+      fail unprepared(problem, culprits(problem, demanding, unit_count, steps))
+    }
     :gave_up => fail GaveUp {}
   }
 }

@@ -22,6 +22,13 @@ pub fn Plan.checked(program: Program, take prototypes: List<Prototype>) -> Plan?
   if follows_rules(program, prototypes) { Plan { program, prototypes } } else { none }
 }
 
+// What "no plan has fewer" means.
+pub spec fn has_no_plan_below(program: Program, units: Int) -> Bool {
+  every plan: Plan {
+    if plan.program == program { plan.prototypes.size >= units }
+  }
+}
+
 // What "no plan exists" means.
 pub spec fn has_no_plan(program: Program) -> Bool {
   every plan: Plan { plan.program != program }
