@@ -5,7 +5,7 @@ import ./minimum { Minimum }
 import ./planner { Solution }
 import ./program { Test }
 import ./reasons { Reason }
-import ./rules { Plan }
+import ./rules { Plan, has_no_plan_below }
 
 const page_width = 100
 
@@ -20,40 +20,68 @@ pub fn text(solution: Solution) -> Text {
 fn summary(solution: Solution) -> Text {
   plan = solution.plan
   count = plan.prototypes.size
-  verdict = if solution.minimum.units == count {
+  last_day = plan.prototypes.map(unit => unit.tests.sum(run => run.days)).max() else 0
+  "Build {count.with_noun("prototype", "prototypes")}. {verdict(solution)} "
+    + "Testing ends on day {last_day} of {plan.program.deadline}.\n"
+}
+
+fn verdict(solution: Solution) -> Text {
+  spec program = solution.plan.program
+  spec fewest = solution.minimum.units
+
+  // It says one of two things, and either is true.
+  claim (result == "No plan has fewer."
+      and has_no_plan_below(program, solution.plan.prototypes.size))
+    or (result == "Fewer may be possible, but not fewer than {fewest}."
+      and has_no_plan_below(program, fewest)
+      and fewest < solution.plan.prototypes.size)
+
+  if solution.minimum.units == solution.plan.prototypes.size {
     "No plan has fewer."
   } else {
     "Fewer may be possible, but not fewer than {solution.minimum.units}."
   }
-
-  last_day = plan.prototypes.map(unit => unit.tests.sum(run => run.days)).max() else 0
-  "Build {count.with_noun("prototype", "prototypes")}. {verdict} "
-    + "Testing ends on day {last_day} of {plan.program.deadline}.\n"
 }
 
 fn schedules(plan: Plan) -> List<Text> {
   var sections = List<Text>(), samples_seen = Map<Text, Int>()
   for index, unit in plan.prototypes {
-    var rows = List<List<Text>>(), days_done = 0
-    for run in unit.tests {
-      samples_seen.increment(run.name)
-
-      // The empty first cell indents the table.
-      rows.push([
-        "",
-        days(days_done + 1, days_done + run.days),
-        run.name,
-        remarks(run, samples_seen[run.name]),
-      ])
-      days_done += run.days
-    }
-
+    rows = schedule_rows(unit.tests, edit samples_seen)
     variant = unit.variant.map(choice => "{choice.option} = {choice.value}").join(", ")
     heading = if variant.is_empty() { label(index) } else { "{label(index)}: {variant}" }
     sections.push("{heading}\n{unicode.format_table(rows, [])}")
   }
 
   sections
+}
+
+// The empty first cell indents the table.
+fn schedule_rows(tests: [Test], edit samples_seen: Map<Text, Int>) -> List<List<Text>> {
+  // There's a row for each test, in order, with its name and the very days that it runs on.
+  claim result.size == tests.size and every at, row in result { shows(row, tests, at) }
+
+  var rows = List<List<Text>>(), days_done = 0
+  for done, run in tests {
+    invariant days_done == tests[..done].sum(earlier => earlier.days)
+    invariant rows.size == done and every at, row in rows { shows(row, tests, at) }
+
+    samples_seen.increment(run.name)
+    dates = days(days_done + 1, days_done + run.days)
+    rows.push(["", dates, run.name, remarks(run, samples_seen[run.name])])
+    days_done += run.days
+  }
+
+  rows
+}
+
+spec fn shows(row: [Text], tests: [Test], at: Size) -> Bool {
+  require at < tests.size
+
+  first = 1 + tests[..at].sum(run => run.days)
+  last = first + tests[at].days - 1
+  row.size == 4
+    and row[2] == tests[at].name
+    and if tests[at].days == 1 { row[1] == "day {first}" } else { row[1] == "days {first}-{last}" }
 }
 
 fn days(first: Int, last: Int) -> Text {
