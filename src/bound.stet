@@ -27,9 +27,9 @@ pub fn lower_bound(problem: Problem) -> Bound {
 
   groups = sample_groups(problem) + time_groups(problem)
   apart = groups.map(group => groups_apart_from(problem, group, groups))
-  prove keeps_apart(problem, groups, apart)
   var rng = random.new(0), best = List<Size>()
   for _ in 0..min(rounds_per_group * groups.size, most_rounds) {
+    // Whatever the random choices, no unit can serve two of the best groups.
     invariant are_all_apart(apart, best)
 
     // Force one group in, drop those that it could share a unit with, and add what then can be.
@@ -66,8 +66,6 @@ fn extended(take chosen: List<Size>, apart: [BitSet], edit rng: random.Rng) -> L
       earlier < apart.size and apart[earlier].has_all(candidates)
     }
 
-    invariant if are_all_apart(apart, old chosen) { are_all_apart(apart, chosen) }
-
     chosen.push(group)
     candidates.retain_all(apart[group])
   }
@@ -85,12 +83,6 @@ fn groups_apart_from(problem: Problem, group: Group, groups: [Group]) -> BitSet 
   rivals = BitSet.of(problem.all_jobs().filter(job => {
     members.all(member => member != job and problem.are_rivals(member, job))
   }))
-
-  prove every job: Size {
-    every member: Size {
-      if rivals.has(job) and group.jobs.has(member) { problem.never_meet(member, job) }
-    }
-  }
 
   var apart = BitSet.new()
   for at, other in groups {

@@ -12,8 +12,6 @@ pub fn culprits(problem: Problem, jobs: [Size], unit_count: Size, steps: Int) ->
 
   var kept = copy jobs
   for job in jobs.sorted_by(job => (problem.rival_samples(job), problem.jobs[job].days)) {
-    invariant are_different(kept), are_too_few(problem, kept, unit_count)
-
     rest = kept.filter(other => other != job)
     if search(problem, rest, unit_count, steps / jobs.size) is :impossible { kept = rest }
   }

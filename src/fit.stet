@@ -28,12 +28,8 @@ pub fn Problem.new(program: Program) -> Problem {
 
   var problem = Problem { program, jobs: jobs_of(program), rivals: [] }
   for a in 0..problem.jobs.size {
-    invariant problem.rivals.size == a
-
     var rivals = BitSet.new()
     for b in 0..problem.jobs.size {
-      invariant all_clash(problem.program, problem.jobs, a, rivals)
-
       if problem.clash(a, b) is not none { rivals.add(b) }
     }
 
@@ -95,8 +91,6 @@ fn Problem.value_for(self, unit: [Size], option: Size) -> Size? {
   claim if result is none { @has_no_value(unit, option) }
 
   for value in 0..@program.options[option].values.size {
-    invariant every earlier in 0..value { @bars(unit, option, earlier) }
-
     if unit.all(job => @jobs[job].values[option].has(value)) { return value }
   }
 

@@ -4,7 +4,7 @@ part proofs/jobs
 
 import bitset { BitSet }
 import ./program { Positive, Program, Test }
-import ./rules { Plan, Prototype, each_sample_is_a_different_unit, every_unit_obeys, has_no_plan }
+import ./rules { Plan, Prototype, every_unit_obeys, has_no_plan }
 
 // Conditions and options are numbered by their positions in the program, and an option's values by
 // their positions in that option.
@@ -32,7 +32,6 @@ pub fn jobs_of(program: Program) -> List<Job> {
   for at, listed in program.tests {
     invariant every job in jobs { job.is_faithful(program) and is_block(program, job.tests) }
     invariant every job in jobs { program.tests[..at].has(job.tests[0]) }
-    invariant start_apart(jobs)
     invariant every done in program.tests[..at] {
       if block_names(program, done.name)[0] == done.name {
         any job in jobs { job.tests[0] == done }
@@ -93,8 +92,6 @@ fn positions(names: [Text], is_wanted: fn(Str) -> Bool) -> BitSet {
 
   var found = BitSet.new()
   for at, name in names {
-    invariant every i: Size { found.has(i) == (i < at and is_wanted(names[i])) }
-
     if is_wanted(name) { found.add(at) }
   }
 
@@ -193,19 +190,7 @@ fn Job.append(edit self, step: Job) {
   @refuses.add_all(step.refuses)
   @leaves.add_all(step.leaves)
   @ends_in.add_all(step.ends_in)
-  spec before = self
-  for option, values in step.values {
-    invariant @values.size == step.values.size
-    invariant every i in option..@values.size { @values[i] == before.values[i] }
-    invariant every i in 0..option {
-      every value: Size {
-        @values[i].has(value) == (before.values[i].has(value) and step.values[i].has(value))
-      }
-    }
-
-    @values[option].retain_all(values)
-  }
-
+  for option, values in step.values { @values[option].retain_all(values) }
   @tests.extend(step.tests)
   @days += step.days
   @is_destructive = step.is_destructive

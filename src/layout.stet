@@ -4,11 +4,10 @@ part proofs/layout
 
 import ./fit { Problem }
 import ./jobs {
-  Job, are_jobs_of, block_names, is_block, is_in, ruled_out_is_never_later, rules_out,
-  runs_whole_block,
+  Job, are_jobs_of, block_names, ruled_out_is_never_later, rules_out, runs_whole_block,
 }
 import ./program { Test }
-import ./rules { Plan, Prototype, each_sample_is_a_different_unit, every_unit_obeys, has_no_plan }
+import ./rules { Plan, Prototype, every_unit_obeys, has_no_plan }
 
 // One unit's way through the lab. Each job has a place in its order, which is -1 if it's left out.
 pub spec data Route { places: List<Int> }

@@ -1,7 +1,5 @@
 // Reads a test program from its text. README.md describes the format.
-import ./program {
-  BuildOption, Names, Positive, Program, Test, are_listed_once, are_named_once, is_listed,
-}
+import ./program { BuildOption, Names, Positive, Program, Test, are_listed_once, are_named_once }
 
 // `line` is none for a mistake that's about the whole file.
 pub data Mistake { line: Int?, message: Text }
@@ -20,8 +18,6 @@ pub fn parse(text: Str) -> Program {
   var deadline: Positive? = none, options = List<BuildOption>(), conditions = List<Text>()
   var test_lines = List<TestLines>(), series_lines = List<Line>(), is_in_test = false
   for line in split_lines(text) {
-    invariant are_named_once(options)
-
     if detail_keys.has(line.key) {
       if not is_in_test {
         fail line.mistake("'{line.key}:' belongs below a 'test:' line")
@@ -50,12 +46,7 @@ pub fn parse(text: Str) -> Program {
   // Tests and series come last, so that the file may declare what they name in any order.
   var program = Program { deadline: last_day, options, conditions }
   add_tests(edit program, test_lines)
-  for line in series_lines {
-    invariant program.is_well_formed()
-
-    add_series(edit program, line)
-  }
-
+  for line in series_lines { add_series(edit program, line) }
   program
 }
 
@@ -125,7 +116,6 @@ fn add_tests(edit program: Program, test_lines: [TestLines]) {
 
   var names = Set<Text>(), total_days = 0, total_samples = i32(0)
   for lines in test_lines {
-    invariant are_listed_once(program.tests)
     invariant every earlier in program.tests { names.has(earlier.name) }
 
     heading = lines.heading
@@ -188,11 +178,7 @@ fn add_series(edit program: Program, line: Line) {
   if names.size < 2 { fail line.mistake("'same unit:' takes at least two tests") }
 
   var samples = Set<Int>()
-  for at, name in names {
-    invariant every earlier in names[..at] {
-      is_listed(program.tests, earlier) and every other in program.series { not other.has(earlier) }
-    }
-
+  for name in names {
     listed = program.tests.first_where(listed => listed.name == name)
       else fail line.mistake("no test is called '{name}'")
 

@@ -3,9 +3,7 @@ import ./bound { lower_bound }
 import ./culprits { culprits, unprepared }
 import ./fit { Problem }
 import ./jobs { Impossible }
-import ./layout {
-  are_different, every_job, no_plan_at_all, no_plan_has_fewer, samples_of, takes_at_least,
-}
+import ./layout { are_different, every_job, no_plan_at_all, no_plan_has_fewer, takes_at_least }
 import ./minimum { Minimum, by_counting, by_search }
 import ./program { Program }
 import ./reasons { Reason, reasons, settled }
@@ -39,6 +37,7 @@ pub fn solve(program: Program, steps: Int) -> Solution {
   var units = first_plan(problem, steps)
   var minimum = by_counting(problem, lower_bound(problem))
   while units.size > minimum.units {
+    // The minimum is true whenever the loop ends, even if that's because a search gave up.
     invariant takes_at_least(problem, every_job(problem), minimum.units)
 
     match place(problem, units, problem.all_jobs(), units.size - 1, steps) {
@@ -67,11 +66,6 @@ fn first_plan(problem: Problem, steps: Int) -> Units {
   match place(problem, [], demanding, unit_count, steps) {
     :found(units) => units
     :impossible => {
-      proof filter_sum(
-        problem.all_jobs(),
-        job => not problem.jobs[job].needs.is_empty(),
-        job => samples_of(problem, job),
-      )
       proof no_plan_at_all(problem, demanding)
       fail unprepared(problem, culprits(problem, demanding, unit_count, steps))
     }

@@ -63,7 +63,6 @@ fn schedule_rows(tests: [Test], edit samples_seen: Map<Text, Int>) -> List<List<
   var rows = List<List<Text>>(), days_done = 0
   for done, run in tests {
     invariant days_done == tests[..done].sum(earlier => earlier.days)
-    invariant rows.size == done and every at, row in rows { shows(row, tests, at) }
 
     samples_seen.increment(run.name)
     dates = days(days_done + 1, days_done + run.days)

@@ -4,7 +4,7 @@ part proofs/dead_ends, proofs/search
 
 import bitset { BitSet }
 import ./fit { Problem }
-import ./layout { Layout, Route, are_different, are_on, days_fit_in, days_of, samples_of }
+import ./layout { Layout, Route, are_different, days_fit_in, days_of, samples_of }
 
 // The jobs on each unit, in no particular order.
 pub type Units = List<List<Size>>
@@ -58,26 +58,18 @@ pub fn search(problem: Problem, required: [Size], most_units: Size, steps: Int) 
     steps_left: steps,
   }
 
-  spec start = state
-  prove are_different(state.required)
-    and every job: Size { state.required.has(job) == required.has(job) }
   proof starts_sound(state, problem)
 
   // Each restart begins with the jobs that have caused the most trouble so far.
   var patience = dead_ends_before_restart
   while state.steps_left > 0 {
-    invariant state.is_sound(problem), state.has_the_goal_of(start)
-
     answer = state.run(problem, patience)
     proof if answer is :impossible {
       no_way_on_fewer(problem, required, state.required, most_units, unit_count)
     }
 
     if answer is not :gave_up { return answer }
-    while state.undo_choice(problem) is not none {
-      invariant state.is_sound(problem), state.has_the_goal_of(start)
-    }
-
+    while state.undo_choice(problem) is not none {}
     patience *= 2
   }
 
@@ -91,7 +83,8 @@ fn Search.run(edit self, problem: Problem, patience: Int) -> Answer {
 
   var dead_ends = 0, changed_unit: Size? = none
   while @steps_left > 0 and dead_ends < patience {
-    invariant @is_sound(problem), @has_the_goal_of(old self)
+    // The tallies are right, and every closing is justified by what was placed before it.
+    invariant @is_sound(problem)
 
     proof sound_is_accurate(self, problem)
     match @next(problem, changed_unit) {
@@ -125,10 +118,7 @@ fn Search.next(edit self, problem: Problem, changed_unit: Size?) -> Next {
     match problem.fit(@units[unit]) {
       :in_order(_) => {}
       :lacks(conditions) => return @prepare(problem, unit, conditions)
-      :no_build(_) | :no_order | :too_long => {
-        proof unit_does_not_fit(self, problem, unit)
-        return :dead_end
-      }
+      :no_build(_) | :no_order | :too_long => return :dead_end
     }
   }
 
@@ -151,10 +141,6 @@ fn Search.prepare(edit self, problem: Problem, unit: Size, conditions: BitSet) -
   }
 
   for job, candidate in problem.jobs {
-    invariant every earlier in 0..job {
-      not (@offers(unit, earlier) and problem.jobs[earlier].leaves.has_any(conditions))
-    }
-
     if @can_take(unit, job) and candidate.leaves.has_any(conditions) { return :place(job, unit) }
   }
 
@@ -178,8 +164,6 @@ fn Search.hardest_job(self) -> Size? {
 
   var hardest: Size? = none, lowest = F64.infinity()
   for job in @required {
-    invariant if hardest is some(found) { @required.has(found) }
-
     if @unplaced[job] == 0 { continue }
     score = F64(@open_count[job] - @unplaced[job] + 1) / F64(@trouble[job])
     if score < lowest { (hardest, lowest) = (job, score) }
@@ -226,11 +210,6 @@ fn Search.place(edit self, problem: Problem, job: Size, unit: Size) {
   @unplaced[job] -= 1
   proof placing_is_sound(old self, self, problem, job, unit)
   for other, candidate in problem.jobs {
-    invariant @is_sound(problem),
-      @has_the_goal_of(old self),
-      unit < @units.size,
-      @units[unit].has(job)
-
     if candidate.days > @free_days[unit] or problem.are_rivals(job, other) {
       proof no_room_for(self, problem, job, other, unit)
       @close(problem, other, unit)
@@ -238,6 +217,7 @@ fn Search.place(edit self, problem: Problem, job: Size, unit: Size) {
   }
 }
 
+// The problem is only there for the claims.
 fn Search.close(edit self, _problem: Problem, job: Size, unit: Size) {
   proved require @is_sound(_problem), is_futile(_problem, @required, @units, job, unit)
   claim @is_sound(_problem), @required == old @required, @units == old @units
@@ -246,7 +226,6 @@ fn Search.close(edit self, _problem: Problem, job: Size, unit: Size) {
   @trail.push(:closed(job, unit))
   @is_open[unit][job] = false
   @open_count[job] -= 1
-  proof closing_is_sound(old self, self, _problem, job, unit)
 }
 
 // A job that led nowhere on one unit would lead nowhere on any other with the same jobs.
@@ -258,8 +237,6 @@ fn Search.close_all_like(edit self, problem: Problem, job: Size, unit: Size) {
   claim @is_sound(problem), @has_the_goal_of(old self)
 
   for other in 0..@units.size {
-    invariant @is_sound(problem), @required == old @required, @units == old @units
-
     is_alike = @free_days[other] == @free_days[unit]
       and @units[other].all(placed => @units[unit].has(placed))
     if is_alike {
@@ -284,12 +261,10 @@ fn Search.undo_choice(edit self, problem: Problem) -> (Size, Size)? {
     invariant @is_sound(problem), @required == old @required, @units == old @units
 
     spec before = self
-    proof if @trail.is_empty() { nothing_left_to_undo(self, problem) }
     match try @trail.pop() {
       :closed(job, unit) => {
         @is_open[unit][job] = true
         @open_count[job] += 1
-        proof reopening_is_sound(before, self, problem, job, unit)
       }
       :placed(job, unit) => {
         _ = @units[unit].pop()

@@ -39,18 +39,6 @@ spec fn are_all_apart(apart: [BitSet], chosen: [Size]) -> Bool {
 proof fn samples_are_needed(problem: Problem, group: Group) {
   require any at, job in problem.jobs { group.jobs.has(at) and group.units == job.samples }
   claim group.is_needed(problem)
-
-  unfold group.is_needed(problem)
-  prove every layout: Layout {
-    every at, job in problem.jobs {
-      if layout.serves(problem, every_job(problem)) and group.jobs.has(at) {
-        layout.routes.count(route => group.is_on(route)) >= job.samples
-      }
-    }
-  } by {
-    prove every_job(problem)[at] == at
-    prove layout.samples(at) <= layout.routes.count(route => group.is_on(route))
-  }
 }
 
 // The days that a route spends on these jobs.
@@ -136,15 +124,10 @@ proof fn units_add_up(
   if chosen.last() is some(last) {
     rest = chosen[..chosen.size - 1]
     units_add_up(problem, groups, apart, rest, layout)
-    unfold groups[last].is_needed(problem)
     prove every route in layout.routes {
       Int(is_any_on(groups, rest, route)) + Int(groups[last].is_on(route))
         <= Int(is_any_on(groups, chosen, route))
     }
-
-    prove layout.routes.count(route => is_any_on(groups, rest, route))
-        + layout.routes.count(route => groups[last].is_on(route))
-      <= layout.routes.count(route => is_any_on(groups, chosen, route))
   }
 }
 

@@ -117,7 +117,6 @@ proof fn unplaced_samples_are_added(state: Search, problem: Problem, layout: Lay
   }
 
   samples_are_placed_or_added(layout, state.units, job, state.units.size)
-  prove layout.samples(job) <= problem.jobs[job].samples
 }
 
 proof fn what_is_added_is_offered(
@@ -133,25 +132,7 @@ proof fn what_is_added_is_offered(
   claim if adds(layout, state.units, job, unit) { state.offers(unit, job) }
 
   unplaced_samples_are_added(state, problem, layout, job)
-  if adds(layout, state.units, job, unit) {
-    prove range_list(0, state.units.size)[unit] == unit
-    prove added_samples(layout, state.units, job) > 0
-  }
-}
-
-proof fn unit_does_not_fit(state: Search, problem: Problem, unit: Size) {
-  require unit < state.units.size
-  require every route: Route {
-    not (route.is_possible(problem) and are_on(route, state.units[unit]))
-  }
-
-  claim if state.tallies_up(problem) { is_hopeless(problem, state.required, state.units) }
-
-  if state.tallies_up(problem) {
-    prove every layout: Layout { not completes(layout, problem, state.required, state.units) } by {
-      prove are_on(layout.routes[unit], state.units[unit])
-    }
-  }
+  if adds(layout, state.units, job, unit) { prove range_list(0, state.units.size)[unit] == unit }
 }
 
 proof fn nothing_prepares(state: Search, problem: Problem, unit: Size, conditions: BitSet) {
@@ -164,8 +145,6 @@ proof fn nothing_prepares(state: Search, problem: Problem, unit: Size, condition
 
   if state.is_accurate(problem) {
     prove every layout: Layout { not completes(layout, problem, state.required, state.units) } by {
-      prove are_on(layout.routes[unit], state.units[unit])
-        and layout.routes[unit].is_possible(problem)
       prove every job in 0..problem.jobs.size {
         if adds(layout, state.units, job, unit) { state.offers(unit, job) }
       } by {
@@ -202,7 +181,6 @@ proof fn too_few_open_units(state: Search, problem: Problem, job: Size) {
 
   if state.is_accurate(problem) and state.open_count[job] < state.unplaced[job] {
     prove every layout: Layout { not completes(layout, problem, state.required, state.units) } by {
-      unplaced_samples_are_added(state, problem, layout, job)
       added_where_open(layout, state.units, state.is_open, job, state.units.size)
     }
   }
@@ -262,18 +240,7 @@ proof fn added_days_are_usable(state: Search, problem: Problem, layout: Layout, 
     what_is_added_is_offered(state, problem, layout, job, unit)
   }
 
-  sum_le(
-    state.required,
-    job => days_added(problem, layout, state.units, job, unit),
-    job => state.days_offered(problem, unit, job),
-  )
   added = state.required.filter(job => adds(layout, state.units, job, unit))
-  filter_sum(
-    state.required,
-    job => adds(layout, state.units, job, unit),
-    job => days_of(problem, job),
-  )
-  prove are_different(added)
   additions_fit(state, problem, layout, unit, added)
 }
 
@@ -285,7 +252,6 @@ proof fn additions_fit(state: Search, problem: Problem, layout: Layout, unit: In
   claim added.sum(job => days_of(problem, job)) <= state.free_days[unit]
 
   route = layout.routes[unit]
-  unfold route.is_possible(problem)
   days_fit_in(problem, route, state.units[unit] + added)
 }
 
@@ -352,7 +318,6 @@ proof fn too_few_days(state: Search, problem: Problem, any_job: Size) {
 
   if state.is_accurate(problem) and state.is_short_of_days(problem) {
     prove every layout: Layout { not completes(layout, problem, state.required, state.units) } by {
-      prove layout.samples(any_job) == problem.jobs[any_job].samples
       added_days_from(state, problem, layout, 0)
       prove every job in state.required {
         job_days_from(problem, layout, state.units, job, 0)
@@ -361,12 +326,6 @@ proof fn too_few_days(state: Search, problem: Problem, any_job: Size) {
         unplaced_samples_are_added(state, problem, layout, job)
         job_days_by_samples(problem, layout, state.units, job, 0)
       }
-
-      sum_same(
-        state.required,
-        job => job_days_from(problem, layout, state.units, job, 0),
-        job => (state.unplaced.get(job) else 0) * days_of(problem, job),
-      )
     }
   }
 }

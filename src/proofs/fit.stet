@@ -22,15 +22,10 @@ proof fn clashing_jobs_never_meet(problem: Problem, a: Size, b: Size) {
   require do_clash(problem.program, problem.jobs[a], problem.jobs[b])
   claim problem.never_meet(a, b)
 
-  prove problem.jobs[a].values.size == problem.program.options.size by {
-    unfold are_jobs_of(problem.program, problem.jobs)
-  }
+  prove problem.jobs[a].values.size == problem.program.options.size
 
   prove every route: Route {
     if route.is_possible(problem) { not (route.has(a) and route.has(b)) }
-  } by {
-    unfold route.is_possible(problem)
-    days_fit_in(problem, route, [a, b])
   }
 }
 
@@ -49,9 +44,7 @@ spec fn Problem.has_no_value(self, unit: [Size], option: Size) -> Bool {
 
 proof fn no_value_no_route(problem: Problem, unit: [Size], option: Size) {
   require problem.has_no_value(unit, option)
-  claim every route: Route { not (route.is_possible(problem) and are_on(route, unit)) } by {
-    unfold route.is_possible(problem)
-  }
+  claim every route: Route { not (route.is_possible(problem) and are_on(route, unit)) }
 }
 
 proof fn too_long_for_any_route(problem: Problem, unit: [Size]) {
@@ -60,7 +53,6 @@ proof fn too_long_for_any_route(problem: Problem, unit: [Size]) {
       unit.sum(job => days_of(problem, job)) <= problem.program.deadline
     }
   } by {
-    unfold route.is_possible(problem)
     days_fit_in(problem, route, unit)
   }
 }

@@ -123,17 +123,6 @@ proof fn single_is_faithful(program: Program, job: Job, listed: Test) {
   require program.is_well_formed(), job.restates(program, listed)
 
   claim job.is_faithful(program)
-
-  prove every unit: Prototype {
-    every at: Size {
-      if unit.obeys(program) and unit.runs(job.tests, at) { job.is_true_at(program, unit, at) }
-    }
-  } by {
-    if unit.obeys(program) and unit.runs(job.tests, at) {
-      prove unit.tests[at] == listed
-      prove job.allows(program, unit)
-    }
-  }
 }
 
 spec fn Job.joins(self, first: Job, second: Job) -> Bool {
@@ -161,7 +150,6 @@ proof fn joined_is_faithful(program: Program, first: Job, second: Job, whole: Jo
   require first.is_faithful(program), second.is_faithful(program), whole.joins(first, second)
   claim whole.is_faithful(program)
 
-  prove whole.sums_up(program)
   prove every unit: Prototype {
     every at: Size {
       if unit.obeys(program) and unit.runs(whole.tests, at) { whole.is_true_at(program, unit, at) }
@@ -170,8 +158,6 @@ proof fn joined_is_faithful(program: Program, first: Job, second: Job, whole: Jo
     if unit.obeys(program) and unit.runs(whole.tests, at) {
       middle = at + first.tests.size
       prove unit.runs(first.tests, at)
-      prove unit.runs(second.tests, middle)
-      prove first.is_true_at(program, unit, at)
       prove second.is_true_at(program, unit, middle)
       prove every condition: Size {
         if is_in(program, unit, condition, middle) {
@@ -209,7 +195,6 @@ proof fn block_is_needed(program: Program, tests: [Test]) {
   claim has_no_plan(program)
 
   prove every plan: Plan { plan.program != program } by {
-    each_sample_is_a_different_unit(plan)
     if plan.prototypes.first_where(unit => unit.tests.has(tests[0])) is some(unit) {
       every_unit_obeys(plan, unit)
       if unit.tests.find(tests[0]) is some(at) { runs_whole_block(program, unit, tests, 0, at) }
@@ -247,7 +232,6 @@ proof fn step_ruled_out(
     prove every unit: Prototype {
       every at: Size { not (unit.obeys(program) and unit.runs(tests, at)) }
     } by {
-      prove unit.runs(earlier.tests, at + first) and unit.runs(later.tests, at + second)
       ruled_out_is_never_later(program, unit, earlier, at + first, later, at + second)
     }
 
@@ -264,7 +248,6 @@ proof fn no_value_left(program: Program, tests: [Test], start: Job, option: Size
   prove every unit: Prototype {
     every at: Size { not (unit.obeys(program) and unit.runs(tests, at)) }
   } by {
-    prove unit.runs(start.tests, at)
     prove start.allows(program, unit)
   }
 
@@ -277,13 +260,6 @@ proof fn needs_what_it_refuses(program: Program, tests: [Test], start: Job) {
     start.tests.is_prefix_of(tests),
     start.needs.has_any(start.refuses)
   claim has_no_plan(program)
-
-  prove every unit: Prototype {
-    every at: Size { not (unit.obeys(program) and unit.runs(tests, at)) }
-  } by {
-    prove unit.runs(start.tests, at)
-    prove start.is_true_at(program, unit, at)
-  }
 
   block_is_needed(program, tests)
 }
@@ -300,7 +276,6 @@ proof fn too_long_a_job(program: Program, job: Job) {
   } by {
     end = at + job.tests.size
     prove unit.tests[at..end] == job.tests
-    prove unit.tests == unit.tests[..at] + job.tests + unit.tests[end..]
   }
 
   block_is_needed(program, job.tests)

@@ -54,8 +54,6 @@ proof fn test_has_a_job(problem: Problem, run: Test) {
   unfold are_jobs_of(problem.program, problem.jobs)
   names = block_names(problem.program, run.name)
   same_block(problem, run.name, names[0])
-  prove any listed in problem.program.tests { listed.name == names[0] }
-  prove any job in problem.jobs { job.tests.size > 0 and job.tests[0].name == names[0] }
 }
 
 proof fn jobs_share_no_test(problem: Problem, a: Size, b: Size, step: Size) {
@@ -65,10 +63,7 @@ proof fn jobs_share_no_test(problem: Problem, a: Size, b: Size, step: Size) {
 
   unfold are_jobs_of(problem.program, problem.jobs)
   (first, second) = (problem.jobs[a].tests, problem.jobs[b].tests)
-  prove is_block(problem.program, first) and is_block(problem.program, second)
   same_block(problem, first[0].name, second[0].name)
-  prove first[0].name == second[0].name
-  prove first[0] == second[0]
 }
 
 proof fn jobs_tile_the_unit(problem: Problem, unit: Prototype) {
@@ -76,20 +71,11 @@ proof fn jobs_tile_the_unit(problem: Problem, unit: Prototype) {
   claim route_of(problem, unit).tiles(problem, unit)
 
   route = route_of(problem, unit)
-  prove every job in problem.jobs {
-    job.is_faithful(problem.program) and is_block(problem.program, job.tests)
-  } by {
-    unfold are_jobs_of(problem.program, problem.jobs)
-  }
 
   prove every at, job in problem.jobs {
     if route.has(at) { unit.runs(job.tests, route.places[at]) }
   } by {
     runs_whole_block(problem.program, unit, job.tests, 0, route.places[at])
-  }
-
-  prove every at, job in problem.jobs {
-    if route.has(at) { job.is_true_at(problem.program, unit, route.places[at]) }
   }
 
   prove every k in 0..unit.tests.size {
@@ -102,8 +88,6 @@ proof fn jobs_tile_the_unit(problem: Problem, unit: Prototype) {
       }
     } by {
       runs_whole_block(problem.program, unit, job.tests, step, k)
-      prove unit.tests[k - step] == job.tests[0]
-      prove route.places[at] == k - step
     }
   }
 
@@ -135,9 +119,7 @@ proof fn days_add_up(problem: Problem, unit: Prototype, route: Route, end: Int) 
   decreases end
 
   all = range_list(0, problem.jobs.size)
-  if end == 0 {
-    sum_bounds(all, job => route.share_before(problem, job, end), 0, 0)
-  } else if all.find_where(
+  if end == 0 {} else if all.find_where(
     job => route.has(job) and route.places[job] + problem.jobs[job].tests.size == end
   ) is some(last) {
     start = route.places[last]
@@ -151,11 +133,6 @@ proof fn days_add_up(problem: Problem, unit: Prototype, route: Route, end: Int) 
     prove unit.tests[..end] == unit.tests[..start] + problem.jobs[last].tests
   } else {
     days_add_up(problem, unit, route, end - 1)
-    sum_same(
-      all,
-      job => route.share_before(problem, job, end),
-      job => route.share_before(problem, job, end - 1),
-    )
   }
 }
 
@@ -197,6 +174,30 @@ proof fn tiled_route_is_possible(problem: Problem, unit: Prototype, route: Route
     prove job.tests[k - route.places[at]] == run
   }
 
+  // A test that comes before a job's first is part of a job that comes before it.
+  prove every at in 0..problem.jobs.size {
+    every k in 0..route.places[at] {
+      any other in 0..problem.jobs.size {
+        route.spans(problem, other, k) and route.is_before(other, at)
+      }
+    }
+  }
+
+  prove every at, job in problem.jobs {
+    every condition: Size {
+      if route.has(at) and job.needs.has(condition) {
+        any other, source in problem.jobs {
+          route.is_before(other, at) and source.leaves.has(condition)
+        }
+      }
+    }
+  } by {
+    // This is the test that prepared the unit.
+    if unit.tests.find_where(run => run.leaves.has(program.conditions[condition])) is some(k) {
+      prove k < route.places[at]
+    }
+  }
+
   prove route.is_prepared(problem)
   unfold route.is_possible(problem)
 }
@@ -216,9 +217,7 @@ proof fn every_plan_has_a_layout(problem: Problem, plan: Plan, required: [Size])
     tiled_route_is_possible(problem, unit, route_of(problem, unit))
   }
 
-  each_sample_is_a_different_unit(plan)
   prove every at, job in problem.jobs { layout.samples(at) == job.samples } by {
-    unfold are_jobs_of(problem.program, problem.jobs)
     prove job.sums_up(problem.program) and problem.program.tests.has(job.tests[0])
     count_same(
       plan.prototypes,

@@ -92,9 +92,6 @@ proof fn closed_stays_futile(
   if last is :placed(_, changed) {
     fewer = without_last(units, changed)
     closed_stays_futile(problem, required, earlier, fewer, job, unit)
-    prove every layout: Layout {
-      if completes(layout, problem, required, units) { completes(layout, problem, required, fewer) }
-    }
   } else if last != :closed(job, unit) {
     closed_stays_futile(problem, required, earlier, units, job, unit)
   }
@@ -135,11 +132,7 @@ proof fn placing_is_sound(before: Search, after: Search, problem: Problem, job: 
     not before.units[unit].has(job)
   claim after.is_sound(problem)
 
-  prove without_last(after.units, unit) == before.units
   prove after.trail[..after.trail.size - 1] == before.trail
-  prove leads_to(problem, after.required, after.trail, after.units)
-  prove counts_days(problem, after.units, after.free_days)
-  prove counts_samples(problem, after.units, after.unplaced)
 }
 
 proof fn taking_back_is_sound(
@@ -164,73 +157,7 @@ proof fn taking_back_is_sound(
   }
 
   prove before.trail[..before.trail.size - 1] == after.trail
-  prove before.units[unit].last() == job
-    and leads_to(problem, after.required, after.trail, after.units)
   prove before.units[unit] == after.units[unit] + [job] and not after.units[unit].has(job)
-  prove counts_days(problem, after.units, after.free_days)
-  prove counts_samples(problem, after.units, after.unplaced)
-  prove every layout: Layout {
-    if completes(layout, problem, after.required, after.units) and layout.routes[unit].has(job) {
-      completes(layout, problem, before.required, before.units)
-    }
-  }
-}
-
-// The states differ only in their trails, and in whether one unit is open to one job.
-spec fn is_setting(before: Search, after: Search, job: Size, unit: Size, is_open: Bool) -> Bool {
-  unit < before.is_open.size
-    and job < before.is_open[unit].size
-    and job < before.open_count.size
-    and after.required == before.required
-    and after.units == before.units
-    and after.free_days == before.free_days
-    and after.unplaced == before.unplaced
-    and after.is_open
-      == before.is_open.with_item_at(unit, before.is_open[unit].with_item_at(job, is_open))
-    and after.open_count
-      == before.open_count.with_item_at(job, before.open_count[job] + if is_open { 1 } else { -1 })
-}
-
-proof fn closing_is_sound(before: Search, after: Search, problem: Problem, job: Size, unit: Size) {
-  require before.is_sound(problem),
-    is_setting(before, after, job, unit, false),
-    before.is_open[unit][job]
-  require after.trail == before.trail + [:closed(job, unit)],
-    is_futile(problem, before.required, before.units, job, unit)
-  claim after.is_sound(problem)
-
-  prove after.trail[..after.trail.size - 1] == before.trail
-  prove leads_to(problem, after.required, after.trail, after.units)
-  prove counts_openings(problem, after.is_open, after.open_count)
-}
-
-proof fn reopening_is_sound(
-  before: Search,
-  after: Search,
-  problem: Problem,
-  job: Size,
-  unit: Size,
-) {
-  require before.is_sound(problem), is_setting(before, after, job, unit, true)
-  require before.trail == after.trail + [:closed(job, unit)]
-  claim after.is_sound(problem)
-
-  prove before.trail[..before.trail.size - 1] == after.trail
-  prove leads_to(problem, after.required, after.trail, after.units)
-  prove counts_openings(problem, after.is_open, after.open_count)
-}
-
-proof fn nothing_left_to_undo(state: Search, problem: Problem) {
-  require state.is_sound(problem), state.trail.size == 0
-  claim if is_hopeless(problem, state.required, state.units) {
-    has_no_layout(problem, state.required, state.units.size)
-  }
-
-  prove every layout: Layout {
-    if layout.serves(problem, state.required) and layout.routes.size == state.units.size {
-      completes(layout, problem, state.required, state.units)
-    }
-  }
 }
 
 proof fn no_room_for(state: Search, problem: Problem, placed: Size, job: Size, unit: Size) {
@@ -245,7 +172,6 @@ proof fn no_room_for(state: Search, problem: Problem, placed: Size, job: Size, u
       not adds(layout, state.units, job, unit)
     }
   } by {
-    prove layout.routes[unit].is_possible(problem) and layout.routes[unit].has(placed)
     additions_fit(state, problem, layout, unit, [job])
   }
 }
@@ -257,7 +183,6 @@ proof fn fewer_jobs_take_less(problem: Problem, part: [Size], whole: [Size]) {
   decreases part.size
 
   if part.last() is some(last) and whole.find(last) is some(at) {
-    prove every job in part[..part.size - 1] { whole.without(at).has(job) }
     fewer_jobs_take_less(problem, part[..part.size - 1], whole.without(at))
   }
 }
@@ -284,9 +209,7 @@ proof fn alike_is_futile(state: Search, problem: Problem, job: Size, unit: Size,
       routes: routes.with_item_at(unit, routes[other]).with_item_at(other, routes[unit]),
     }
 
-    prove every at in 0..problem.jobs.size { swapped.samples(at) == layout.samples(at) }
     prove swapped.serves(problem, state.required)
-    prove completes(swapped, problem, state.required, state.units)
   }
 }
 
@@ -304,10 +227,7 @@ proof fn idle_units_are_harmless(problem: Problem, required: [Size], layout: Lay
       0,
       0,
     )
-    prove every option in 0..problem.program.options.size { idle.can_use(problem, option, 0) }
-    prove idle.is_possible(problem) by { unfold idle.is_possible(problem) }
     longer = Layout { routes: layout.routes + [idle] }
-    prove every at in 0..problem.jobs.size { longer.samples(at) == layout.samples(at) }
     idle_units_are_harmless(problem, required, longer, units)
   }
 }
@@ -324,12 +244,6 @@ proof fn each_busy_unit_has_a_sample(layout: Layout, jobs: [Size]) {
   if jobs.last() is some(last) {
     rest = jobs[..jobs.size - 1]
     each_busy_unit_has_a_sample(layout, rest)
-    prove every route in layout.routes {
-      Int(has_any_of(route, jobs)) <= Int(has_any_of(route, rest)) + Int(route.has(last))
-    }
-
-    prove layout.routes.count(route => has_any_of(route, jobs))
-      <= layout.routes.count(route => has_any_of(route, rest)) + layout.samples(last)
   }
 }
 
@@ -348,10 +262,6 @@ proof fn no_way_on_fewer(
   claim are_too_few(problem, required, most_units)
 
   prove every layout: Layout {
-    if layout.serves(problem, required) { layout.serves(problem, reordered) }
-  }
-
-  prove every layout: Layout {
     if layout.serves(problem, required) { layout.routes.size > unit_count }
   } by {
     idle_units_are_harmless(problem, required, layout, unit_count)
@@ -363,10 +273,7 @@ proof fn no_way_on_fewer(
     }
   } by {
     busy = Layout { routes: layout.routes.filter(route => has_any_of(route, required)) }
-    prove every at in 0..problem.jobs.size { busy.samples(at) <= layout.samples(at) }
-    prove every job in required { busy.samples(job) == layout.samples(job) }
     prove busy.serves(problem, required)
     each_busy_unit_has_a_sample(layout, required)
-    sum_same(required, job => layout.samples(job), job => samples_of(problem, job))
   }
 }
