@@ -99,9 +99,8 @@ the output was lost, and 4 if it gave up before finding any plan.
 
 ## What's proved, checked and tested
 
-**Checked on every run.** The searches aren't proved. Their answer goes through a separate check
-(src/rules.stet), and the program stops with a panic if that fails. It's **proved** that in any plan
-that passes the check:
+**Checked on every run.** Each plan that's found goes through a separate check (src/rules.stet), and
+the program stops with a panic if that fails. It's **proved** that in any plan that passes the check:
 
 - No test gets a unit whose options or earlier treatment disqualify it.
 - Nothing follows a destructive test.
@@ -109,7 +108,32 @@ that passes the check:
 - A unit that gets one test of a series gets them all, back to back and in order.
 - No unit's tests take longer than the deadline.
 
-**Only tested:** reading the file, printing the plan, that a plan is found, "No plan has fewer", "no
-plan exists", and the explanations. The counts, and each test that's said not to fit on earlier
-units, are compared with a brute-force planner on small random programs. test/large.py checks the
-printed plans of programs with up to some 800 tests.
+**Proved, for every program and every effort.** Here a plan is anything that would pass that check,
+so these follow NOTES.md's reading of the spec, in which a series runs back to back, for example.
+
+- When it says "No plan has fewer", none has. When it says "not fewer than 5", no plan has fewer
+  than 5. That covers both the counting and the exhaustive search.
+- When the planner ends with "no plan exists" and exit code 1, there's none on any number of units.
+- A program that's read has no two tests or options of one name, and its series name only listed
+  tests and share none. The two proofs above rest on that.
+- The rows that are made for a unit's schedule have each of its tests, in order, by name and with
+  the days that it runs on.
+
+The claims are on `Solution` and `solve` in src/planner.stet, `solve` in src/main.stet, `parse`, and
+`verdict` and `schedule_rows` in src/report.stet. src/layout.stet has the idea behind the first two,
+and src/proofs/ has the lemmas.
+
+The proofs don't say that the program gives an answer. It may give up, panic or run out of memory.
+They start at the program as it was read, and end before the page is put together.
+
+**Only tested,** mostly on hundreds of small random programs, with up to three series each:
+
+- That a plan is found, and has as few prototypes as a brute-force planner's.
+- That each line of the file is read as it's meant. Programs are written out with awkward names and
+  in many layouts, and have to read back the same.
+- The explanations: the test that's named for each additional prototype and the cause for each
+  earlier unit, the lines under "Why no plan has fewer", the list after "no way to run even these",
+  and the lines under "no plan exists". Each sentence is compared with what's true of the tests.
+- The rest of the printing, such as the variants, the sample numbers, the first line's count and last
+  day, and the layout. It's compared word for word with the plan. test/large.py also checks the
+  printed plans of programs with up to some 870 tests and 190 series.
