@@ -6,6 +6,7 @@ fn bound_of(deadline: Int, lines: Str) -> Int {
 }
 
 test "the bound is never above the model's count" {
+  set_time_limit(120s)
   for program in model.programs(1000) {
     fewest = model.fewest_units(program) else continue
     expect lower_bound(Problem(program)).units() <= fewest

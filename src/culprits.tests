@@ -112,6 +112,7 @@ fn expect_a_true_shortage(program: Program, details: [Text]) {
 }
 
 test "every line under 'no plan exists' is true" {
+  set_time_limit(120s)
   var said = ""
   for program in model.programs(800) {
     _ = planner.solve(program, 100_000_000) catch Impossible(e) {

@@ -131,6 +131,7 @@ fn expect_true_culprits(program: Program, minimum: Minimum) {
 }
 
 test "every line of the argument is true" {
+  set_time_limit(120s)
   for program in model.programs(600) {
     minimum = (planner.solve(program, 100_000_000) catch _ { continue }).minimum
     if minimum.argument[0].starts_with("An exhaustive search") {

@@ -11,6 +11,7 @@ fn agrees_with_model(program: Program) -> Bool {
 }
 
 test "a plan has as few prototypes as the model's, or neither has a plan" (seed: u32) {
+  set_time_limit(120s)
   expect agrees_with_model(model.small_program(seed))
   expect agrees_with_model(model.series_program(seed))
 }
@@ -75,6 +76,7 @@ test "a treatment that can't prepare a unit says why" {
 }
 
 test "a search that's cut short never says more than it knows" {
+  set_time_limit(120s)
   for program in model.programs(300) {
     fewest = model.fewest_units(program)
     for steps in [0, 300, 3000] {

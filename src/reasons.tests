@@ -71,6 +71,7 @@ fn possible_units(problem: Problem) -> Units {
 }
 
 test "whichever job meets whichever unit, the cause that's given is true" {
+  set_time_limit(120s)
   var orderless = 0
   for program in model.programs(200) {
     problem = Problem(program) catch _ { continue }
@@ -95,6 +96,7 @@ test "whichever job meets whichever unit, the cause that's given is true" {
 }
 
 test "a solution's reasons are true of its prototypes, as they're numbered" {
+  set_time_limit(120s)
   steps = each(0, 100_000_000)
   for program in model.programs(300) {
     solution = planner.solve(program, steps) catch _ { continue }

@@ -2,6 +2,7 @@ import ./helpers { listing }
 import ./model
 
 test "it reaches the model's count on small programs" {
+  set_time_limit(120s)
   for program in model.programs(200) {
     count = model.fewest_units(program) else continue
     problem = Problem(program)

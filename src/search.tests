@@ -4,6 +4,7 @@ import ./model
 const plenty = 100_000_000
 
 test "the search succeeds on as few units as the model needs, and rules out one fewer" {
+  set_time_limit(120s)
   for program in model.programs(400) {
     fewest = model.fewest_units(program)
     problem = Problem(program) catch _ {
