@@ -71,6 +71,16 @@ test "input that can't be read exits with 2" with scenarios {
   })
 }
 
+test "a page break or a soft line break can't hide that a test is destructive" with scenarios {
+  with_tool(() => {
+    for line_break in ["\u{b}", "\u{c}"] {
+      crush = "test: Crush\ndays: 1\n# Ruins it.{line_break}leaves: destroyed\n"
+      expect run_command("", input: "deadline: 9\n{crush}test: Energy\ndays: 2")
+        == refusal(2, "line 4: this line has a line break that isn't LF or CR LF")
+    }
+  })
+}
+
 test "a program that has no plan exits with 1" with scenarios {
   with_tool(() => {
     expect run_command("", input: "deadline: 5\ntest: Life\ndays: 6")
