@@ -1,3 +1,4 @@
+import unicode
 import ./model
 import ./writer
 
@@ -87,12 +88,25 @@ test "a mistake in a line's form is refused" {
   expect complaint("leaves: worn, worn") == "6: 'worn' is in this list twice"
 }
 
+// All of Unicode's white space breaks a line, except for the spaces and the tab.
+fn line_breaks() -> List<Char> {
+  List
+    .filled_by(0x110000, code => Char.of(u32(code)))
+    .filter_map(c => c)
+    .filter(c => c.is_space() and c != '\t' and unicode.category(c) != :space_separator)
+}
+
 test "a stray line break can't hide a line in a comment or a name" {
-  start = each("# A note.", "test: B")
-  line_break = each("\r", "\u{85}", "\u{2028}", "\u{2029}")
-  expect complaint("{start}{line_break}leaves: destroyed;days: 1")
-    == "6: this line has a line break that isn't LF or CR LF"
-  expect complaint("# A note.\r\r;\rsamples: 2\r\r;") == "accepted"
+  strays = line_breaks().filter(c => c != '\n')
+  expect strays.size == 6
+  for stray in strays {
+    for start in ["# A note.", "test: B", "conditions: wet", "option size: big"] {
+      expect complaint("{start}{stray}leaves: destroyed;days: 1")
+        == "6: this line has a line break that isn't LF or CR LF"
+    }
+  }
+
+  expect complaint("# A note.\r\r;\rsamples: 2\r\r;\u{c};") == "accepted"
 }
 
 test "a mistake in a number is refused" {
