@@ -57,7 +57,7 @@ fn split_lines(text: Str) -> List<Line> {
 
     // An editor may show what follows as a line of its own, which a comment or a name would
     // swallow.
-    if raw.trim().char_list().any(c => c is '\r' | '\u{85}' | '\u{2028}' | '\u{2029}') {
+    if raw.trim().char_list().any(is_line_break) {
       fail Mistake { line: number, message: "this line has a line break that isn't LF or CR LF" }
     }
 
@@ -77,6 +77,9 @@ fn split_lines(text: Str) -> List<Line> {
 
   lines
 }
+
+// These are LF, VT, FF and CR, and Unicode's next line, line separator and paragraph separator.
+fn is_line_break(c: Char) -> Bool { c is '\n'..='\r' | '\u{85}' | '\u{2028}' | '\u{2029}' }
 
 fn add_option(edit options: List<BuildOption>, line: Line) {
   claim if are_named_once(old options) { are_named_once(options) }
