@@ -81,6 +81,27 @@ test "a page break or a soft line break can't hide that a test is destructive" w
   })
 }
 
+test "'Destroyed' can't pass for a condition that a later test accepts" with scenarios {
+  with_tool(() => {
+    tests = """
+      deadline: 9
+      test: Crush
+      days: 1
+      leaves: Destroyed
+      test: Slam
+      days: 2
+      accepts: anything
+      leaves: Worn
+
+      """
+
+    expect run_command("", input: "{tests}conditions: Worn, Destroyed")
+      == refusal(2, "line 9: 'Destroyed' has a meaning of its own, so it can't be declared")
+    expect run_command("", input: "{tests}conditions: Worn")
+      == refusal(2, "line 4: 'Destroyed' isn't a condition; write it as in 'leaves: destroyed'")
+  })
+}
+
 test "a program that has no plan exits with 1" with scenarios {
   with_tool(() => {
     expect run_command("", input: "deadline: 5\ntest: Life\ndays: 6")
