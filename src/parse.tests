@@ -150,6 +150,31 @@ test "a misspelled condition is refused wherever it's named" {
   expect complaint("{start} wron") == "6: 'wron' isn't on a 'conditions:' line"
 }
 
+// Every mix of upper and lower case, alone and with a no-break space at either end.
+fn spellings(word: Str) -> List<Text> {
+  var found: List<Text> = [""]
+  for letter in word.chars {
+    found = found.flat_map(start => ["{start}{letter}", "{start}{unicode.upper_char(letter)}"])
+  }
+
+  found.flat_map(spelled => ["{spelled}", "\u{a0}{spelled}", "{spelled}\u{a0}"])
+}
+
+test "the format's own words are never taken for conditions, however they're spelled" {
+  (key, word) = each(("needs", "new"), ("accepts", "anything"), ("leaves", "destroyed"))
+  for name in spellings(word) {
+    expect complaint("conditions: wet, {name}")
+      == "6: '{name}' has a meaning of its own, so it can't be declared"
+
+    // Nor is the engineer told to declare one.
+    advice = "6: '{name}' isn't a condition; write it as in '{key}: {word}'"
+    for start in ["needs:", "accepts:", "accepts: anything but", "leaves:"] {
+      line = "{start} {name}"
+      expect complaint(line) == if line == "{key}: {word}" { "accepted" } else { advice }
+    }
+  }
+}
+
 test "a mistake in a series is refused" {
   expect complaint("same unit: A") == "6: 'same unit:' takes at least two tests"
   expect complaint("same unit: A, B") == "6: no test is called 'B'"
