@@ -33,6 +33,8 @@
   measurement twice, list it under two names.
 - Names are case-sensitive and can't have commas. Options and conditions have to be declared, so a
   misspelled one is refused. Only the first mistake in a file is reported.
+- `new`, `anything` and `destroyed` are written in lower case, and can't be declared as conditions,
+  even with capitals.
 - Lines end in LF or CR LF. Any other line break inside a line is refused, even in a comment.
 - A prototype's reason is about the plan as printed: one of its tests can't be added to any earlier
   unit. It's the last section that shows that no rearrangement could do better.

@@ -1,4 +1,5 @@
 // Reads a test program from its text. README.md describes the format.
+import unicode
 import ./program { BuildOption, Names, Positive, Program, Test, are_listed_once, are_named_once }
 
 // `line` is none for a mistake that's about the whole file.
@@ -100,7 +101,7 @@ fn add_option(edit options: List<BuildOption>, line: Line) {
 
 fn add_conditions(edit conditions: List<Text>, line: Line) {
   for name in line.names(line.value, ",") {
-    if name == "new" or name == "destroyed" or name.words().first() == "anything" {
+    if reserved_use(name) is not none {
       fail line.mistake("'{name}' has a meaning of its own, so it can't be declared")
     }
 
@@ -109,6 +110,18 @@ fn add_conditions(edit conditions: List<Text>, line: Line) {
     }
 
     conditions.push(name)
+  }
+}
+
+// If a name reads as one of the format's own words, returns a line that uses that word properly.
+// Case is ignored, or 'Destroyed' could be a condition that a later test accepts.
+fn reserved_use(name: Str) -> Text? {
+  key = unicode.name_key(name)
+  match unicode.words(key) {
+    ["new"] => "needs: new"
+    ["anything", ..] => "accepts: anything"
+    ["destroyed"] => "leaves: destroyed"
+    else => none
   }
 }
 
@@ -225,6 +238,10 @@ fn Line.names(self, part: Str, separator: Str) -> Names {
 
 fn Line.conditions(self, take names: List<Text>, declared: [Text]) -> List<Text> {
   for name in names {
+    if reserved_use(name) is some(example) {
+      fail @mistake("'{name}' isn't a condition; write it as in '{example}'")
+    }
+
     if not declared.has(name) { fail @mistake("'{name}' isn't on a 'conditions:' line") }
   }
 
