@@ -63,6 +63,13 @@ test "tests that compete for too few prepared units are named, and others aren't
     == "'Pull' needs 1 unit left worn\n'Cut' needs 1 unit left worn\n'Slam' leaves 1 unit worn"
 }
 
+test "five treatments of three samples don't leave the 16 units that a test needs" {
+  treatments = List.filled_by(5, i => "test: Age {i}; days: 1; samples: 3; leaves: worn")
+  sources = List.filled_by(5, i => "'Age {i}' leaves 3 units worn")
+  expect why_impossible("{treatments.join(";")}; test: Pull; days: 1; samples: 16; needs: worn")
+    == "'Pull' needs 16 units left worn\n{sources.join("\n")}"
+}
+
 test "a treatment that can't prepare a unit says why" {
   pull = "test: Pull; days: 2; needs: worn; build: door = wood"
   expect why_impossible(pull) == "'Pull' needs 1 unit left worn\nno test leaves a unit worn"
