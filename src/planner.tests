@@ -1,3 +1,4 @@
+import random
 import ./helpers { listing }
 import ./jobs { Impossible }
 import ./model
@@ -68,6 +69,47 @@ test "five treatments of three samples don't leave the 16 units that a test need
   sources = List.filled_by(5, i => "'Age {i}' leaves 3 units worn")
   expect why_impossible("{treatments.join(";")}; test: Pull; days: 1; samples: 16; needs: worn")
     == "'Pull' needs 16 units left worn\n{sources.join("\n")}"
+}
+
+// Lists tests of one to three samples, with this many samples in all.
+fn tests_with(edit rng: random.Rng, name: Str, samples: Int, details: Str) -> Text {
+  var lines = "", left = samples
+  while left > 0 {
+    share = min(rng.between(1, 3), left)
+    lines.add("test: {name} {left}; days: 1; samples: {share}; {details};")
+    left -= share
+  }
+
+  lines
+}
+
+// Its treatments wear `supply` units. It has one test, or else several destructive ones, that need
+// `demand` worn units, and other tests that neither add to those nor use them up.
+fn worn_out(seed: Int, supply: Int, demand: Int, is_one_test: Bool) -> Program {
+  var rng = random.new(seed)
+  users = if is_one_test {
+    "test: Pull; days: 1; samples: {demand}; needs: worn;"
+  } else {
+    tests_with(edit rng, "Cut", demand, "needs: worn; leaves: destroyed")
+  }
+
+  lines = users
+    + tests_with(edit rng, "Age", supply, "leaves: worn")
+    + tests_with(edit rng, "Look", 3, "needs: worn")
+    + tests_with(edit rng, "Age more", 3, "needs: worn; leaves: worn")
+    + tests_with(edit rng, "Soak", 3, "leaves: wet")
+  var program = listing(9, lines)
+  rng.shuffle(edit program.tests)
+  program
+}
+
+test "too few prepared units are reported at any effort, and just enough get a plan" (seed: u32) {
+  supply = 3 + Int(seed) % 30
+  for is_one_test in [true, false] {
+    expect solve(worn_out(seed, supply, supply + 1, is_one_test), 0) fails Impossible { .. }
+    expect solve(worn_out(seed, supply, supply, is_one_test), 1_000_000).plan.prototypes.size
+      == supply + 3  // The soaked units can serve nothing else.
+  }
 }
 
 test "a treatment that can't prepare a unit says why" {
