@@ -116,8 +116,14 @@ test "a program that has no plan exits with 1" with scenarios {
 }
 
 test "a search that gives up exits with 4" {
-  program = listing(9, "test: Hinge; days: 1; needs: worn")
-  expect solve(program, 0) fails Failure { exit_code: 4, .. }
+  hinge = "test: Hinge; days: 1; needs: worn"
+  expect solve(listing(9, "{hinge}; test: Slam; days: 9; leaves: worn"), 0) fails Failure {
+    exit_code: 4,
+    ..,
+  }
+
+  // With no treatment at all, it takes no search to see that there's no plan.
+  expect solve(listing(9, hinge), 0) fails Failure { exit_code: 1, .. }
 }
 
 test "a reader that goes away ends the tool with 141" with scenarios {

@@ -10,6 +10,7 @@ import ./reasons { Reason, reasons, settled }
 import ./repack { repack }
 import ./rules { Choice, Plan, Prototype, has_no_plan, has_no_plan_below }
 import ./search { Answer, Units, are_too_few, search }
+import ./shortage { shortage }
 
 // The plan has more prototypes than the minimum only if the searches gave up.
 pub type Solution {
@@ -61,8 +62,13 @@ pub fn solve(program: Program, steps: Int) -> Solution {
 fn first_plan(problem: Problem, steps: Int) -> Units {
   claim if fails Impossible(_) { has_no_plan(problem.program) }
 
-  demanding = problem.all_jobs().filter(job => not problem.jobs[job].needs.is_empty())
   unit_count = problem.samples(problem.all_jobs())
+  if shortage(problem) is some(jobs) {
+    proof no_plan_at_all(problem, jobs)
+    fail unprepared(problem, culprits(problem, jobs, unit_count, steps))
+  }
+
+  demanding = problem.all_jobs().filter(job => not problem.jobs[job].needs.is_empty())
   match place(problem, [], demanding, unit_count, steps) {
     :found(units) => units
     :impossible => {
