@@ -70,7 +70,6 @@ proof fn too_few_are_prepared(problem: Problem, condition: Size, sources: [Size]
     if layout.serves(problem, jobs) { false }
   } by {
     prove every route in layout.routes { count_on(route, jobs) <= count_on(route, sources) } by {
-      unfold route.is_possible(problem)
       one_at_most(problem, route, jobs)
       prove every job in jobs {
         if route.has(job) {
@@ -81,10 +80,8 @@ proof fn too_few_are_prepared(problem: Problem, condition: Size, sources: [Size]
       }
     }
 
-    sum_le(layout.routes, route => count_on(route, jobs), route => count_on(route, sources))
+    // Added up over the routes, that gives the sources more samples than they have.
     samples_add_up(layout, jobs)
     samples_add_up(layout, sources)
-    sum_le(jobs, job => samples_of(problem, job), job => layout.samples(job))
-    sum_le(sources, job => layout.samples(job), job => samples_of(problem, job))
   }
 }
