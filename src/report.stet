@@ -20,7 +20,8 @@ pub fn text(solution: Solution) -> Text {
 fn summary(solution: Solution) -> Text {
   plan = solution.plan
   count = plan.prototypes.size
-  last_day = plan.prototypes.map(unit => unit.tests.sum(run => run.days)).max() else 0
+  last_day = plan.prototypes.map(unit => unit.tests.sum(run => run.days)).max()
+    else panic("a plan with no prototypes has no summary")
   "Build {count.with_noun("prototype", "prototypes")}. {verdict(solution)} "
     + "Testing ends on day {last_day} of {plan.program.deadline}.\n"
 }
