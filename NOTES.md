@@ -5,11 +5,23 @@
 - **May other tests come between a "before" and its "after"?** The spec only says that they share a
   unit. Here they run back to back with the treatment that the engineer names, since anything else
   that altered the unit would spoil the comparison.
+- **Should a series that leaves out its treatment be refused?** With `same unit: Before, After`,
+  where After needs `worn`, there's no plan if Before needs a new unit. If Before accepts `worn`,
+  both are run after the treatment, with no warning. It's allowed because not every series is a
+  comparison. The alternative is to refuse a series whose later test needs a condition that its
+  first doesn't need and the series doesn't bring about.
+- **Is a reason about one test enough?** A prototype's reason is about the plan as printed: one of
+  its tests can't be added to any earlier unit. So it may blame a missing treatment when it's the
+  deadline that keeps the test and its treatment from moving together. And after "Fewer may be
+  possible", a prototype that has a reason may not be needed. Only the last section shows that no
+  rearrangement could do better. The alternative is a longer reason, about all of a unit's tests.
 - **What does a test accept if the engineer doesn't say?** Only a new unit. Forgetting a condition
   can then cost a prototype, but it can't spoil a measurement.
 - **Can a unit be repaired?** No. A condition stays with the unit for good.
 - **May a treatment be repeated just to prepare a unit?** No. Each test is run exactly as often as
   its samples say. If that leaves too few aged units, say, there is no plan.
+- **May it give up?** Yes, and it says so. Where many tests compete for few prepared units, it may
+  find no plan though one exists. The alternative is a search with no limit on its time.
 - **Are chambers and staff limited?** The spec names no such limit, so all units start on day 1 and
   are tested side by side.
 - **Can every combination of options be built?** Yes, and all variants cost the same.
@@ -36,6 +48,4 @@
 - `new`, `anything` and `destroyed` are written in lower case, and can't be declared as conditions,
   even with capitals.
 - Lines end in LF or CR LF. Any other line break inside a line is refused, even in a comment.
-- A prototype's reason is about the plan as printed: one of its tests can't be added to any earlier
-  unit. It's the last section that shows that no rearrangement could do better.
 - A program is refused if its samples add up to 2^31 or more, or its days over all samples to 2^63.

@@ -79,14 +79,14 @@ Each line is `key: value`. Indentation is optional, and a line that starts with 
 | `deadline: 30 days` | The last day of testing. Every unit starts on day 1. |
 | `option door: steel, glass` | A build option and its values. |
 | `conditions: worn, dropped` | The lasting conditions that tests can leave a unit in. |
-| `same unit: A, B, C` | A series: these tests run back to back on one unit, in this order. Use it for a measurement, a treatment and a second measurement. |
+| `same unit: A, B, C` | A series: these tests run back to back on one unit, in this order. Use it for a measurement, a treatment and a second measurement. **List the treatment too,** since nothing else comes between them. |
 | `test: Name` | Starts a test, which the lines below describe. Only `days:` is required. |
 | `days: 5` | How many whole days it takes. |
 | `samples: 3` | How many different units it's run on. The default is 1. |
 | `build: door = steel or glass, voltage = 230V` | The options that it requires. |
 | `needs: worn` | Conditions that earlier tests must have left the unit in. The default is `new`. |
 | `accepts: worn` | Other conditions that it puts up with, or `anything`, or `anything but dropped`. **Any condition that it doesn't need or accept disqualifies the unit.** |
-| `leaves: worn` | The conditions that it leaves behind. `destroyed` makes it a destructive test. |
+| `leaves: worn` | The conditions that it leaves behind. Only `destroyed` makes it a destructive test. |
 
 ## How few is it?
 
@@ -129,8 +129,10 @@ They start at the program as it was read, and end before the page is put togethe
 **Only tested,** mostly on hundreds of small random programs, with up to three series each:
 
 - That a plan is found, and has as few prototypes as a brute-force planner's.
-- That each line of the file is read as it's meant. Programs are written out with awkward names and
-  in many layouts, and have to read back the same.
+- That it doesn't give up when one test, or the destructive tests together, need more units in some
+  condition than the treatments leave.
+- That each line of the file is read as it's meant, which includes which tests are destructive.
+  Programs are written out with awkward names and in many layouts, and have to read back the same.
 - The explanations: the test that's named for each additional prototype and the cause for each
   earlier unit, the lines under "Why no plan has fewer", the list after "no way to run even these",
   and the lines under "no plan exists". Each sentence is compared with what's true of the tests.
