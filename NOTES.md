@@ -22,6 +22,8 @@
   its samples say. If that leaves too few aged units, say, there is no plan.
 - **May it give up?** Yes, and it says so. Where many tests compete for few prepared units, it may
   find no plan though one exists. The alternative is a search with no limit on its time.
+- **Should samples have a limit?** The spec names none, so a mistyped count in
+  the millions isn't refused, and can take hours or run out of memory.
 - **Are chambers and staff limited?** The spec names no such limit, so all units start on day 1 and
   are tested side by side.
 - **Can every combination of options be built?** Yes, and all variants cost the same.
