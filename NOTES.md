@@ -2,9 +2,6 @@
 
 ## Open questions about the spec
 
-- **May other tests come between a "before" and its "after"?** The spec only says that they share a
-  unit. Here they run back to back with the treatment that the engineer names, since anything else
-  that altered the unit would spoil the comparison.
 - **Should a series that leaves out its treatment be refused?** With `same unit: Before, After`,
   where After needs `worn`, there's no plan if Before needs a new unit. If Before accepts `worn`,
   both are run after the treatment, with no warning. It's allowed because not every series is a
@@ -15,18 +12,8 @@
   deadline that keeps the test and its treatment from moving together. And after "Fewer may be
   possible", a prototype that has a reason may not be needed. Only the last section shows that no
   rearrangement could do better. The alternative is a longer reason, about all of a unit's tests.
-- **What does a test accept if the engineer doesn't say?** Only a new unit. Forgetting a condition
-  can then cost a prototype, but it can't spoil a measurement.
-- **Can a unit be repaired?** No. A condition stays with the unit for good.
-- **May a treatment be repeated just to prepare a unit?** No. Each test is run exactly as often as
-  its samples say. If that leaves too few aged units, say, there is no plan.
-- **May it give up?** Yes, and it says so. Where many tests compete for few prepared units, it may
-  find no plan though one exists. The alternative is a search with no limit on its time.
 - **Should samples have a limit?** The spec names none, so a mistyped count in
   the millions isn't refused, and can take hours or run out of memory.
-- **Are chambers and staff limited?** The spec names no such limit, so all units start on day 1 and
-  are tested side by side.
-- **Can every combination of options be built?** Yes, and all variants cost the same.
 
 ## Rules that must always hold
 
@@ -40,6 +27,15 @@
 
 ## Other rules that a user would notice
 
+- A series runs back to back, with no other test between its steps.
+- A test accepts only a new unit, unless it says otherwise.
+- There's no repair, so a condition stays with the unit for good.
+- No treatment is repeated just to prepare a unit. Each test is run exactly as often as its samples
+  say, and if that leaves too few aged units, say, there is no plan.
+- Every combination of options can be built, and all variants cost the same.
+- The planner may give up, if it says so. Where many tests compete for few prepared units, it may
+  find no plan though one exists.
+- Chambers and staff aren't limited, so all units start on day 1 and are tested side by side.
 - An option that no test on a unit cares about gets its first listed value.
 - The same input and effort always give the same plan.
 - Only the number of prototypes is minimized, and not the finishing day or the number of variants.
