@@ -102,6 +102,63 @@ test "'Destroyed' can't pass for a condition that a later test accepts" with sce
   })
 }
 
+fn without_its_treatment(line: Int, condition: Str) -> CommandResult {
+  refusal(
+    2,
+    "line {line}: 'After' needs the unit {condition}, and no earlier test of this series leaves it "
+      + "so; list the treatment in the series, or have 'Before' need '{condition}'",
+  )
+}
+
+test "a series without its treatment is refused, whatever 'Before' accepts" with scenarios {
+  with_tool(() => {
+    for (accepts, line) in [("accepts: worn\n", 12), ("", 11)] {
+      input = "deadline: 20 days\nconditions: worn\ntest: Before\ndays: 1\n{accepts}"
+        + "test: Slam\ndays: 5\nleaves: worn\ntest: After\ndays: 1\nneeds: worn\n"
+        + "same unit: Before, After\n"
+      expect run_command("", input: input) == without_its_treatment(line, "worn")
+    }
+  })
+}
+
+test "a series may start on a prepared unit only if its first test needs one" with scenarios {
+  with_tool(() => {
+    accepting = """
+      deadline: 20 days
+      conditions: drilled, worn
+      test: Fit probes
+        days: 1
+        leaves: drilled
+      test: Before
+        days: 1
+        accepts: drilled
+      test: Slam
+        days: 5
+        accepts: drilled
+        leaves: worn
+      test: After
+        days: 1
+        needs: drilled, worn
+      same unit: Before, Slam, After
+      """
+
+    needing = accepting.replace("1\n  accepts: drilled", "1\n  needs: drilled")
+    expect run_command("", input: accepting) == without_its_treatment(16, "drilled")
+    expect run_command("", input: needing) == CommandResult {
+      stdout: """
+        Build 1 prototype. No plan has fewer. Testing ends on day 8 of 20.
+
+        P1
+          day 1     Fit probes  leaves it drilled
+          day 2     Before
+          days 3-7  Slam        leaves it worn
+          day 8     After
+
+        """,
+    }
+  })
+}
+
 test "a program that has no plan exits with 1" with scenarios {
   with_tool(() => {
     expect run_command("", input: "deadline: 5\ntest: Life\ndays: 6")
