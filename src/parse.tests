@@ -1,4 +1,5 @@
 import unicode
+import ./facts
 import ./model
 import ./writer
 
@@ -196,4 +197,39 @@ test "a drawn program reads back the same, however it's named and laid out" {
     program = writer.with_awkward_names(drawn, seed)
     expect parse(writer.written(program, seed)) == program
   }
+}
+
+test "one more need in a drawn series is refused just when the series doesn't provide it" {
+  var refused = 0, needed_first = 0, left_earlier = 0
+  for seed in 0..100 {
+    drawn = model.series_program(seed)
+    for block in facts.blocks(drawn) {
+      for step in 1..block.size {
+        for condition in drawn.conditions {
+          var program = copy drawn
+          edit later = program.tests.first_where(run => run == block[step]) else panic("not listed")
+          later.needs.push_unique(condition)
+          is_needed_first = block[0].needs.has(condition)
+          is_left_earlier = facts.leaves(block[..step], condition)
+          needed_first += Int(is_needed_first)
+          left_earlier += Int(is_left_earlier)
+          text = writer.written(program, seed)
+          if is_needed_first or is_left_earlier {
+            expect parse(text) succeeds
+            continue
+          }
+
+          expect parse(text) fails Mistake { .. }
+          _ = parse(text) catch e {
+            line = text.lines()[(e.line else panic("no line is given")) - 1]
+            expect line.trim().starts_with("same unit") and line.contains(block[0].name)
+            expect e.message.starts_with("'{block[step].name}' needs the unit {condition},")
+            refused += 1
+          }
+        }
+      }
+    }
+  }
+
+  expect min(refused, min(needed_first, left_earlier)) >= 20
 }

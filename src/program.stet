@@ -28,11 +28,13 @@ pub data Test {
   is_destructive: Bool = false,
 }
 
-// Every name means one thing, and each series is made of listed tests that no other series has.
+// Every name means one thing, and each series is made of listed tests that no other series has, and
+// includes its treatments.
 pub spec fn Program.is_well_formed(self) -> Bool {
   are_named_once(@options)
     and are_listed_once(@tests)
     and are_separate(@series)
+    and (every series in @series { has_its_treatments(@tests, series) })
     and every series in @series {
       every name in series { is_listed(@tests, name) }
     }
@@ -60,6 +62,20 @@ pub spec fn are_separate(series: [Names]) -> Bool {
 
 pub spec fn is_listed(tests: [Test], name: Text) -> Bool {
   any listed in tests { listed.name == name }
+}
+
+// Whatever a test of the series needs, the first test needs too, or an earlier one leaves.
+pub spec fn has_its_treatments(tests: [Test], series: Names) -> Bool {
+  every step, name in series {
+    every run in tests {
+      every condition in run.needs {
+        run.name != name or any other in tests {
+          (other.name == series[0] and other.needs.has(condition))
+            or (series[..step].has(other.name) and other.leaves.has(condition))
+        }
+      }
+    }
+  }
 }
 
 // Writes some of an option's values, which are given by position, as a `build:` line would.

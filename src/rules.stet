@@ -171,6 +171,27 @@ pub proof fn no_series_is_split(plan: Plan, unit: Prototype, series: Names, step
   }
 }
 
+// If a step of a series, run as a unit's test number `at`, needs a condition that the series' first
+// test doesn't, the unit is given it between the two.
+pub proof fn no_series_lacks_its_treatment(
+  plan: Plan,
+  unit: Prototype,
+  series: Names,
+  step: Size,
+  at: Size,
+) {
+  require plan.program.is_well_formed(), plan.prototypes.has(unit), plan.program.series.has(series)
+  require step < series.size, at < unit.tests.size, unit.tests[at].name == series[step]
+
+  claim step <= at and every condition in unit.tests[at].needs {
+    unit.tests[at - step].needs.has(condition)
+      or any between in at - step..at { unit.tests[between].leaves.has(condition) }
+  }
+
+  no_series_is_split(plan, unit, series, step, at)
+  each_sample_is_a_different_unit(plan)
+}
+
 spec fn is_run_at(tests: [Test], at: Int, name: Text) -> Bool {
   0 <= at < tests.size and tests[at].name == name
 }
