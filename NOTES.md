@@ -2,11 +2,6 @@
 
 ## Open questions about the spec
 
-- **Should a series that leaves out its treatment be refused?** With `same unit: Before, After`,
-  where After needs `worn`, there's no plan if Before needs a new unit. If Before accepts `worn`,
-  both are run after the treatment, with no warning. It's allowed because not every series is a
-  comparison. The alternative is to refuse a series whose later test needs a condition that its
-  first doesn't need and the series doesn't bring about.
 - **Is a reason about one test enough?** A prototype's reason is about the plan as printed: one of
   its tests can't be added to any earlier unit. So it may blame a missing treatment when it's the
   deadline that keeps the test and its treatment from moving together. And after "Fewer may be
@@ -24,6 +19,8 @@
 5. Every unit finishes by the deadline.
 6. When I'm told that no plan has fewer prototypes, or that there is no plan, that's true.
 7. Every prototype after the first comes with a true reason why it's needed.
+8. If a later test of a series needs a condition that the first doesn't need, the unit is given it
+   inside the series.
 
 ## Other rules that a user would notice
 

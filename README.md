@@ -79,7 +79,7 @@ Each line is `key: value`. Indentation is optional, and a line that starts with 
 | `deadline: 30 days` | The last day of testing. Every unit starts on day 1. |
 | `option door: steel, glass` | A build option and its values. |
 | `conditions: worn, dropped` | The lasting conditions that tests can leave a unit in. |
-| `same unit: A, B, C` | A series: these tests run back to back on one unit, in this order. Use it for a measurement, a treatment and a second measurement. **List the treatment too,** since nothing else comes between them. |
+| `same unit: A, B, C` | A series: these tests run back to back on one unit, in this order. Use it for a measurement, a treatment and a second measurement. **List the treatment too.** The series is refused if a later test needs a condition that the first test doesn't need and no earlier test of the series leaves. |
 | `test: Name` | Starts a test, which the lines below describe. Only `days:` is required. |
 | `days: 5` | How many whole days it takes. |
 | `samples: 3` | How many different units it's run on. The default is 1. |
@@ -115,13 +115,15 @@ so these follow NOTES.md's reading of the spec, in which a series runs back to b
   than 5. That covers both the counting and the exhaustive search.
 - When the planner ends with "no plan exists" and exit code 1, there's none on any number of units.
 - A program that's read has no two tests or options of one name, and its series name only listed
-  tests and share none. The two proofs above rest on that.
+  tests, share none and include their treatments. The two proofs above rest on that.
+- If a later test of a series needs a condition that the first doesn't need, then in any plan the
+  unit is given it inside the series.
 - The rows that are made for a unit's schedule have each of its tests, in order, by name and with
   the days that it runs on.
 
-The claims are on `Solution` and `solve` in src/planner.stet, `solve` in src/main.stet, `parse`, and
-`verdict` and `schedule_rows` in src/report.stet. src/layout.stet has the idea behind the first two,
-and src/proofs/ has the lemmas.
+The claims are on `Solution` and `solve` in src/planner.stet, `solve` in src/main.stet, `parse`,
+`no_series_lacks_its_treatment` in src/rules.stet, and `verdict` and `schedule_rows` in
+src/report.stet. src/layout.stet has the idea behind the first two, and src/proofs/ has the lemmas.
 
 The proofs don't say that the program gives an answer. It may give up, panic or run out of memory.
 They start at the program as it was read, and end before the page is put together.
@@ -133,6 +135,7 @@ They start at the program as it was read, and end before the page is put togethe
   condition than the treatments leave.
 - That each line of the file is read as it's meant, which includes which tests are destructive.
   Programs are written out with awkward names and in many layouts, and have to read back the same.
+- That a series which includes its treatments isn't refused.
 - The explanations: the test that's named for each additional prototype and the cause for each
   earlier unit, the lines under "Why no plan has fewer", the list after "no way to run even these",
   and the lines under "no plan exists". Each sentence is compared with what's true of the tests.

@@ -31,12 +31,6 @@ fn why_not_next(program: Program, steps: Block) -> List<Text> {
     if facts.usable(option, steps).is_empty() { causes.push("no {option.name} suits them all") }
   }
 
-  for name in next.needs {
-    if not facts.leaves(earlier, name) and not earlier.all(run => facts.puts_up_with(run, name)) {
-      causes.push("it needs the unit {name}, which they don't all accept and don't bring about")
-    }
-  }
-
   causes
 }
 
@@ -133,7 +127,6 @@ test "every line under 'no plan exists' is true" {
     "and the deadline is day",
     "line: '",
     "suits them all",
-    "don't bring about",
     "no test leaves",
     "for itself",
     "needs a different",

@@ -3,7 +3,7 @@
 part proofs/jobs
 
 import bitset { BitSet }
-import ./program { Positive, Program, Test }
+import ./program { Positive, Program, Test, are_named }
 import ./rules { Plan, Prototype, every_unit_obeys, has_no_plan }
 
 // Conditions and options are numbered by their positions in the program, and an option's values by
@@ -160,15 +160,6 @@ fn series_job(program: Program, series: [Text]) -> Job {
       proof no_value_left(program, tests, whole, option)
       fail broken_series(step, "no {program.options[option].name} suits them all")
     }
-
-    if whole.needs.has_any(whole.refuses) {
-      proof needs_what_it_refuses(program, tests, whole)
-      name = program.conditions[first_shared(whole.needs, whole.refuses)]
-      fail broken_series(
-        step,
-        "it needs the unit {name}, which they don't all accept and don't bring about",
-      )
-    }
   }
 
   whole
@@ -180,13 +171,11 @@ fn broken_series(step: Job, why: Str) -> Impossible {
   }
 }
 
+// A series includes its treatments, so it needs no more than its first test does.
 fn Job.append(edit self, step: Job) {
   proved require @values.size == step.values.size
   claim @joins(old self, step)
 
-  var still_needed = copy step.needs
-  still_needed.remove_all(@leaves)
-  @needs.add_all(still_needed)
   @refuses.add_all(step.refuses)
   @leaves.add_all(step.leaves)
   @ends_in.add_all(step.ends_in)

@@ -3,7 +3,7 @@ import ./helpers { listing }
 test "a series becomes one job, which needs only what it doesn't bring about itself" {
   program = listing(9, """
     test: After; days: 1; samples: 2; needs: worn, wet; build: door = glass or wood; leaves: destroyed
-    test: Slam; days: 5; samples: 2; accepts: wet, dented; build: door = steel or glass; leaves: worn
+    test: Slam; days: 5; samples: 2; needs: wet; accepts: dented; build: door = steel or glass; leaves: worn
     same unit: Slam, After
     """)
 
@@ -37,8 +37,6 @@ test "a series that contradicts itself is impossible" {
     == "'A' leaves the unit wet, which 'B' doesn't accept"
   expect objection("days: 1; needs: wet", "days: 1")
     == "'A' needs the unit wet, which 'B' doesn't accept"
-  expect objection("days: 1", "days: 1; needs: wet")
-    == "it needs the unit wet, which they don't all accept and don't bring about"
   expect objection("days: 1; build: door = wood", "days: 1; build: door = steel")
     == "no door suits them all"
 }

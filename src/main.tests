@@ -163,6 +163,13 @@ test "a program that has no plan exits with 1" with scenarios {
   with_tool(() => {
     expect run_command("", input: "deadline: 5\ntest: Life\ndays: 6")
       == refusal(1, "no plan exists: 'Life' takes 6 days, and the deadline is day 5")
+    crush = "test: Crush\ndays: 1\nleaves: destroyed\ntest: Look\ndays: 1\nsame unit: Crush, Look"
+    expect run_command("", input: "deadline: 5\n{crush}") == refusal(
+      1,
+      "no plan exists: 'Look' can't follow the tests before it on its 'same unit:' line: "
+        + "'Crush' destroys the unit",
+    )
+
     expect run_command("", input: "deadline: 5\nconditions: worn\ntest: Pull\ndays: 1\nneeds: worn")
       == refusal(
         1,

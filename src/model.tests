@@ -182,5 +182,13 @@ fn some_steps(edit rng: random.Rng, others: [Test], length: Int, tolerance: F64)
     })
   }
 
+  // A series is refused unless its first test needs all that it doesn't bring about.
+  for at in 1..length {
+    for condition in copy steps[at].needs {
+      is_left = steps[..at].any(earlier => earlier.leaves.has(condition))
+      if not is_left { steps[0].needs.push_unique(condition) }
+    }
+  }
+
   steps
 }

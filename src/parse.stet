@@ -1,6 +1,9 @@
 // Reads a test program from its text. README.md describes the format.
 import unicode
-import ./program { BuildOption, Names, Positive, Program, Test, are_listed_once, are_named_once }
+import ./program {
+  BuildOption, Names, Positive, Program, Test, are_listed_once, are_named, are_named_once,
+  has_its_treatments,
+}
 
 // `line` is none for a mistake that's about the whole file.
 pub data Mistake { line: Int?, message: Text }
@@ -193,8 +196,13 @@ fn add_series(edit program: Program, line: Line) {
   names = line.names(line.value, ",")
   if names.size < 2 { fail line.mistake("'same unit:' takes at least two tests") }
 
-  var samples = Set<Int>()
-  for name in names {
+  var steps = List<Test>()
+  for at, name in names {
+    invariant are_named(program, steps, names[..at])
+    invariant every done in names[..at] {
+      every other in program.series { not other.has(done) }
+    }
+
     listed = program.tests.first_where(listed => listed.name == name)
       else fail line.mistake("no test is called '{name}'")
 
@@ -202,14 +210,39 @@ fn add_series(edit program: Program, line: Line) {
       fail line.mistake("'{name}' is already on another 'same unit:' line")
     }
 
-    samples.add(listed.samples)
+    steps.push(listed)
   }
 
-  if samples.size > 1 {
+  if steps.any(step => step.samples != steps[0].samples) {
     fail line.mistake("these tests need different numbers of samples")
   }
 
+  line.check_treatments(steps)
+  prove if are_listed_once(program.tests) { has_its_treatments(program.tests, names) }
   program.series.push(names)
+}
+
+// It isn't enough that the first test accepts a condition. It would then be run after the treatment
+// too, and a "before" would show the same as its "after".
+fn Line.check_treatments(self, steps: [Test]) {
+  claim if succeeds {
+    every at, step in steps {
+      every condition in step.needs {
+        steps[0].needs.has(condition) or any j in 0..at { steps[j].leaves.has(condition) }
+      }
+    }
+  }
+
+  for at, step in steps {
+    for condition in step.needs {
+      if steps[0].needs.has(condition) { continue }
+      if steps[..at].any(earlier => earlier.leaves.has(condition)) { continue }
+      fail @mistake(
+        "'{step.name}' needs the unit {condition}, and no earlier test of this series leaves it so; "
+          + "list the treatment in the series, or have '{steps[0].name}' need '{condition}'"
+      )
+    }
+  }
 }
 
 fn Line.mistake(self, message: Str) -> Mistake { Mistake { line: @number, message } }

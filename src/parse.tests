@@ -183,6 +183,17 @@ test "a mistake in a series is refused" {
     == "9: these tests need different numbers of samples"
   expect complaint("test: B;days: 1;same unit: A, B;same unit: B, A")
     == "9: 'B' is already on another 'same unit:' line"
+
+  // A treatment comes too late if it's the test itself or a later one, whatever else is wrong.
+  for series in [
+    "test: B;days: 1;needs: worn;leaves: worn;test: C;days: 1;same unit: A, B",
+    "test: B;days: 1;needs: worn;test: C;days: 1;leaves: worn;same unit: A, B, C",
+    "leaves: destroyed;test: B;days: 99;needs: worn;test: C;days: 1;same unit: A, B",
+  ] {
+    expect complaint(series)
+      == "12: 'B' needs the unit worn, and no earlier test of this series leaves it so; "
+        + "list the treatment in the series, or have 'A' need 'worn'"
+  }
 }
 
 test "damaged text is read or refused, without a panic" (position: u16, new_byte: u8?) {

@@ -64,6 +64,11 @@ pub spec fn is_listed(tests: [Test], name: Text) -> Bool {
   any listed in tests { listed.name == name }
 }
 
+pub spec fn are_named(program: Program, tests: [Test], names: [Text]) -> Bool {
+  tests.size == names.size
+    and every at, run in tests { program.tests.has(run) and run.name == names[at] }
+}
+
 // Whatever a test of the series needs, the first test needs too, or an earlier one leaves.
 pub spec fn has_its_treatments(tests: [Test], series: Names) -> Bool {
   every step, name in series {

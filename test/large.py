@@ -37,6 +37,10 @@ def invent_tests(rng, unit_count, series_chance):
             "accepts": sorted(set.union(*had)),
             "leaves": [rng.choice(CONDITIONS)] if rng.random() < 0.4 else [],
         }
+        if stretches[-1]:  # A series' first test has to need whatever the series doesn't leave.
+            steps = [tests[name] for name in stretches[-1]]
+            known = steps[0]["needs"] + [name for step in steps for name in step["leaves"]]
+            steps[0]["needs"] += [name for name in test["needs"] if name not in known]
         for unit in chosen:
             unit["conditions"].update(test["leaves"])
             unit["free"] -= test["days"]

@@ -34,11 +34,6 @@ pub spec fn is_block(program: Program, tests: [Test]) -> Bool {
   tests.size > 0 and are_named(program, tests, block_names(program, tests[0].name))
 }
 
-pub spec fn are_named(program: Program, tests: [Test], names: [Text]) -> Bool {
-  tests.size == names.size
-    and every at, run in tests { program.tests.has(run) and run.name == names[at] }
-}
-
 pub spec fn Job.is_faithful(self, program: Program) -> Bool {
   @sums_up(program) and every unit: Prototype {
     every at: Size {
@@ -139,7 +134,7 @@ spec fn Job.joins(self, first: Job, second: Job) -> Bool {
       }
     })
     and every at: Size {
-      @needs.has(at) == (first.needs.has(at) or (second.needs.has(at) and not first.leaves.has(at)))
+      @needs.has(at) == first.needs.has(at)
         and @refuses.has(at) == (first.refuses.has(at) or second.refuses.has(at))
         and @leaves.has(at) == (first.leaves.has(at) or second.leaves.has(at))
         and @ends_in.has(at) == (first.ends_in.has(at) or second.ends_in.has(at))
@@ -250,16 +245,6 @@ proof fn no_value_left(program: Program, tests: [Test], start: Job, option: Size
   } by {
     prove start.allows(program, unit)
   }
-
-  block_is_needed(program, tests)
-}
-
-proof fn needs_what_it_refuses(program: Program, tests: [Test], start: Job) {
-  require program.is_well_formed(), is_block(program, tests)
-  require start.is_faithful(program),
-    start.tests.is_prefix_of(tests),
-    start.needs.has_any(start.refuses)
-  claim has_no_plan(program)
 
   block_is_needed(program, tests)
 }
