@@ -159,6 +159,70 @@ test "a series may start on a prepared unit only if its first test needs one" wi
   })
 }
 
+test "a treatment that could go along with its test isn't blamed for a prototype" with scenarios {
+  with_tool(() => {
+    tests = """
+      conditions: worn, aged
+      test: Energy
+        days: 7
+      test: Slam
+        days: 3
+        leaves: worn
+      test: Hinge
+        days: 2
+
+      """
+
+    expect run_command("", input: "deadline: 10 days\n{tests}needs: worn") == CommandResult {
+      stdout: """
+        Build 2 prototypes. No plan has fewer. Testing ends on day 7 of 10.
+
+        P1
+          days 1-7  Energy
+
+        P2
+          days 1-3  Slam   leaves it worn
+          days 4-5  Hinge
+
+        Why each additional prototype is needed
+          P2 is needed for its tests together, which can't all go on
+            P1: their 5 days would run past the deadline
+
+        Why no plan has fewer than 2
+          2 units for the tests, which take 12 days in all
+
+        """,
+    }
+
+    expect run_command("", input: "deadline: 12 days\n{tests}needs: worn").stdout
+      .starts_with("Build 1 prototype.")
+
+    heat = "test: Heat\ndays: 2\nneeds: worn\nleaves: aged"
+    expect run_command("", input: "deadline: 12 days\n{tests}needs: worn, aged\n{heat}")
+      == CommandResult {
+        stdout: """
+          Build 2 prototypes. No plan has fewer. Testing ends on day 7 of 12.
+
+          P1
+            days 1-7  Energy
+
+          P2
+            days 1-3  Slam   leaves it worn
+            days 4-5  Heat   leaves it aged
+            days 6-7  Hinge
+
+          Why each additional prototype is needed
+            P2 is needed for its tests together, which can't all go on
+              P1: their 7 days would run past the deadline
+
+          Why no plan has fewer than 2
+            2 units for the tests, which take 14 days in all
+
+          """,
+      }
+  })
+}
+
 test "a program that has no plan exits with 1" with scenarios {
   with_tool(() => {
     expect run_command("", input: "deadline: 5\ntest: Life\ndays: 6")

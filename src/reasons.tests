@@ -38,6 +38,13 @@ test "a unit that has no reason is emptied into earlier ones" {
   expect settled(problem, [[0], [1], [2]]) == [[0, 1], [2]]
 }
 
+test "a treatment and the test that needs it move to an earlier unit together" {
+  tests =
+    "test: Energy; days: 7; test: Slam; days: 3; leaves: worn; test: Hinge; days: 2; needs: worn"
+  expect settled(Problem(listing(12, tests)), [[0], [1, 2]]) == [[0, 1, 2]]
+  expect settled(Problem(listing(11, tests)), [[0], [1, 2]]) == [[0], [1, 2]]
+}
+
 test "the model agrees that no earlier unit can take the job that's named" {
   set_time_limit(120s)
   for program in model.programs(500) {

@@ -34,6 +34,15 @@ test "each prototype has its variant, and its tests with their days" {
       """
 }
 
+test "a treatment that's missing only until the unit is destroyed isn't blamed either" {
+  expect report_of(10, """
+    test: Crush; days: 7; accepts: worn; leaves: worn, destroyed
+    test: Slam; days: 3; leaves: worn
+    test: Hinge; days: 2; needs: worn
+    """)
+    .contains("can't all go on\n    P1: their 5 days would run past the deadline\n")
+}
+
 expect report_of(9, "") == "There are no tests, so build nothing.\n"
 expect labels([0, 1, 2, 4, 5, 7]) == "P1-P3, P5, P6, P8"
 
