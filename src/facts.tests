@@ -64,6 +64,7 @@ pub fn why_not_after(earlier: [Test], later: [Test]) -> List<Text> {
 }
 
 // Each way of saying why a block can't be added to a unit that has these tests, in this order.
+// None of them is that the block lacks a treatment, which could come along with it.
 pub fn objections(program: Program, block: [Test], unit: [Test]) -> List<Text> {
   if unit.has(block[0]) {
     return ["its {block[0].samples} samples have to be different units"]
@@ -83,24 +84,99 @@ pub fn objections(program: Program, block: [Test], unit: [Test]) -> List<Text> {
     causes.push("it destroys the unit, and so does the last test there")
   }
 
-  for other in blocks(program).filter(other => unit.has(other[0])) {
+  causes.extend(conflicts(program, block, unit))
+  if days(block + unit) > program.deadline {
+    causes.push("its {days(block).with_noun("day", "days")} would run past the deadline")
+  }
+
+  needed = needs(program, block)
+  treatments = needed.map(condition => {
+    Test { name: "Make it {condition}", days: 1, accepts: program.conditions, leaves: [condition] }
+  })
+
+  is_left_there = needed.all(condition => leaves(unit, condition))
+  if is_left_there and not has_an_order(program, block + unit + treatments) {
+    causes.push("in every order, some test would get the unit in the wrong condition")
+  }
+
+  causes
+}
+
+pub fn blocks_in(program: Program, tests: [Test]) -> List<Block> {
+  tests.flat_map(run => blocks(program).filter(block => block[0].name == run.name))
+}
+
+// Each way of saying that a block can go neither after nor before one of the unit's.
+fn conflicts(program: Program, block: [Test], unit: [Test]) -> List<Text> {
+  var causes = List<Text>()
+  for other in blocks_in(program, unit) {
     for not_after in why_not_after(other, block) {
       for not_before in why_not_after(block, other) { causes.push("{not_after}, and {not_before}") }
     }
   }
 
-  if days(block + unit) > program.deadline {
-    causes.push("its {days(block).with_noun("day", "days")} would run past the deadline")
-  }
-
-  for condition in needs(program, block).filter(condition => not leaves(unit, condition)) {
-    causes.push("it needs the unit {condition}, and no test there leaves it so")
-  }
-
-  only_conditions = Program { ..program, deadline: 1000, options: [], tests: block + unit }
-  if not model.can_share_a_unit(only_conditions, block + unit) {
-    causes.push("in every order, some test would get the unit in the wrong condition")
-  }
-
   causes
+}
+
+fn has_an_order(program: Program, tests: [Test]) -> Bool {
+  model.can_share_a_unit(Program { ..program, deadline: 1000, options: [], tests }, tests)
+}
+
+// Whether `said` is the firmest cause that keeps all of one unit's tests from joining another's, and
+// names the tests at fault. Both units' tests are in order.
+pub fn is_objection_to_all(program: Program, said: Str, ours: [Test], theirs: [Test]) -> Bool {
+  on_both = blocks_in(program, ours).filter(block => theirs.has(block[0]))
+  if not on_both.is_empty() {
+    return on_both.any(block => {
+      said == "the {block[0].samples} samples of {title(block)} have to be different units"
+    })
+  }
+
+  if program.options.any(option => usable(option, ours + theirs).is_empty()) {
+    return program.options.any(option => is_build_objection(option, said, ours, theirs))
+  }
+
+  if destroys(ours) and destroys(theirs) {
+    (our_last, their_last) = (ours[ours.size - 1], theirs[theirs.size - 1])
+    return said == "'{our_last.name}' destroys the unit, and so does '{their_last.name}' there"
+  }
+
+  causes = blocks_in(program, ours).flat_map(block => conflicts(program, block, theirs))
+  if not causes.is_empty() { return causes.has(said) }
+  if days(ours + theirs) > program.deadline {
+    return said == "their {days(ours).with_noun("day", "days")} would run past the deadline"
+  }
+
+  is_order_objection(program, said, ours + theirs)
+}
+
+// No value suits all the tests that are named, and none of them is named needlessly.
+fn is_build_objection(option: BuildOption, said: Str, ours: [Test], theirs: [Test]) -> Bool {
+  our_named = ours.filter(run => said.contains("'{run.name}'"))
+  their_named = theirs.filter(run => said.contains("'{run.name}'"))
+  named = our_named + their_named
+  usable(option, named).is_empty()
+    and named.all(spared => not usable(option, named.filter(run => run != spared)).is_empty())
+    and said == "{demand(option, our_named, "")}, and {demand(option, their_named, " there")}"
+}
+
+fn demand(option: BuildOption, tests: [Test], place: Str) -> Text {
+  names = tests.map(run => "'{run.name}'").join(" and ")
+  verb = if tests.size == 1 { "needs" } else { "need" }
+  "{names}{place} {verb} {option.name} = {usable(option, tests).join(" or ")}"
+}
+
+// There's no order even if the tests that aren't named would run on any unit, and destroy none.
+fn is_order_objection(program: Program, said: Str, tests: [Test]) -> Bool {
+  named = blocks_in(program, tests).filter(block => said.contains(title(block)))
+  eased = tests.map(run => {
+    is_named = named.any(block => block.has(run))
+    if is_named { run } else {
+      Test { ..run, needs: [], accepts: program.conditions, is_destructive: false }
+    }
+  })
+
+  titles = named.map(block => title(block)).join(" or ")
+  said == "in every order, {titles} would get the unit in the wrong condition"
+    and not has_an_order(program, eased)
 }

@@ -2,6 +2,7 @@ import ./facts
 import ./helpers { listing }
 import ./model
 import ./planner
+import ./program { Program, Test }
 import ./repack { repack }
 
 // What stops the last of these tests from joining all the others on one unit.
@@ -102,26 +103,39 @@ test "whichever job meets whichever unit, the cause that's given is true" {
   expect orderless >= 10  // This is the rarest cause.
 }
 
-test "a solution's reasons are true of its prototypes, as they're numbered" {
+// `units` has each prototype's tests, in order.
+fn expect_true_reasons(program: Program, units: [List<Test>], found: [Reason]) {
+  expect found.size == units.size - 1
+  for at, reason in found {
+    (ours, earlier) = (units[at + 1], units[..=at])
+    expect reason.unit == at + 1
+    expect reason.objections.flat_map(objection => objection.units).sorted()
+      == List.filled_by(earlier.size, unit => Size(unit))
+    expect not earlier.any(theirs => model.can_share_a_unit(program, ours + theirs))
+
+    // It's about all the tests just when no one of them gives a reason by itself.
+    enough = facts.blocks_in(program, ours).filter(block => {
+      earlier.all(theirs => not facts.objections(program, block, theirs).is_empty())
+    })
+
+    named = enough.first_where(block => reason.job_name == facts.title(block))
+    expect (named is none) == enough.is_empty()
+    for objection in reason.objections {
+      for unit in objection.units {
+        expect match named {
+          some(block) => facts.objections(program, block, units[unit]).has(objection.text)
+          none => facts.is_objection_to_all(program, objection.text, ours, units[unit])
+        }
+      }
+    }
+  }
+}
+
+test "a solution's reasons are true of its prototypes, and none is just a missing treatment" {
   set_time_limit(120s)
   steps = each(0, 100_000_000)
   for program in model.programs(300) {
     solution = planner.solve(program, steps) catch _ { continue }
-    units = solution.plan.prototypes.map(unit => unit.tests)
-    expect solution.reasons.size == units.size - 1
-    for at, reason in solution.reasons {
-      [block] = facts.blocks(program).filter(block => facts.title(block) == reason.job_name) else {
-        panic("no such test")
-      }
-
-      expect reason.unit == at + 1 and units[reason.unit].has(block[0])
-      expect reason.objections.flat_map(objection => objection.units).sorted()
-        == List.filled_by(at + 1, unit => Size(unit))
-      for objection in reason.objections {
-        for unit in objection.units {
-          expect facts.objections(program, block, units[unit]).has(objection.text)
-        }
-      }
-    }
+    expect_true_reasons(program, solution.plan.prototypes.map(unit => unit.tests), solution.reasons)
   }
 }
