@@ -2,11 +2,10 @@
 
 ## Open questions about the spec
 
-- **Is a reason about one test enough?** A prototype's reason is about the plan as printed: one of
-  its tests can't be added to any earlier unit. So it may blame a missing treatment when it's the
-  deadline that keeps the test and its treatment from moving together. And after "Fewer may be
-  possible", a prototype that has a reason may not be needed. Only the last section shows that no
-  rearrangement could do better. The alternative is a longer reason, about all of a unit's tests.
+- **Is a treatment that comes too late a missing one?** Say an earlier unit is only worn by the test
+  that destroys it, so a test that needs a worn unit has no place in its order. Here that counts as a
+  missing treatment and isn't given as a cause, since rule 7 forbids it in any words. The alternative
+  is to say that "in every order, some test would get the unit in the wrong condition".
 - **Should samples have a limit?** The spec names none, so a mistyped count in
   the millions isn't refused, and can take hours or run out of memory.
 
@@ -18,7 +17,8 @@
 4. Before-and-after measurements are made on the same unit, in order.
 5. Every unit finishes by the deadline.
 6. When I'm told that no plan has fewer prototypes, or that there is no plan, that's true.
-7. Every prototype after the first comes with a true reason why it's needed.
+7. Every prototype after the first comes with a true reason why it's needed, which is never just
+   that a treatment is on another unit.
 8. If a later test of a series needs a condition that the first doesn't need, the unit is given it
    inside the series.
 
@@ -34,6 +34,13 @@
   find no plan though one exists.
 - Chambers and staff aren't limited, so all units start on day 1 and are tested side by side.
 - An option that no test on a unit cares about gets its first listed value.
+- A reason names every earlier unit once, with the firmest true cause. From the firmest, those are a
+  sample on both units, the build, two destructive tests, two tests that disqualify the unit for each
+  other, the deadline, and the order of three or more.
+- If all of a prototype's tests could go on one earlier unit, the plan puts them there, even if the
+  searches gave up.
+- A reason is about the plan as it's printed. After "Fewer may be possible", a prototype that has one
+  might still be spared by rearranging several units.
 - The same input and effort always give the same plan.
 - Only the number of prototypes is minimized, and not the finishing day or the number of variants.
 - The tests of a series need equal samples, and a test can be in only one series. To use a

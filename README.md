@@ -70,6 +70,13 @@ and gets this plan:
       1 unit for 'Flammability'
       No unit can serve two of those lines, because their tests need different builds.
 
+A prototype's reason is about one of its tests, if there's one that no earlier unit could take. But a
+missing treatment is never the cause, since the treatment might go along with its test. Where that's
+all that keeps a test off a unit, and no other test gives a reason, it's about all of them:
+
+    P2 is needed for its tests together, which can't all go on
+      P1: their 5 days would run past the deadline
+
 ## Listing the tests
 
 Each line is `key: value`. Indentation is optional, and a line that starts with `#` is a comment.
@@ -136,7 +143,9 @@ They start at the program as it was read, and end before the page is put togethe
 - That each line of the file is read as it's meant, which includes which tests are destructive.
   Programs are written out with awkward names and in many layouts, and have to read back the same.
 - That a series which includes its treatments isn't refused.
-- The explanations: the test that's named for each additional prototype and the cause for each
+- That no prototype's tests could all go on one earlier unit, and that no reason is just a missing
+  treatment.
+- The explanations: the tests that are named for each additional prototype and the cause for each
   earlier unit, the lines under "Why no plan has fewer", the list after "no way to run even these",
   and the lines under "no plan exists". Each sentence is compared with what's true of the tests.
 - The rest of the printing, such as the variants, the sample numbers, the first line's count and last

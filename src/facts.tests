@@ -118,12 +118,17 @@ fn conflicts(program: Program, block: [Test], unit: [Test]) -> List<Text> {
   causes
 }
 
-fn has_an_order(program: Program, tests: [Test]) -> Bool {
-  model.can_share_a_unit(Program { ..program, deadline: 1000, options: [], tests }, tests)
+// This is the model's answer, but quicker, since it tries no other tests.
+pub fn can_share_a_unit(program: Program, tests: [Test]) -> Bool {
+  model.can_share_a_unit(Program { ..program, tests }, tests)
 }
 
-// Whether `said` is the firmest cause that keeps all of one unit's tests from joining another's, and
-// names the tests at fault. Both units' tests are in order.
+fn has_an_order(program: Program, tests: [Test]) -> Bool {
+  can_share_a_unit(Program { ..program, deadline: 1000, options: [] }, tests)
+}
+
+// Whether `said` is the firmest cause that keeps all of one unit's tests from joining another's,
+// and names the tests at fault. Both units' tests are in order.
 pub fn is_objection_to_all(program: Program, said: Str, ours: [Test], theirs: [Test]) -> Bool {
   on_both = blocks_in(program, ours).filter(block => theirs.has(block[0]))
   if not on_both.is_empty() {
@@ -171,7 +176,9 @@ fn is_order_objection(program: Program, said: Str, tests: [Test]) -> Bool {
   named = blocks_in(program, tests).filter(block => said.contains(title(block)))
   eased = tests.map(run => {
     is_named = named.any(block => block.has(run))
-    if is_named { run } else {
+    if is_named {
+      run
+    } else {
       Test { ..run, needs: [], accepts: program.conditions, is_destructive: false }
     }
   })

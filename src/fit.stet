@@ -4,7 +4,7 @@ part proofs/fit
 import bitset { BitSet }
 import ./jobs { Job, are_jobs_of, jobs_of, rules_out }
 import ./layout { Route, are_on, days_fit_in, days_of, samples_of }
-import ./program { Program }
+import ./program { Program, Test }
 import ./rules { has_no_plan }
 
 pub type Problem {
@@ -85,6 +85,8 @@ pub fn Problem.days(self, unit: [Size]) -> Int {
 
   unit.sum(job => @jobs[job].days)
 }
+
+pub fn Problem.tests(self, unit: [Size]) -> List<Test> { unit.flat_map(job => @jobs[job].tests) }
 
 // The first value of an option that suits all of a unit's jobs.
 fn Problem.value_for(self, unit: [Size], option: Size) -> Size? {
@@ -194,7 +196,7 @@ fn Problem.order(self, unit: [Size]) -> Fit {
   :in_order(order)
 }
 
-fn Problem.rules_out_any(self, job: Size, others: [Size]) -> Bool {
+pub fn Problem.rules_out_any(self, job: Size, others: [Size]) -> Bool {
   earlier = @jobs[job]
   if not earlier.is_destructive and earlier.ends_in.is_empty() { return false }
   others.any(other => other != job and rules_out(earlier, @jobs[other]))

@@ -78,6 +78,11 @@ pub fn why_ruled_out(program: Program, earlier: Job, later: Job) -> Text {
   "'{first.name}' {verb} the unit {condition}, which '{second.name}' doesn't accept"
 }
 
+// Says why two jobs that rule each other out can't share a unit.
+pub fn why_neither_first(program: Program, a: Job, b: Job) -> Text {
+  "{why_ruled_out(program, a, b)}, and {why_ruled_out(program, b, a)}"
+}
+
 fn refuses(listed: Test, condition: Text) -> Bool {
   not listed.needs.has(condition) and not listed.accepts.has(condition)
 }

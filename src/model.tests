@@ -140,6 +140,29 @@ pub fn small_program(seed: Int) -> Program {
   program
 }
 
+// Single tests that mostly suit each other in pairs, so that it takes three or more to clash.
+pub fn tangled_program(seed: Int) -> Program {
+  var rng = random.new(seed)
+  var program = Program { deadline: rng.between(4, 6), options, conditions }
+  for number in 0..6 {
+    own = conditions[number % 3]
+    refused = conditions[(number + 1) % 3]
+    door = BuildOption { name: "door", values: rng.sample(options[0].values, 2) }
+    is_treatment = number < 3 or rng.chance(0.3)
+    program.tests.push(Test {
+      name: "T{number}",
+      days: 1,
+      build: if rng.chance(0.4) { [door] } else { [] },
+      needs: if is_treatment { [] } else { [own] },
+      accepts: conditions.filter(name => name != refused or rng.chance(0.3)),
+      leaves: if is_treatment { [own] } else { [] },
+    })
+  }
+
+  rng.shuffle(edit program.tests)
+  program
+}
+
 // Two or three series and a few single tests, which may need several conditions from each other.
 pub fn series_program(seed: Int) -> Program {
   var rng = random.new(seed)

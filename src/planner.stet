@@ -113,5 +113,5 @@ fn prototype(problem: Problem, unit: [Size]) -> Prototype {
     Choice { option: option.name, value: option.values[values[at]] }
   })
 
-  Prototype { variant, tests: problem.in_order(unit).flat_map(job => problem.jobs[job].tests) }
+  Prototype { variant, tests: problem.tests(problem.in_order(unit)) }
 }

@@ -1,11 +1,15 @@
-// Explains each unit after the first, by a job on it that no earlier unit can take.
+// Explains each unit after the first, by a job on it that no earlier unit can take. If each job
+// only lacks its treatment on some earlier unit, it's explained by all of them together.
 import bitset { BitSet }
+import ./deadlock { stuck_jobs }
 import ./fit { Problem }
-import ./jobs { why_ruled_out }
+import ./jobs { why_neither_first }
 import ./search { Units }
+import ./together { why_not_together }
 
 // Units are numbered from 0. The objections name every earlier unit once.
-pub data Reason { unit: Size, job_name: Text, objections: List<Objection> }
+// `job_name` is none if the reason is about all of the unit's jobs together.
+pub data Reason { unit: Size, job_name: Text?, objections: List<Objection> }
 pub data Objection { units: List<Size>, text: Text }
 
 type Obstacle =
@@ -14,53 +18,83 @@ type Obstacle =
   | also_destroyed
   | conflict(other: Size)
   | no_time
-  | unprepared(condition: Size)
   | no_order
 
-// Moves jobs to earlier units until each unit has one that can't move, and so has a reason.
+// Moves jobs to earlier units until each unit has one that can't move by itself, and no earlier
+// unit can take all of its jobs. Each unit then has a reason.
 pub fn settled(problem: Problem, take units: Units) -> Units {
   var has_moved = true
   while has_moved {
     has_moved = false
     for at in 1..units.size {
       while not units[at].is_empty()
-          and units[at].all(job => first_taker(problem, units[..at], job) is not none) {
+          and units[at].all(job => first_taker(problem, units[..at], [job]) is not none) {
         // Nothing depends on a unit's last job, so the rest still fit.
         units[at] = problem.in_order(units[at])
         job = units[at].pop() else panic("the unit isn't empty")
-        taker = first_taker(problem, units[..at], job) else panic("every job here can move")
+        taker = first_taker(problem, units[..at], [job]) else panic("every job here can move")
         units[taker].push(job)
         has_moved = true
       }
     }
 
     units.retain(unit => not unit.is_empty())
+    if not has_moved { has_moved = move_whole_units(problem, edit units) }
   }
 
   units
 }
 
-fn first_taker(problem: Problem, units: [List<Size>], job: Size) -> Size? {
-  units.find_where(unit => obstacle(problem, unit, job) is none)
+// Returns whether any unit's jobs could all move to one earlier unit.
+fn move_whole_units(problem: Problem, edit units: Units) -> Bool {
+  count = units.size
+  for at in reverse 1..count {
+    taker = first_taker(problem, units[..at], units[at]) else continue
+    jobs = units.remove(at)
+    units[taker].append(jobs)
+  }
+
+  units.size < count
+}
+
+fn first_taker(problem: Problem, units: [List<Size>], jobs: [Size]) -> Size? {
+  units.find_where(unit => {
+    not jobs.any(job => unit.has(job)) and problem.fit(unit + jobs) is :in_order(_)
+  })
 }
 
 // The units have to be settled.
 pub fn reasons(problem: Problem, units: Units) -> List<Reason> {
   var found = List<Reason>()
   for at in 1..units.size {
-    blocked = units[at].filter_map(job => (job, try obstacles(problem, units[..at], job)))
-    (job, met) = blocked.min_by(((_, met)) => weakness(met)) else panic("the units are settled")
-    objections = met.map(((kind, earlier)) => {
-      Objection { units: earlier, text: describe(problem, job, kind) }
-    })
-
-    found.push(Reason { unit: at, job_name: problem.jobs[job].name(), objections })
+    found.push(about_one_job(problem, units, at) else about_all_jobs(problem, units, at))
   }
 
   found
 }
 
-// Lists the units that put each obstacle in the job's way. Returns none if some unit can take it.
+fn about_one_job(problem: Problem, units: Units, at: Size) -> Reason? {
+  blocked = units[at].filter_map(job => (job, try obstacles(problem, units[..at], job)))
+  (job, met) = try blocked.min_by(((_, met)) => weakness(met))
+  objections = met.map(((kind, earlier)) => {
+    Objection { units: earlier, text: describe(problem, job, kind) }
+  })
+
+  Reason { unit: at, job_name: problem.jobs[job].name(), objections }
+}
+
+fn about_all_jobs(problem: Problem, units: Units, at: Size) -> Reason {
+  ours = problem.in_order(units[at])
+  var met = Map<Text, List<Size>>()
+  for earlier, theirs in units[..at] {
+    met.get_or_insert(why_not_together(problem, ours, problem.in_order(theirs)), []).push(earlier)
+  }
+
+  objections = met.map((text, earlier) => Objection { units: earlier, text })
+  Reason { unit: at, job_name: none, objections }
+}
+
+// Lists the units that put each obstacle in the job's way. Returns none if some unit has none.
 fn obstacles(problem: Problem, units: [List<Size>], job: Size) -> List<(Obstacle, List<Size>)>? {
   var met = List<(Obstacle, List<Size>)>()
   for at, unit in units {
@@ -75,18 +109,14 @@ fn obstacles(problem: Problem, units: [List<Size>], job: Size) -> List<(Obstacle
 }
 
 // The best reason relies least on how the other tests happen to be arranged, and is then shortest.
-fn weakness(met: [(Obstacle, List<Size>)]) -> (Int, Int, Int) {
-  (
-    met.sum(((kind, units)) => if kind is :unprepared(_) { units.size } else { 0 }),
-    met.sum(((kind, units)) => if kind is :no_time | :no_order { units.size } else { 0 }),
-    met.size,
-  )
+fn weakness(met: [(Obstacle, List<Size>)]) -> (Int, Int) {
+  (met.sum(((kind, units)) => if kind is :no_time | :no_order { units.size } else { 0 }), met.size)
 }
 
 // Why a unit that fits can't also take this job. If there are several causes, it gives the firmest.
+// That the job lacks a treatment there is no obstacle, since the treatment might come along.
 fn obstacle(problem: Problem, unit: [Size], job: Size) -> Obstacle? {
   if unit.has(job) { return :has_a_sample }
-  wanted = problem.jobs[job]
   fit = problem.fit(unit + [job])
   if fit is :in_order(_) { return none }
   if fit is :no_build(option) {
@@ -101,11 +131,15 @@ fn obstacle(problem: Problem, unit: [Size], job: Size) -> Obstacle? {
   }
 
   if fit is :too_long { return :no_time }
-  missing = wanted.needs.list().first_where(condition => {
-    not unit.any(other => problem.jobs[other].leaves.has(condition))
-  })
+  if lacks_a_treatment(problem, unit, job) { none } else { :no_order }
+}
 
-  if missing is some(condition) { :unprepared(condition) } else { :no_order }
+// For a job that has no place in a unit's order: either nothing there leaves a condition that it
+// needs, or what does comes too late, and that's all that's wrong.
+fn lacks_a_treatment(problem: Problem, unit: [Size], job: Size) -> Bool {
+  needs = problem.jobs[job].needs
+  needs.list().any(condition => not unit.any(other => problem.jobs[other].leaves.has(condition)))
+    or stuck_jobs(problem, unit + [job], needs).is_empty()
 }
 
 fn describe(problem: Problem, job: Size, kind: Obstacle) -> Text {
@@ -118,14 +152,8 @@ fn describe(problem: Problem, job: Size, kind: Obstacle) -> Text {
         + "and the tests there need {program.requirement(option, values)}"
     }
     :also_destroyed => "it destroys the unit, and so does the last test there"
-    :conflict(other) => {
-      rival = problem.jobs[other]
-      "{why_ruled_out(program, rival, wanted)}, and {why_ruled_out(program, wanted, rival)}"
-    }
+    :conflict(other) => why_neither_first(program, problem.jobs[other], wanted)
     :no_time => "its {Int(wanted.days).with_noun("day", "days")} would run past the deadline"
-    :unprepared(condition) => {
-      "it needs the unit {program.conditions[condition]}, and no test there leaves it so"
-    }
     :no_order => "in every order, some test would get the unit in the wrong condition"
   }
 }

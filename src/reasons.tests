@@ -1,5 +1,5 @@
 import ./facts
-import ./helpers { listing }
+import ./helpers { listing, possible_units }
 import ./model
 import ./planner
 import ./program { Program, Test }
@@ -26,7 +26,8 @@ test "each obstacle is put into words" {
   expect objection(["leaves: wet", "leaves: destroyed"])
     == "'T0' leaves the unit wet, which 'T1' doesn't accept, and 'T1' destroys the unit"
   expect objection(["", "", "", ""]) == "its 1 day would run past the deadline"
-  expect objection(["", "needs: worn"]) == "it needs the unit worn, and no test there leaves it so"
+  expect objection(["", "needs: worn"]) == "nothing"
+  expect objection(["accepts: worn; leaves: worn, destroyed", "needs: worn"]) == "nothing"
   expect objection([
     "leaves: worn; accepts: wet",
     "leaves: wet; accepts: dented",
@@ -46,8 +47,9 @@ test "a treatment and the test that needs it move to an earlier unit together" {
   expect settled(Problem(listing(11, tests)), [[0], [1, 2]]) == [[0], [1, 2]]
 }
 
-test "the model agrees that no earlier unit can take the job that's named" {
+test "the model agrees that no earlier unit can take what's named, however bad the plan" {
   set_time_limit(120s)
+  var about_all = 0
   for program in model.programs(500) {
     if model.fewest_units(program) is none { continue }
     problem = Problem(program)
@@ -55,40 +57,38 @@ test "the model agrees that no earlier unit can take the job that's named" {
       repack(problem, [], problem.samples(problem.all_jobs()), 1_000_000) else panic("no plan")
     units = settled(problem, first.reversed())
     found = reasons(problem, units)
-    expect found.size == units.size - 1
-    for at, reason in found {
-      job = units[at + 1].first_where(job => problem.jobs[job].name() == reason.job_name) else {
-        panic("the job isn't on its unit")
+    schedules = units.map(unit => problem.tests(problem.in_order(unit)))
+    expect_true_reasons(program, schedules, found)
+    for reason in found {
+      job = units[reason.unit].first_where(
+        job => reason.job_name == problem.jobs[job].name()
+      ) else {
+        about_all += 1
+        continue
       }
 
-      earlier = reason.objections.flat_map(objection => objection.units).sorted()
-      expect reason.unit == at + 1 and earlier == List.filled_by(at + 1, unit => Size(unit))
-      for unit in earlier {
-        tests = (units[unit] + [job]).flat_map(each_job => problem.jobs[each_job].tests)
-        expect not model.can_share_a_unit(program, tests)
+      for theirs in schedules[..reason.unit] {
+        expect not model.can_share_a_unit(program, theirs + problem.jobs[job].tests)
       }
     }
   }
-}
 
-// Every set of jobs that fits on one unit, in its order.
-fn possible_units(problem: Problem) -> Units {
-  var sets: Units = [[]]
-  for job in problem.all_jobs() { sets.append(sets.map(jobs => jobs + [job])) }
-  sets[1..].filter(jobs => problem.fit(jobs) is :in_order(_)).map(jobs => problem.in_order(jobs))
+  expect about_all >= 10
 }
 
 test "whichever job meets whichever unit, the cause that's given is true" {
   set_time_limit(120s)
   var orderless = 0
-  for program in model.programs(200) {
+  for program in model.programs(200) + List.filled_by(50, model.tangled_program) {
     problem = Problem(program) catch _ { continue }
     for unit in possible_units(problem) {
-      tests = unit.flat_map(job => problem.jobs[job].tests)
+      tests = problem.tests(unit)
       for job, wanted in problem.jobs {
         // No job of one sample is ever offered to its own unit.
         if wanted.samples == 1 and unit.has(job) { continue }
         causes = facts.objections(program, wanted.tests, tests)
+        expect (first_taker(problem, [unit], [job]) is not none)
+          == facts.can_share_a_unit(program, wanted.tests + tests)
         match obstacle(problem, unit, job) {
           some(kind) => {
             expect causes.has(describe(problem, job, kind))
@@ -119,7 +119,7 @@ fn expect_true_reasons(program: Program, units: [List<Test>], found: [Reason]) {
     })
 
     named = enough.first_where(block => reason.job_name == facts.title(block))
-    expect (named is none) == enough.is_empty()
+    expect (named is none) == enough.is_empty() and (named is none) == (reason.job_name is none)
     for objection in reason.objections {
       for unit in objection.units {
         expect match named {

@@ -99,9 +99,12 @@ fn remarks(run: Test, sample: Int) -> Text {
 fn why_each(reasons: [Reason]) -> Text {
   var section = "Why each additional prototype is needed\n"
   for reason in reasons {
-    section.add(
-      indented(2, "{label(reason.unit)} is needed for {reason.job_name}, which can't go on")
-    )
+    subject = match reason.job_name {
+      some(name) => "{name}, which can't go on"
+      none => "its tests together, which can't all go on"
+    }
+
+    section.add(indented(2, "{label(reason.unit)} is needed for {subject}"))
     for objection in reason.objections {
       section.add(indented(4, "{labels(objection.units)}: {objection.text}"))
     }

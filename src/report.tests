@@ -102,7 +102,9 @@ fn expected_summary(solution: Solution) -> Text {
 fn expected_explanations(solution: Solution) -> List<Text> {
   reasons = solution.reasons.map(reason => {
     objections = reason.objections.map(objection => "{labels(objection.units)}: {objection.text}")
-    "P{reason.unit + 1} is needed for {reason.job_name}, which can't go on {objections.join(" ")}"
+    subject = reason.job_name else "its tests together"
+    verb = if reason.job_name is none { "can't all go" } else { "can't go" }
+    "P{reason.unit + 1} is needed for {subject}, which {verb} on {objections.join(" ")}"
   })
 
   minimum = solution.minimum

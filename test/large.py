@@ -96,8 +96,12 @@ def check(seed, unit_count, series_chance):
     for name, test in tests.items():
         assert sum(name in unit for unit in units) == test["samples"], name
     for number in range(2, len(units) + 1):
-        reason = re.search(rf"P{number} is needed for (?:the series from )?'(\w+)'", output)
-        assert reason[1] in units[number - 1]
+        subject = r"(?:its tests together|(?:the series from )?'(\w+)')"
+        name = re.search(rf"P{number} is needed for {subject}", output)[1]
+        if name:
+            assert name in units[number - 1]
+        else:
+            assert any(tests[name]["needs"] for name in units[number - 1])
 
 
 for seed, unit_count in enumerate([5, 10, 10, 20, 20, 50, 200]):
