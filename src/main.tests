@@ -223,6 +223,18 @@ test "a treatment that could go along with its test isn't blamed for a prototype
   })
 }
 
+test "a test may have 1,000 samples, and no more" with scenarios {
+  with_tool(() => {
+    // The test is too long for the deadline, so a count that's accepted gets a quick answer.
+    energy = "deadline: 10 days\ntest: Energy\n  days: 11\n  samples:"
+    too_many = refusal(2, "line 4: 'samples:' can't be more than 1000")
+    expect run_command("", input: "{energy} 1000\n")
+      == refusal(1, "no plan exists: 'Energy' takes 11 days, and the deadline is day 10")
+    expect run_command("", input: "{energy} 333000000\n") == too_many
+    expect run_command("", input: "{energy.replace("11", "7")} 1001\n") == too_many
+  })
+}
+
 test "a program that has no plan exits with 1" with scenarios {
   with_tool(() => {
     expect run_command("", input: "deadline: 5\ntest: Life\ndays: 6")
