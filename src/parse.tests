@@ -120,6 +120,20 @@ test "a mistake in a number is refused" {
   expect parse("") fails Mistake { line: none, .. }
 }
 
+test "a count of samples is read up to the limit, and refused past it, however long it is" {
+  start = each("", "+", "00")
+  for count in 1..=1000 {
+    expect parse("deadline: 1\ntest: A\ndays: 1\nsamples: {start}{count}").tests[0].samples == count
+  }
+
+  for zeros in 0..30 {
+    for digits in ["1001", "9999"] {
+      expect complaint("samples: {start}{digits}{"0".repeat(zeros)}")
+        == "6: 'samples:' can't be more than 1000"
+    }
+  }
+}
+
 test "a mistake in a declaration is refused" {
   expect complaint("option door: wood") == "6: the option 'door' is declared twice"
   expect complaint("option a=b: c") == "6: an option's name can't have ',' or '='"

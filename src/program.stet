@@ -1,7 +1,10 @@
 // A test program, as the engineer lists it. Everything is referred to by its name.
 import bitset { BitSet }
 
+pub const max_samples = 1000
+
 pub type Positive = Int where it >= 1
+pub type Samples = Int where 1 <= it <= max_samples
 pub type Names = List<Text> where it.size > 0
 
 pub data Program {
@@ -20,7 +23,7 @@ pub data BuildOption { name: Text, values: Names }
 pub data Test {
   name: Text,
   days: Positive,
-  samples: Positive = 1,
+  samples: Samples = 1,
   build: List<BuildOption> = [],  // An option that isn't listed may have any value.
   needs: List<Text> = [],         // The unit must already be in all of these conditions.
   accepts: List<Text> = [],       // It may also be in these. Any other condition disqualifies it.
