@@ -6,8 +6,6 @@
   that destroys it, so a test that needs a worn unit has no place in its order. Here that counts as a
   missing treatment and isn't given as a cause, since rule 7 forbids it in any words. The alternative
   is to say that "in every order, some test would get the unit in the wrong condition".
-- **Should samples have a limit?** The spec names none, so a mistyped count in
-  the millions isn't refused, and can take hours or run out of memory.
 
 ## Rules that must always hold
 

@@ -89,7 +89,7 @@ Each line is `key: value`. Indentation is optional, and a line that starts with 
 | `same unit: A, B, C` | A series: these tests run back to back on one unit, in this order. Use it for a measurement, a treatment and a second measurement. **List the treatment too.** The series is refused if a later test needs a condition that the first test doesn't need and no earlier test of the series leaves. |
 | `test: Name` | Starts a test, which the lines below describe. Only `days:` is required. |
 | `days: 5` | How many whole days it takes. |
-| `samples: 3` | How many different units it's run on. The default is 1. |
+| `samples: 3` | How many different units it's run on. The default is 1, and the limit is 1,000. |
 | `build: door = steel or glass, voltage = 230V` | The options that it requires. |
 | `needs: worn` | Conditions that earlier tests must have left the unit in. The default is `new`. |
 | `accepts: worn` | Other conditions that it puts up with, or `anything`, or `anything but dropped`. **Any condition that it doesn't need or accept disqualifies the unit.** |

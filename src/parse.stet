@@ -1,8 +1,8 @@
 // Reads a test program from its text. README.md describes the format.
 import unicode
 import ./program {
-  BuildOption, Names, Positive, Program, Test, are_listed_once, are_named, are_named_once,
-  has_its_treatments,
+  BuildOption, Names, Positive, Program, Samples, Test, are_listed_once, are_named, are_named_once,
+  has_its_treatments, max_samples,
 }
 
 // `line` is none for a mistake that's about the whole file.
@@ -167,7 +167,7 @@ fn TestLines.test(self, program: Program) -> Test {
 
   days_line = @detail("days") else fail @heading.mistake("this test has no 'days:' line")
   var listed = Test { name: @heading.value, days: days_line.days() }
-  if @detail("samples") is some(line) { listed.samples = line.positive(line.value) }
+  if @detail("samples") is some(line) { listed.samples = line.samples() }
   if @detail("build") is some(line) { listed.build = line.build(program.options) }
   if @detail("needs") is some(line) and line.value != "new" {
     listed.needs = line.conditions(line.names(line.value, ","), program.conditions)
@@ -250,6 +250,16 @@ fn Line.mistake(self, message: Str) -> Mistake { Mistake { line: @number, messag
 fn Line.positive(self, digits: Str) -> Positive {
   number = digits.to_int() else fail @mistake("can't read '{digits}' as a whole number")
   Positive.of(number) else fail @mistake("'{@key}:' has to be at least 1")
+}
+
+fn Line.samples(self) -> Samples {
+  // A count that's too long for an Int is over the limit too, and not just unreadable.
+  count = match @value.trim_prefix("+").bytes.parse_size_clamped() {
+    some(clamped) if clamped > max_samples => Int(clamped)
+    else => @positive(@value)
+  }
+
+  Samples.of(count) else fail @mistake("'samples:' can't be more than {max_samples}")
 }
 
 fn Line.days(self) -> Positive {

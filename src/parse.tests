@@ -115,7 +115,9 @@ test "a mistake in a number is refused" {
   expect complaint("test: B;days: 1.5") == "7: can't read '1.5' as a whole number"
   expect complaint("test: B;days: 2 weeks") == "7: can't read '2 weeks' as a whole number"
   expect complaint("test: B;days: {Int.max_value()}") == "6: the tests take too many days to add up"
-  expect complaint("samples: 1000000000000000000") == "4: the tests need too many samples to count"
+  expect complaint("samples: 1000000000000000000") == "6: 'samples:' can't be more than 1000"
+  expect complaint("samples: -2") == "6: 'samples:' has to be at least 1"
+  expect complaint("samples: 1,000") == "6: can't read '1,000' as a whole number"
   expect complaint("deadline: 5") == "6: the deadline is given twice"
   expect parse("") fails Mistake { line: none, .. }
 }

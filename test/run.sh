@@ -22,6 +22,18 @@ printf 'deadline: 5\ntest: Noise\ndays: 2\n' > in
 expect_exit 0 "$PROGRAM" in
 expect_text out 'Build 1 prototype.'
 
+printf 'deadline: 5\ntest: Noise\ndays: 2\nsamples: 1000\n' > most
+expect_exit 0 "$PROGRAM" most
+expect_text out 'Build 1,000 prototypes. No plan has fewer.'
+
+# It takes this many tests of the most samples to pass 2^31 in all.
+awk 'BEGIN {
+  print "deadline: 1"
+  for (i = 0; i < 2147484; i++) print "test: " i "\ndays: 1\nsamples: 1000"
+}' > countless
+expect_exit 2 "$PROGRAM" countless
+expect_text err 'line 6442451: the tests need too many samples to count'
+
 expect_exit 2 "$PROGRAM" missing
 expect_text err 'no such file or folder'
 
