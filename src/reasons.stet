@@ -45,10 +45,13 @@ pub fn settled(problem: Problem, take units: Units) -> Units {
   units
 }
 
-// Returns whether any unit's jobs could all move to one earlier unit.
+// Once no single job is left to move, moves all of a unit's jobs to one earlier unit wherever it
+// can. Returns whether any moved.
 fn move_whole_units(problem: Problem, edit units: Units) -> Bool {
   count = units.size
   for at in reverse 1..count {
+    // Jobs that need no treatment would have moved one at a time.
+    if units[at].all(job => problem.jobs[job].needs.is_empty()) { continue }
     taker = first_taker(problem, units[..at], units[at]) else continue
     jobs = units.remove(at)
     units[taker].append(jobs)
@@ -65,9 +68,10 @@ fn first_taker(problem: Problem, units: [List<Size>], jobs: [Size]) -> Size? {
 
 // The units have to be settled.
 pub fn reasons(problem: Problem, units: Units) -> List<Reason> {
+  schedules = units.map(unit => problem.in_order(unit))
   var found = List<Reason>()
   for at in 1..units.size {
-    found.push(about_one_job(problem, units, at) else about_all_jobs(problem, units, at))
+    found.push(about_one_job(problem, units, at) else about_all_jobs(problem, schedules, at))
   }
 
   found
@@ -83,11 +87,10 @@ fn about_one_job(problem: Problem, units: Units, at: Size) -> Reason? {
   Reason { unit: at, job_name: problem.jobs[job].name(), objections }
 }
 
-fn about_all_jobs(problem: Problem, units: Units, at: Size) -> Reason {
-  ours = problem.in_order(units[at])
+fn about_all_jobs(problem: Problem, schedules: Units, at: Size) -> Reason {
   var met = Map<Text, List<Size>>()
-  for earlier, theirs in units[..at] {
-    met.get_or_insert(why_not_together(problem, ours, problem.in_order(theirs)), []).push(earlier)
+  for earlier, theirs in schedules[..at] {
+    met.get_or_insert(why_not_together(problem, schedules[at], theirs), []).push(earlier)
   }
 
   objections = met.map((text, earlier) => Objection { units: earlier, text })
