@@ -154,11 +154,6 @@ proof fn joined_is_faithful(program: Program, first: Job, second: Job, whole: Jo
       middle = at + first.tests.size
       prove unit.runs(first.tests, at)
       prove second.is_true_at(program, unit, middle)
-      prove every condition: Size {
-        if is_in(program, unit, condition, middle) {
-          is_in(program, unit, condition, at) or first.leaves.has(condition)
-        }
-      }
     }
   }
 }
