@@ -47,6 +47,26 @@ test "a treatment and the test that needs it move to an earlier unit together" {
   expect settled(Problem(listing(11, tests)), [[0], [1, 2]]) == [[0], [1, 2]]
 }
 
+test "whichever two units are settled, they become one just when the model says that they can" {
+  set_time_limit(120s)
+  var moved_together = 0
+  for program in model.programs(40) {
+    problem = Problem(program) catch _ { continue }
+    units = possible_units(problem)
+    for ours in units {
+      for theirs in units {
+        can_share = not ours.any(job => theirs.has(job))
+          and facts.can_share_a_unit(program, problem.tests(ours + theirs))
+        expect settled(problem, [theirs, ours]).size == if can_share { 1 } else { 2 }
+        has_a_stuck_job = ours.any(job => first_taker(problem, [theirs], [job]) is none)
+        moved_together += Int(can_share and has_a_stuck_job)
+      }
+    }
+  }
+
+  expect moved_together >= 10
+}
+
 test "the model agrees that no earlier unit can take what's named, however bad the plan" {
   set_time_limit(120s)
   var about_all = 0
