@@ -3,9 +3,9 @@
 ## Open questions about the spec
 
 - **Is a treatment that comes too late a missing one?** Say an earlier unit is only worn by the test
-  that destroys it, so a test that needs a worn unit has no place in its order. Here that counts as a
-  missing treatment and isn't given as a cause, since rule 7 forbids it in any words. The alternative
-  is to say that "in every order, some test would get the unit in the wrong condition".
+  that destroys it, so a test that needs a worn unit has no place in its order. Here that counts as
+  a missing treatment and isn't given as a cause, since rule 7 forbids it in any words. The
+  alternative is to say that "in every order, some test would get the unit in the wrong condition".
 
 ## Rules that must always hold
 
@@ -33,12 +33,12 @@
 - Chambers and staff aren't limited, so all units start on day 1 and are tested side by side.
 - An option that no test on a unit cares about gets its first listed value.
 - A reason names every earlier unit once, with the firmest true cause. From the firmest, those are a
-  sample on both units, the build, two destructive tests, two tests that disqualify the unit for each
-  other, the deadline, and the order of three or more.
+  sample on both units, the build, two destructive tests, two tests that disqualify the unit for
+  each other, the deadline, and the order of three or more.
 - If all of a prototype's tests could go on one earlier unit, the plan puts them there, even if the
   searches gave up.
-- A reason is about the plan as it's printed. After "Fewer may be possible", a prototype that has one
-  might still be spared by rearranging several units.
+- A reason is about the plan as it's printed. After "Fewer may be possible", a prototype that has
+  one might still be spared by rearranging several units.
 - The same input and effort always give the same plan.
 - Only the number of prototypes is minimized, and not the finishing day or the number of variants.
 - The tests of a series need equal samples, and a test can be in only one series. To use a

@@ -148,6 +148,6 @@ They start at the program as it was read, and end before the page is put togethe
 - The explanations: the tests that are named for each additional prototype and the cause for each
   earlier unit, the lines under "Why no plan has fewer", the list after "no way to run even these",
   and the lines under "no plan exists". Each sentence is compared with what's true of the tests.
-- The rest of the printing, such as the variants, the sample numbers, the first line's count and last
-  day, and the layout. It's compared word for word with the plan. test/large.py also checks the
+- The rest of the printing, such as the variants, the sample numbers, the first line's count and
+  last day, and the layout. It's compared word for word with the plan. test/large.py also checks the
   printed plans of programs with up to some 870 tests and 190 series.

@@ -238,8 +238,8 @@ fn Line.check_treatments(self, steps: [Test]) {
       if steps[0].needs.has(condition) { continue }
       if steps[..at].any(earlier => earlier.leaves.has(condition)) { continue }
       fail @mistake(
-        "'{step.name}' needs the unit {condition}, and no earlier test of this series leaves it so; "
-          + "list the treatment in the series, or have '{steps[0].name}' need '{condition}'"
+        "'{step.name}' needs the unit {condition}, and no earlier test of this series leaves it "
+          + "so; list the treatment in the series, or have '{steps[0].name}' need '{condition}'"
       )
     }
   }
