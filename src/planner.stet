@@ -8,7 +8,7 @@ import ./minimum { Minimum, by_counting, by_search }
 import ./program { Program }
 import ./reasons { Reason, reasons, settled }
 import ./repack { repack }
-import ./rules { Choice, Plan, Prototype, has_no_plan, has_no_plan_below }
+import ./rules { Choice, Plan, Prototype, Slot, has_no_plan, has_no_plan_below }
 import ./search { Answer, Units, are_too_few, search }
 import ./shortage { shortage }
 
@@ -113,5 +113,12 @@ fn prototype(problem: Problem, unit: [Size]) -> Prototype {
     Choice { option: option.name, value: option.values[values[at]] }
   })
 
-  Prototype { variant, tests: problem.tests(problem.in_order(unit)) }
+  tests = problem.tests(problem.in_order(unit))
+  var slots = List<Slot>(), days_done = 0
+  for run in tests {
+    slots.push(Slot { first_day: days_done + 1, last_day: days_done + run.days })
+    days_done += run.days
+  }
+
+  Prototype { variant, tests, slots }
 }

@@ -2,23 +2,29 @@
 import bitset { BitSet }
 
 pub const max_samples = 1000
+pub const max_places = 1000
 
 pub type Positive = Int where it >= 1
 pub type Samples = Int where 1 <= it <= max_samples
+pub type Places = Int where 1 <= it <= max_places
 pub type Names = List<Text> where it.size > 0
 
 pub data Program {
   deadline: Positive,  // The last day on which a test may run. The first is day 1.
   options: List<BuildOption> = [],
   conditions: List<Text> = [],
+  rigs: List<Rig> = [],
   tests: List<Test> = [],
-  // Each series names tests that run back to back on one unit, such as a measurement, a treatment
-  // and a second measurement. No test is in two series, and a series' tests have equal samples.
+  // Each series names tests that run in a row on one unit, such as a measurement, a treatment and
+  // a second measurement. No test is in two series, and a series' tests have equal samples.
   series: List<Names> = [],
 }
 
 // An option with the values that can be built, or with those that a test can use.
 pub data BuildOption { name: Text, values: Names }
+
+// Each of a rig's places holds one unit at a time.
+pub data Rig { name: Text, places: Places }
 
 pub data Test {
   name: Text,
@@ -29,7 +35,10 @@ pub data Test {
   accepts: List<Text> = [],       // It may also be in these. Any other condition disqualifies it.
   leaves: List<Text> = [],
   is_destructive: Bool = false,
+  uses: List<Text> = [],  // Each sample holds a place in each of these rigs, in declared order.
 }
+
+pub fn Program.uses_rigs(self) -> Bool { @tests.any(listed => not listed.uses.is_empty()) }
 
 // Every name means one thing, and each series is made of listed tests that no other series has, and
 // includes its treatments.

@@ -2,12 +2,18 @@
 // and share no code with the search, so a slip there can't produce a Plan that breaks them.
 part proofs/rules
 
-import ./program { BuildOption, Names, Program, Test, are_listed_once }
+import ./program { BuildOption, Names, Positive, Program, Rig, Test, are_listed_once }
 
 pub data Choice { option: Text, value: Text }
 
-// A unit to build. Its tests run in this order, from day 1, with no days between them.
-pub data Prototype { variant: List<Choice>, tests: List<Test> }
+// A rig's places are numbered from 1.
+pub data Place { rig: Text, number: Int }
+
+// When a test is run, and the places that it holds on all of those days.
+pub data Slot { first_day: Positive, last_day: Positive, places: List<Place> = [] }
+
+// A unit to build. Its tests run in this order, and each has the slot at the same position.
+pub data Prototype { variant: List<Choice>, tests: List<Test>, slots: List<Slot> }
 
 pub type Plan { pub readonly program: Program, pub readonly prototypes: List<Prototype> }
   claim follows_rules(@program, @prototypes)
@@ -37,6 +43,7 @@ pub spec fn has_no_plan(program: Program) -> Bool {
 fn follows_rules(program: Program, prototypes: [Prototype]) -> Bool {
   prototypes.all(unit => is_sound(program, unit))
     and program.tests.all(listed => has_its_samples(listed, prototypes))
+    and shares_no_place(prototypes)
 }
 
 fn has_its_samples(listed: Test, prototypes: [Prototype]) -> Bool {
@@ -49,6 +56,45 @@ fn is_sound(program: Program, unit: Prototype) -> Bool {
     and ends_by(unit.tests, program.deadline)
     and is_in_a_safe_order(unit.tests)
     and program.series.all(series => keeps_together(unit.tests, series))
+    and unit.slots.size == unit.tests.size
+    and every at, run in unit.tests {
+      is_on_time(unit.slots, at, run, program.deadline)
+        and has_its_places(program.rigs, run, unit.slots[at])
+    }
+}
+
+// Only a test that uses a rig has anything to wait for.
+fn is_on_time(slots: [Slot], at: Size, run: Test, deadline: Int) -> Bool {
+  slot = slots[at]
+  waited = slot.first_day - 1 - if at == 0 { 0 } else { slots[at - 1].last_day }
+  (waited == 0 or (waited > 0 and not run.uses.is_empty()))
+    and slot.last_day - slot.first_day == run.days - 1
+    and slot.last_day <= deadline
+}
+
+fn has_its_places(rigs: [Rig], run: Test, slot: Slot) -> Bool {
+  slot.places.size == run.uses.size and every i, place in slot.places {
+    place.rig == run.uses[i]
+      and rigs.any(rig => rig.name == place.rig and 1 <= place.number <= rig.places)
+  }
+}
+
+fn shares_no_place(prototypes: [Prototype]) -> Bool {
+  every at, unit in prototypes {
+    unit.slots.all(slot => {
+      slot.places.all(place => is_free(prototypes[..at], place, slot))
+    })
+  }
+}
+
+fn is_free(others: [Prototype], place: Place, wanted: Slot) -> Bool {
+  others.all(other => {
+    other.slots.all(slot => {
+      slot.last_day < wanted.first_day
+        or wanted.last_day < slot.first_day
+        or not slot.places.has(place)
+    })
+  })
 }
 
 fn can_be_built(options: [BuildOption], variant: [Choice]) -> Bool {
@@ -209,4 +255,39 @@ proof fn follow_series(tests: [Test], series: Names, start: Int, from: Size, to:
 
 pub proof fn no_unit_is_late(plan: Plan) {
   claim every unit in plan.prototypes { unit.tests.sum(run => run.days) <= plan.program.deadline }
+  claim every unit in plan.prototypes {
+    every slot in unit.slots { slot.last_day <= plan.program.deadline }
+  }
+}
+
+// Each test gets all its days in one stretch, after the test before it has ended.
+pub proof fn no_test_is_cut_short(plan: Plan, unit: Prototype) {
+  require plan.prototypes.has(unit)
+
+  claim unit.slots.size == unit.tests.size
+  claim every at, slot in unit.slots {
+    slot.last_day - slot.first_day + 1 == unit.tests[at].days
+      and (at == 0 or unit.slots[at - 1].last_day < slot.first_day)
+  }
+}
+
+pub proof fn no_test_lacks_a_place(plan: Plan, unit: Prototype, at: Size, name: Text) {
+  require plan.prototypes.has(unit), at < unit.tests.size, unit.tests[at].uses.has(name)
+
+  claim at < unit.slots.size and any place in unit.slots[at].places {
+    place.rig == name
+      and any rig in plan.program.rigs { rig.name == name and 1 <= place.number <= rig.places }
+  }
+}
+
+spec fn Prototype.is_in(self, place: Place, day: Int) -> Bool {
+  any slot in @slots {
+    slot.places.has(place) and slot.first_day <= day <= slot.last_day
+  }
+}
+
+pub proof fn no_place_holds_two_units(plan: Plan, place: Place, day: Int, a: Size, b: Size) {
+  require a < b < plan.prototypes.size
+
+  claim not (plan.prototypes[a].is_in(place, day) and plan.prototypes[b].is_in(place, day))
 }

@@ -38,7 +38,12 @@ fn passes(units: [Str], deadline: Int = 6) -> Bool {
       program.tests.first_where(listed => listed.name == name) else Test { name, days: 1 }
     })
 
-    Prototype { variant: [Choice { option: "door", value: words[0] }], tests }
+    slots = List.filled_by(tests.size, at => Slot {
+      first_day: 1 + tests[..at].sum(run => run.days),
+      last_day: tests[..=at].sum(run => run.days),
+    })
+
+    Prototype { variant: [Choice { option: "door", value: words[0] }], tests, slots }
   })
 
   Plan.checked(program, prototypes) is not none
@@ -78,4 +83,41 @@ test "a series that's split or interrupted is rejected" {
 
 test "a unit that ends a day late is rejected" {
   expect not passes([worn_unit, "glass Noise Label Fire"], deadline: 5)
+}
+
+const noise = Test { name: "Noise", days: 1 }
+const energy = Test { name: "Energy", days: 3, samples: 2, uses: ["chamber"] }
+
+fn slot(first_day: Positive, last_day: Positive, chambers: [Int] = []) -> Slot {
+  Slot { first_day, last_day, places: chambers.map(number => Place { rig: "chamber", number }) }
+}
+
+// One unit is in chamber 1 on days 2-4, after 'Noise'. The other runs 'Energy' in the slot given.
+fn passes_with(second: Slot, first: [Slot] = [slot(1, 1), slot(2, 4, [1])]) -> Bool {
+  rigs = [Rig { name: "chamber", places: 2 }, Rig { name: "shaker", places: 1 }]
+  program = Program { deadline: 8, rigs, tests: [noise, energy] }
+  Plan.checked(program, [
+    Prototype { variant: [], tests: [noise, energy], slots: copy first },
+    Prototype { variant: [], tests: [energy], slots: [second] },
+  ]) is not none
+}
+
+test "a place can't be shared for even a day, and waiting counts toward the deadline" {
+  day = each(1..=8)
+  expect passes_with(slot(day, day + 2, [1])) == (5 <= day <= 6)
+  expect passes_with(slot(day, day + 2, [2])) == (day <= 6)
+  expect passes_with(slot(1, 3, [1]), [slot(1, 1), slot(day, day + 2, [1])]) == (4 <= day <= 6)
+}
+
+test "a test without a real place in its rig for all its days is rejected" {
+  expect not passes_with(slot(1, 3))
+  expect not passes_with(slot(1, 3, [each(0, 3)]))
+  expect not passes_with(slot(1, 2, [2]))
+  expect not passes_with(Slot { ..slot(1, 3), places: [Place { rig: "shaker", number: 1 }] })
+  expect not passes_with(slot(1, 3, [2]), [slot(1, 1)])
+}
+
+test "a unit can't run two tests at once, or wait for a test that uses no rig" {
+  expect not passes_with(slot(1, 3, [2]), [slot(1, 1), slot(1, 3, [1])])
+  expect not passes_with(slot(1, 3, [2]), [slot(2, 2), slot(3, 5, [1])])
 }
