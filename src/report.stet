@@ -5,13 +5,14 @@ import ./minimum { Minimum }
 import ./planner { Solution }
 import ./program { Test }
 import ./reasons { Reason }
-import ./rules { Plan, has_no_plan_below }
+import ./rules { Place, Plan, Prototype, Slot, has_no_plan_below }
 
 const page_width = 100
 
 pub fn text(solution: Solution) -> Text {
   if solution.plan.prototypes.is_empty() { return "There are no tests, so build nothing.\n" }
-  var sections: List<Text> = [summary(solution)] + schedules(solution.plan)
+  var sections: List<Text> =
+    [summary(solution)] + schedules(solution.plan) + bookings(solution.plan)
   if not solution.reasons.is_empty() { sections.push(why_each(solution.reasons)) }
   if solution.minimum.units > 1 { sections.push(why_not_fewer(solution.minimum)) }
   sections.join("\n")
@@ -20,7 +21,7 @@ pub fn text(solution: Solution) -> Text {
 fn summary(solution: Solution) -> Text {
   plan = solution.plan
   count = plan.prototypes.size
-  last_day = plan.prototypes.map(unit => unit.tests.sum(run => run.days)).max()
+  last_day = plan.prototypes.flat_map(unit => unit.slots.map(slot => slot.last_day)).max()
     else panic("a plan with no prototypes has no summary")
   "Build {count.with_noun("prototype", "prototypes")}. {verdict(solution)} "
     + "Testing ends on day {last_day} of {plan.program.deadline}.\n"
@@ -47,7 +48,7 @@ fn verdict(solution: Solution) -> Text {
 fn schedules(plan: Plan) -> List<Text> {
   var sections = List<Text>(), samples_seen = Map<Text, Int>()
   for index, unit in plan.prototypes {
-    rows = schedule_rows(unit.tests, edit samples_seen)
+    rows = schedule_rows(unit, edit samples_seen)
     variant = unit.variant.map(choice => "{choice.option} = {choice.value}").join(", ")
     heading = if variant.is_empty() { label(index) } else { "{label(index)}: {variant}" }
     sections.push("{heading}\n{unicode.format_table(rows, [])}")
@@ -57,43 +58,67 @@ fn schedules(plan: Plan) -> List<Text> {
 }
 
 // The empty first cell indents the table.
-fn schedule_rows(tests: [Test], edit samples_seen: Map<Text, Int>) -> List<List<Text>> {
+fn schedule_rows(unit: Prototype, edit samples_seen: Map<Text, Int>) -> List<List<Text>> {
   // There's a row for each test, in order, with its name and the very days that it runs on.
-  claim result.size == tests.size and every at, row in result { shows(row, tests, at) }
+  claim result.size == unit.tests.size and every at, row in result { shows(row, unit, at) }
 
-  var rows = List<List<Text>>(), days_done = 0
-  for done, run in tests {
-    invariant days_done == tests[..done].sum(earlier => earlier.days)
-
+  var rows = List<List<Text>>()
+  for at, run in unit.tests {
     samples_seen.increment(run.name)
-    dates = days(days_done + 1, days_done + run.days)
-    rows.push(["", dates, run.name, remarks(run, samples_seen[run.name])])
-    days_done += run.days
+    slot = unit.slots[at]
+    rows.push(["", days(slot), run.name, remarks(run, samples_seen[run.name], slot)])
   }
 
   rows
 }
 
-spec fn shows(row: [Text], tests: [Test], at: Size) -> Bool {
-  require at < tests.size
-
-  first = 1 + tests[..at].sum(run => run.days)
-  last = first + tests[at].days - 1
+spec fn shows(row: [Text], unit: Prototype, at: Size) -> Bool {
+  if at >= unit.tests.size or at >= unit.slots.size { return false }
+  (first, last) = (unit.slots[at].first_day, unit.slots[at].last_day)
   row.size == 4
-    and row[2] == tests[at].name
-    and if tests[at].days == 1 { row[1] == "day {first}" } else { row[1] == "days {first}-{last}" }
+    and row[2] == unit.tests[at].name
+    and if first == last { row[1] == "day {first}" } else { row[1] == "days {first}-{last}" }
 }
 
-fn days(first: Int, last: Int) -> Text {
+fn days(slot: Slot) -> Text {
+  (first, last) = (slot.first_day, slot.last_day)
   if first == last { "day {first}" } else { "days {first}-{last}" }
 }
 
-fn remarks(run: Test, sample: Int) -> Text {
+fn remarks(run: Test, sample: Int, slot: Slot) -> Text {
   var parts = List<Text>()
   if run.samples > 1 { parts.push("sample {sample} of {run.samples}") }
+  if not slot.places.is_empty() { parts.push("uses {slot.places.map(place_name).join(", ")}") }
   if not run.leaves.is_empty() { parts.push("leaves it {run.leaves.join(", ")}") }
   if run.is_destructive { parts.push("destroys it") }
   parts.join("; ")
+}
+
+fn place_name(place: Place) -> Text { "{place.rig} {place.number}" }
+
+// A section for each place that's used.
+fn bookings(plan: Plan) -> List<Text> {
+  var stays = Map<Place, List<(Int, List<Text>)>>()
+  for index, unit in plan.prototypes {
+    for at, slot in unit.slots {
+      for place in slot.places {
+        row: List<Text> = ["", days(slot), label(index), unit.tests[at].name]
+        stays.get_or_insert(place, []).push((slot.first_day, row))
+      }
+    }
+  }
+
+  var sections = List<Text>()
+  for rig in plan.program.rigs {
+    for number in 1..=rig.places {
+      place = Place { rig: rig.name, number }
+      booked = stays.get(place) else continue
+      rows = booked.sorted_by(((first_day, _)) => first_day).map(((_, row)) => row)
+      sections.push("Bookings for {place_name(place)}\n{unicode.format_table(rows, [])}")
+    }
+  }
+
+  sections
 }
 
 fn why_each(reasons: [Reason]) -> Text {

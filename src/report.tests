@@ -1,6 +1,7 @@
 import ./helpers { listing }
 import ./model
 import ./planner
+import ./program { Program, Rig }
 import ./writer
 
 fn report_of(deadline: Int, lines: Str) -> Text {
@@ -41,6 +42,43 @@ test "a treatment that's missing only until the unit is destroyed isn't blamed e
     test: Hinge; days: 2; needs: worn
     """)
     .contains("can't all go on\n    P1: their 5 days would run past the deadline\n")
+}
+
+test "rows show their real days and places, and each place that's used lists its bookings" {
+  uses: List<Text> = ["shaker", "oven"]
+  drop = Test { name: "Drop", days: 1, uses: ["oven"] }
+  bake = Test { name: "Bake", days: 4, samples: 2, leaves: ["aged"], uses }
+  rigs = [Rig { name: "shaker", places: 1 }, Rig { name: "oven", places: 3 }]
+  places: List<Place> = [Place { rig: "shaker", number: 1 }, Place { rig: "oven", number: 1 }]
+  dropping = Slot { first_day: 1, last_day: 1, places: [Place { rig: "oven", number: 2 }] }
+  (early, late) =
+    (Slot { first_day: 1, last_day: 4, places }, Slot { first_day: 5, last_day: 8, places })
+
+  plan = Plan.checked(Program { deadline: 9, rigs, tests: [drop, bake] }, [
+    Prototype { variant: [], tests: [drop, bake], slots: [dropping, late] },
+    Prototype { variant: [], tests: [bake], slots: [early] },
+  ]) else panic("the plan is sound")
+
+  expect (schedules(plan) + bookings(plan)).join("\n") == """
+    P1
+      day 1     Drop  uses oven 2
+      days 5-8  Bake  sample 1 of 2; uses shaker 1, oven 1; leaves it aged
+
+    P2
+      days 1-4  Bake  sample 2 of 2; uses shaker 1, oven 1; leaves it aged
+
+    Bookings for shaker 1
+      days 1-4  P2  Bake
+      days 5-8  P1  Bake
+
+    Bookings for oven 1
+      days 1-4  P2  Bake
+      days 5-8  P1  Bake
+
+    Bookings for oven 2
+      day 1  P1  Drop
+
+    """
 }
 
 expect report_of(9, "") == "There are no tests, so build nothing.\n"

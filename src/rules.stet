@@ -271,6 +271,17 @@ pub proof fn no_test_is_cut_short(plan: Plan, unit: Prototype) {
   }
 }
 
+// On a unit that uses no rig, the tests run from day 1 with no days between them.
+pub proof fn only_rigs_cause_waiting(plan: Plan, unit: Prototype, at: Size) {
+  require plan.prototypes.has(unit), at < unit.tests.size
+  require every run in unit.tests { run.uses.is_empty() }
+  claim at < unit.slots.size
+    and unit.slots[at].first_day == 1 + unit.tests[..at].sum(run => run.days)
+  decreases at
+
+  if at > 0 { only_rigs_cause_waiting(plan, unit, at - 1) }
+}
+
 pub proof fn no_test_lacks_a_place(plan: Plan, unit: Prototype, at: Size, name: Text) {
   require plan.prototypes.has(unit), at < unit.tests.size, unit.tests[at].uses.has(name)
 
