@@ -3,6 +3,7 @@ import ./bound { lower_bound }
 import ./culprits { culprits, unprepared }
 import ./fit { Problem }
 import ./jobs { Impossible }
+import ./lab { Lab }
 import ./layout { are_different, every_job, no_plan_at_all, no_plan_has_fewer, takes_at_least }
 import ./minimum { Minimum, by_counting, by_search }
 import ./program { Program }
@@ -11,6 +12,7 @@ import ./repack { repack }
 import ./rules { Choice, Plan, Prototype, Slot, has_no_plan, has_no_plan_below }
 import ./search { Answer, Units, are_too_few, search }
 import ./shortage { shortage }
+import ./timetable { Schedule, Timetable }
 
 // The plan has more prototypes than the minimum only if the searches gave up.
 pub type Solution {
@@ -52,8 +54,9 @@ pub fn solve(program: Program, steps: Int) -> Solution {
   }
 
   units = settled(problem, in_build_order(problem, units))
-  prototypes = units.map(unit => prototype(problem, unit))
-  plan = Plan.checked(program, prototypes) else panic("the search broke one of the rules")
+  lab = Lab(problem)
+  timetable = Timetable(lab, units.map(unit => Schedule.without_waiting(problem, unit)))
+  plan = checked_plan(problem, lab, timetable)
   proof no_plan_has_fewer(problem, every_job(problem), minimum.units)
   Solution { plan, reasons: reasons(problem, units), minimum }
 }
@@ -106,19 +109,23 @@ fn in_build_order(problem: Problem, take units: Units) -> Units {
   units
 }
 
-fn prototype(problem: Problem, unit: [Size]) -> Prototype {
-  values = problem.variant(unit)
+fn checked_plan(problem: Problem, lab: Lab, timetable: Timetable) -> Plan {
+  claim result.program == problem.program
+
+  var prototypes = List<Prototype>()
+  for unit, slots in take timetable.slots(problem, lab) {
+    prototypes.push(prototype(problem, timetable.schedules[unit], slots))
+  }
+
+  Plan.checked(problem.program, prototypes) else panic("the search broke one of the rules")
+}
+
+fn prototype(problem: Problem, schedule: Schedule, take slots: List<Slot>) -> Prototype {
+  values = problem.variant(schedule.jobs)
   variant = List.filled_by(values.size, at => {
     option = problem.program.options[at]
     Choice { option: option.name, value: option.values[values[at]] }
   })
 
-  tests = problem.tests(problem.in_order(unit))
-  var slots = List<Slot>(), days_done = 0
-  for run in tests {
-    slots.push(Slot { first_day: days_done + 1, last_day: days_done + run.days })
-    days_done += run.days
-  }
-
-  Prototype { variant, tests, slots }
+  Prototype { variant, tests: problem.tests(schedule.order()), slots }
 }
