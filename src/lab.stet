@@ -9,6 +9,7 @@ pub data Lab {
   deadline: Int,
   places: List<Int>,        // By rig.
   steps: List<List<Step>>,  // By job.
+  kinds: List<Size>,        // Jobs of one kind could trade places in any unit's order.
 }
 
 pub fn Lab.new(problem: Problem) -> Lab {
@@ -23,7 +24,13 @@ pub fn Lab.new(problem: Problem) -> Lab {
     })
   })
 
-  Lab { deadline: program.deadline, places: program.rigs.map(rig => Int(rig.places)), steps }
+  var kinds = List<Size>(), firsts = Map<(List<Step>, List<List<Size>>, Bool), Size>()
+  for at, job in problem.jobs {
+    conditions: List<List<Size>> = [job.needs.list(), job.refuses.list(), job.leaves.list()]
+    kinds.push(firsts.get_or_insert((steps[at], conditions, job.is_destructive), at))
+  }
+
+  Lab { deadline: program.deadline, places: program.rigs.map(rig => Int(rig.places)), steps, kinds }
 }
 
 // How many places of each rig are taken, as time goes by. It only notes the changes, since a

@@ -2,7 +2,7 @@ import random
 
 test "a step's earliest start is the one that a calendar of each day gives" (seed: u32) {
   var rng = random.new(seed)
-  lab = Lab { deadline: 20, places: [1, 2, 3], steps: [] }
+  lab = Lab { deadline: 20, places: [1, 2, 3], steps: [], kinds: [] }
   var load = Load(lab), booked = List<(Step, Int)>()
   for _ in 0..40 {
     rigs = rng.sample([Size(0), 1, 2], rng.between(0, 3))
@@ -31,7 +31,7 @@ test "a step's earliest start is the one that a calendar of each day gives" (see
 
 test "the last day that can be counted can be booked" {
   last = Int.max_value()
-  lab = Lab { deadline: last, places: [1], steps: [] }
+  lab = Lab { deadline: last, places: [1], steps: [], kinds: [] }
   var load = Load(lab)
   load.book(Step { days: last - 2, rigs: [0] }, 0)
   expect load.earliest(lab, Step { days: 2, rigs: [0] }, 0) == last - 2

@@ -33,6 +33,18 @@ fn collect_units(program: Program, done: [Test], edit possible: Set<List<Bool>>)
   }
 }
 
+// Every order of tests that one unit can go through, if it never has to wait.
+pub fn orders(program: Program, done: [Test] = []) -> List<List<Test>> {
+  var found = List<List<Test>>()
+  if program.series.all(series => is_whole_or_absent(series, done)) { found.push(copy done) }
+  for next in program.tests {
+    if splits_a_series(program, done, next) { continue }
+    if can_run_next(program, done, next) { found.append(orders(program, done + [next])) }
+  }
+
+  found
+}
+
 fn is_whole_or_absent(series: [Text], done: [Test]) -> Bool {
   names = done.map(run => run.name)
   not series.any(name => names.has(name)) or ",{names.join(",")},".contains(",{series.join(",")},")
