@@ -1,5 +1,5 @@
 import random
-import ./helpers { possible_units }
+import ./helpers { expect_sound, possible_units }
 import ./model
 import ./program { Program }
 import ./rig_model { Calendar }
@@ -18,21 +18,6 @@ fn some_bookings(problem: Problem, lab: Lab, seed: Int) -> (Load, Calendar) {
   (load, calendar)
 }
 
-fn expect_sound(problem: Problem, lab: Lab, calendar: Calendar, schedule: Schedule) {
-  program = problem.program
-  tests = schedule.runs.map(run => problem.jobs[run.job].tests[run.step])
-  expect schedule.order().sorted() == schedule.jobs.sorted()
-  expect model.orders(Program { ..program, tests }).has(tests)
-  var booked = copy calendar, ready = 0
-  for at, run in schedule.runs {
-    expect ready <= run.start and run.end(lab) <= program.deadline
-    booked = rig_model.with_booking(program, booked, tests[at], run.start + 1)
-    ready = run.start + tests[at].days
-  }
-
-  expect rig_model.has_room(program, booked)
-}
-
 test "a unit is arranged around other bookings just when the model can do it" {
   set_time_limit(120s)
   var found = 0, impossible = 0
@@ -43,7 +28,8 @@ test "a unit is arranged around other bookings just when the model can do it" {
     for unit in possible_units(problem) {
       var steps = 1_000_000
       if arrange(problem, lab, load, unit.reversed(), edit steps) is :found(schedule) {
-        expect_sound(problem, lab, calendar, schedule)
+        expect schedule.jobs.sorted() == unit.sorted()
+        expect_sound(problem, calendar, [schedule])
         found += Int(unit.size > 2)
       } else {
         expect steps >= 0

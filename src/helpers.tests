@@ -1,7 +1,10 @@
 import ./fit { Problem }
+import ./model
 import ./parse
 import ./program { Program }
+import ./rig_model { Calendar }
 import ./search { Units }
+import ./timetable { Schedule }
 
 // Reads a program that's written compactly, with semicolons between its lines. It has one option
 // and three conditions to use.
@@ -15,4 +18,32 @@ pub fn possible_units(problem: Problem) -> Units {
   var sets: Units = [[]]
   for job in problem.all_jobs() { sets.append(sets.map(jobs => jobs + [job])) }
   sets[1..].filter(jobs => problem.fit(jobs) is :in_order(_)).map(jobs => problem.in_order(jobs))
+}
+
+// The model allows each schedule's order and days, and they all fit into the calendar.
+pub fn expect_sound(problem: Problem, calendar: Calendar, schedules: [Schedule]) {
+  program = problem.program
+  var booked = copy calendar
+  for schedule in schedules {
+    tests = schedule.runs.map(run => problem.jobs[run.job].tests[run.step])
+    expect schedule.order().sorted() == schedule.jobs.sorted()
+    expect model.orders(Program { ..program, tests }).has(tests)
+    var ready = 0
+    for at, run in schedule.runs {
+      expect ready <= run.start <= program.deadline - tests[at].days
+      booked = rig_model.with_booking(program, booked, tests[at], run.start + 1)
+      ready = run.start + tests[at].days
+    }
+  }
+
+  expect rig_model.has_room(program, booked)
+}
+
+// The schedules are also a whole plan, on no more than so many units.
+pub fn expect_complete(problem: Problem, schedules: [Schedule], unit_count: Int) {
+  expect_sound(problem, rig_model.empty_calendar(problem.program), schedules)
+  expect schedules.size <= unit_count
+  for at, job in problem.jobs {
+    expect schedules.count(schedule => schedule.jobs.has(at)) == job.samples
+  }
 }

@@ -1,0 +1,41 @@
+import ./helpers { expect_complete }
+import ./model
+import ./rig_model
+
+const plenty = 100_000_000
+
+test "the search succeeds on as few units as the model needs, and rules out one fewer" {
+  set_time_limit(120s)
+  var raised = 0, ruled_out = 0
+  for seed in 0..3000 {
+    program = rig_model.small_program(seed)
+    problem = Problem(program) catch _ { continue }
+    (lab, all) = (Lab(problem), problem.all_jobs())
+    without_rigs = model.fewest_units(program)
+    count = rig_model.fewest_units(program) else {
+      expect rig_search(problem, lab, all, problem.samples(all), plenty) == :impossible
+      ruled_out += Int(without_rigs is not none)
+      continue
+    }
+
+    for unit_count in count..=problem.samples(all) {
+      :found(schedules) = rig_search(problem, lab, all, unit_count, plenty) else panic("no plan")
+      expect_complete(problem, schedules, unit_count)
+    }
+
+    expect rig_search(problem, lab, all, count - 1, plenty) == :impossible
+    raised += Int(without_rigs != count)
+  }
+
+  expect min(raised, ruled_out) >= 40
+}
+
+test "running out of steps isn't mistaken for there being no timetable" {
+  steps = each(0, 300, 1000)
+  for seed in 0..100 {
+    problem = Problem(rig_model.small_program(seed)) catch _ { continue }
+    (lab, all) = (Lab(problem), problem.all_jobs())
+    hurried = rig_search(problem, lab, all, 3, steps)
+    expect hurried == :gave_up or hurried == rig_search(problem, lab, all, 3, plenty)
+  }
+}
