@@ -114,6 +114,11 @@ pub fn Problem.fit(self, unit: [Size]) -> Fit {
   if @days(unit) > @program.deadline { :too_long } else { @order(unit) }
 }
 
+// Whether a unit could take these jobs too, if it never had to wait.
+pub fn Problem.can_join(self, jobs: [Size], unit: [Size]) -> Bool {
+  not jobs.any(job => unit.has(job)) and @fit(unit + jobs) is :in_order(_)
+}
+
 // What `fit` says of some jobs holds for every route that has them, whatever else it has.
 pub spec fn Problem.is_true(self, fit: Fit, unit: [Size]) -> Bool {
   every route: Route {

@@ -33,6 +33,28 @@ pub fn Lab.new(problem: Problem) -> Lab {
   Lab { deadline: program.deadline, places: program.rigs.map(rig => Int(rig.places)), steps, kinds }
 }
 
+// Given jobs that the rigs rule out, returns some rigs that are enough for that. A rig is only let
+// off when that's confirmed of a lab that has no limit on it.
+pub fn Lab.rigs_at_fault(self, jobs: [Size], is_ruled_out: fn(Lab) -> Bool) -> List<Size> {
+  used = Set.of(jobs.flat_map(job => @steps[job].flat_map(step => step.rigs))).keys().sorted()
+  var kept = copy used
+  for rig in used.reversed() {
+    rest = kept.filter(other => other != rig)
+    if not rest.is_empty() and is_ruled_out(@limited_to(rest)) { kept = rest }
+  }
+
+  kept
+}
+
+fn Lab.limited_to(self, rigs: [Size]) -> Lab {
+  var eased = copy self
+  for edit steps in eased.steps {
+    for edit step in steps { step.rigs.retain(rig => rigs.has(rig)) }
+  }
+
+  eased
+}
+
 // How many places of each rig are taken, as time goes by. It only notes the changes, since a
 // deadline may be too far off to keep a count for each day.
 pub type Load { levels: List<List<Level>> }

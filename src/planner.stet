@@ -58,7 +58,11 @@ pub fn solve(program: Program, steps: Int) -> Solution {
   timetable = Timetable(lab, units.map(unit => Schedule.without_waiting(problem, unit)))
   plan = checked_plan(problem, lab, timetable)
   proof no_plan_has_fewer(problem, every_job(problem), minimum.units)
-  Solution { plan, reasons: reasons(problem, units), minimum }
+  Solution {
+    plan,
+    reasons: reasons(problem, lab, timetable, units.size == minimum.units, steps),
+    minimum,
+  }
 }
 
 // With a unit for every sample, only the jobs that need a prepared unit can be hard to place.

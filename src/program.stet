@@ -100,3 +100,8 @@ pub fn Program.requirement(self, option: Size, values: BitSet) -> Text {
   declared = @options[option]
   "{declared.name} = {values.list().map(value => declared.values[value]).join(" or ")}"
 }
+
+// Names some rigs, which are given by position.
+pub fn Program.rig_names(self, rigs: [Size]) -> Text {
+  rigs.map(rig => @rigs[rig].name).join(" and ")
+}

@@ -1,11 +1,15 @@
 // Explains each unit after the first, by a job on it that no earlier unit can take. If each job
-// only lacks its treatment on some earlier unit, it's explained by all of them together.
+// only lacks its treatment on some earlier unit, it's explained by all of them together. Only if
+// neither way works is the waiting for rigs counted.
 import bitset { BitSet }
 import ./deadlock { stuck_jobs }
 import ./fit { Problem }
 import ./jobs { why_neither_first }
+import ./lab { Lab }
 import ./search { Units }
+import ./timetable { Timetable }
 import ./together { why_not_together }
+import ./waiting { Transfer, rigs_in_the_way, try_transfer }
 
 // Units are numbered from 0. The objections name every earlier unit once.
 // `job_name` is none if the reason is about all of the unit's jobs together.
@@ -19,6 +23,7 @@ type Obstacle =
   | conflict(other: Size)
   | no_time
   | no_order
+  | waiting(rigs: Text)
 
 // Moves jobs to earlier units until each unit has one that can't move by itself, and no earlier
 // unit can take all of its jobs. Each unit then has a reason.
@@ -61,24 +66,81 @@ fn move_whole_units(problem: Problem, edit units: Units) -> Bool {
 }
 
 fn first_taker(problem: Problem, units: [List<Size>], jobs: [Size]) -> Size? {
-  units.find_where(unit => {
-    not jobs.any(job => unit.has(job)) and problem.fit(unit + jobs) is :in_order(_)
-  })
+  units.find_where(unit => problem.can_join(jobs, unit))
 }
 
-// The units have to be settled.
-pub fn reasons(problem: Problem, units: Units) -> List<Reason> {
-  schedules = units.map(unit => problem.in_order(unit))
+// The units have to be settled, with as many `steps` if they use rigs. `is_fewest` says that no
+// plan has fewer.
+pub fn reasons(
+  problem: Problem,
+  lab: Lab,
+  timetable: Timetable,
+  is_fewest: Bool,
+  steps: Int,
+) -> List<Reason> {
+  units = timetable.units()
+  orders = timetable.schedules.map(schedule => schedule.order())
   var found = List<Reason>()
   for at in 1..units.size {
-    found.push(about_one_job(problem, units, at) else about_all_jobs(problem, schedules, at))
+    found.push(
+      about_one_job(problem, units, at, (_, _) => none)
+        else about_all_jobs(problem, orders, at, _ => none)
+        else about_waiting(problem, lab, timetable, at, is_fewest, steps)
+    )
   }
 
   found
 }
 
-fn about_one_job(problem: Problem, units: Units, at: Size) -> Reason? {
-  blocked = units[at].filter_map(job => (job, try obstacles(problem, units[..at], job)))
+fn about_waiting(
+  problem: Problem,
+  lab: Lab,
+  timetable: Timetable,
+  from: Size,
+  is_fewest: Bool,
+  steps: Int,
+) -> Reason {
+  units = timetable.units()[..=from]
+  reason = about_one_job(problem, units, from, (job, to) => {
+    transfer = Transfer { jobs: [job], from, to }
+    is_in_the_way = problem.can_join([job], units[to])
+      and try_transfer(problem, lab, timetable, transfer, steps) is :impossible
+    if is_in_the_way {
+      :waiting(rigs_in_the_way(problem, lab, timetable, transfer, steps))
+    } else {
+      none
+    }
+  })
+
+  orders = timetable.schedules[..=from].map(schedule => schedule.order())
+  reason
+    else about_all_jobs(problem, orders, from, to => {
+      transfer = Transfer { jobs: units[from], from, to }
+      rigs = rigs_in_the_way(problem, lab, timetable, transfer, steps)
+
+      // If the jobs could all move, there would be a plan with fewer units.
+      if is_fewest or try_transfer(problem, lab, timetable, transfer, steps) is :impossible {
+        waiting_text(rigs)
+      } else {
+        "no order was found that gets {rigs} in time, though there may be one"
+      }
+    })
+    else panic("there's a text for every unit")
+}
+
+fn waiting_text(rigs: Str) -> Text { "waiting for {rigs} would run past the deadline" }
+
+// `last_resort` is given a job and an earlier unit that puts no other obstacle in its way.
+fn about_one_job(
+  problem: Problem,
+  units: [List<Size>],
+  at: Size,
+  last_resort: fn(Size, Size) -> Obstacle?,
+) -> Reason? {
+  blocked = units[at].filter_map(job => {
+    (job, try obstacles(problem, units[..at], job, earlier => last_resort(job, earlier)))
+  })
+
   (job, met) = try blocked.min_by(((_, met)) => weakness(met))
   objections = met.map(((kind, earlier)) => {
     Objection { units: earlier, text: describe(problem, job, kind) }
@@ -87,10 +149,16 @@ fn about_one_job(problem: Problem, units: Units, at: Size) -> Reason? {
   Reason { unit: at, job_name: problem.jobs[job].name(), objections }
 }
 
-fn about_all_jobs(problem: Problem, schedules: Units, at: Size) -> Reason {
+fn about_all_jobs(
+  problem: Problem,
+  orders: Units,
+  at: Size,
+  last_resort: fn(Size) -> Text?,
+) -> Reason? {
   var met = Map<Text, List<Size>>()
-  for earlier, theirs in schedules[..at] {
-    met.get_or_insert(why_not_together(problem, schedules[at], theirs), []).push(earlier)
+  for earlier, theirs in orders[..at] {
+    text = try (why_not_together(problem, orders[at], theirs) else last_resort(earlier))
+    met.get_or_insert(text, []).push(earlier)
   }
 
   objections = met.map((text, earlier) => Objection { units: earlier, text })
@@ -98,10 +166,15 @@ fn about_all_jobs(problem: Problem, schedules: Units, at: Size) -> Reason {
 }
 
 // Lists the units that put each obstacle in the job's way. Returns none if some unit has none.
-fn obstacles(problem: Problem, units: [List<Size>], job: Size) -> List<(Obstacle, List<Size>)>? {
+fn obstacles(
+  problem: Problem,
+  units: [List<Size>],
+  job: Size,
+  last_resort: fn(Size) -> Obstacle?,
+) -> List<(Obstacle, List<Size>)>? {
   var met = List<(Obstacle, List<Size>)>()
   for at, unit in units {
-    kind = try obstacle(problem, unit, job)
+    kind = try (obstacle(problem, unit, job) else last_resort(at))
     match met.find_where(entry => entry.0 == kind) {
       some(entry) => met[entry].1.push(at)
       none => met.push((kind, [at]))
@@ -112,8 +185,10 @@ fn obstacles(problem: Problem, units: [List<Size>], job: Size) -> List<(Obstacle
 }
 
 // The best reason relies least on how the other tests happen to be arranged, and is then shortest.
-fn weakness(met: [(Obstacle, List<Size>)]) -> (Int, Int) {
-  (met.sum(((kind, units)) => if kind is :no_time | :no_order { units.size } else { 0 }), met.size)
+fn weakness(met: [(Obstacle, List<Size>)]) -> (Int, Int, Int) {
+  waits = met.sum(((kind, units)) => if kind is :waiting(_) { units.size } else { 0 })
+  misfits = met.sum(((kind, units)) => if kind is :no_time | :no_order { units.size } else { 0 })
+  (waits, misfits, met.size)
 }
 
 // Why a unit that fits can't also take this job. If there are several causes, it gives the firmest.
@@ -158,5 +233,6 @@ fn describe(problem: Problem, job: Size, kind: Obstacle) -> Text {
     :conflict(other) => why_neither_first(program, problem.jobs[other], wanted)
     :no_time => "its {Int(wanted.days).with_noun("day", "days")} would run past the deadline"
     :no_order => "in every order, some test would get the unit in the wrong condition"
+    :waiting(rigs) => waiting_text(rigs)
   }
 }

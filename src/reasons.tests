@@ -4,6 +4,7 @@ import ./model
 import ./planner
 import ./program { Program, Test }
 import ./repack { repack }
+import ./timetable { Schedule }
 
 // What stops the last of these tests from joining all the others on one unit.
 fn objection(details: [Str]) -> Text {
@@ -76,7 +77,9 @@ test "the model agrees that no earlier unit can take what's named, however bad t
     first =
       repack(problem, [], problem.samples(problem.all_jobs()), 1_000_000) else panic("no plan")
     units = settled(problem, first.reversed())
-    found = reasons(problem, units)
+    lab = Lab(problem)
+    timetable = Timetable(lab, units.map(unit => Schedule.without_waiting(problem, unit)))
+    found = reasons(problem, lab, timetable, false, 0)
     schedules = units.map(unit => problem.tests(problem.in_order(unit)))
     expect_true_reasons(program, schedules, found)
     for reason in found {

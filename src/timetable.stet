@@ -32,10 +32,10 @@ pub fn Schedule.without_waiting(problem: Problem, unit: [Size]) -> Schedule {
 pub fn Schedule.order(self) -> List<Size> { @runs.filter(run => run.step == 0).map(run => run.job) }
 
 // Leaves the other jobs at their times.
-pub fn Schedule.with_only(self, jobs: [Size]) -> Schedule {
+pub fn Schedule.without(self, jobs: [Size]) -> Schedule {
   Schedule {
-    jobs: @jobs.filter(job => jobs.has(job)),
-    runs: @runs.filter(run => jobs.has(run.job)),
+    jobs: @jobs.filter(job => not jobs.has(job)),
+    runs: @runs.filter(run => not jobs.has(run.job)),
   }
 }
 

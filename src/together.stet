@@ -5,9 +5,9 @@ import ./fit { Problem }
 import ./jobs { why_neither_first }
 import ./program { BuildOption, Test }
 
-// Each unit has to fit and be in order, and the two together mustn't fit. If there are several
-// causes, it gives the firmest.
-pub fn why_not_together(problem: Problem, ours: [Size], theirs: [Size]) -> Text {
+// Each unit has to fit and be in order. If there are several causes, it gives the firmest. Returns
+// none if the two together fit.
+pub fn why_not_together(problem: Problem, ours: [Size], theirs: [Size]) -> Text? {
   if ours.first_where(job => theirs.has(job)) is some(job) {
     repeated = problem.jobs[job]
     return "the {repeated.samples} samples of {repeated.name()} have to be different units"
@@ -15,6 +15,7 @@ pub fn why_not_together(problem: Problem, ours: [Size], theirs: [Size]) -> Text 
 
   (our_tests, their_tests) = (problem.tests(ours), problem.tests(theirs))
   fit = problem.fit(ours + theirs)
+  if fit is :in_order(_) { return none }
   if fit is :no_build(option) {
     return why_no_build(problem.program.options[option], our_tests, their_tests)
   }

@@ -3,7 +3,7 @@ import ./helpers { listing, possible_units }
 import ./model
 
 // What stops our tests, which are called A0, A1 and so on, from joining theirs, B0, B1 and so on.
-fn objection(ours: [Str], theirs: [Str], deadline: Int = 9) -> Text {
+fn objection(ours: [Str], theirs: [Str], deadline: Int = 9) -> Text? {
   lines = List.filled_by(ours.size, i => "test: A{i}; days: 1; {ours[i]}")
     + List.filled_by(theirs.size, i => "test: B{i}; days: 1; {theirs[i]}")
   problem = Problem(listing(deadline, lines.join(";")))
@@ -45,8 +45,9 @@ test "whichever two units meet, the cause that's given is true, and is the firme
       for theirs in units {
         on_both = ours.filter(job => theirs.has(job))
         if on_both.any(job => problem.jobs[job].samples == 1) { continue }
-        if on_both.is_empty() and problem.fit(ours + theirs) is :in_order(_) { continue }
-        said = why_not_together(problem, ours, theirs)
+        answer = why_not_together(problem, ours, theirs)
+        expect (answer is none) == problem.can_join(ours, theirs)
+        said = answer else continue
         expect facts.is_objection_to_all(program, said, problem.tests(ours), problem.tests(theirs))
         for words in ["samples", " need ", "so does", "accept", "deadline", "every order"] {
           if said.contains(words) { kinds.increment(words) }

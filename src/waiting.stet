@@ -1,0 +1,103 @@
+// Moves jobs to earlier units of a timetable, and finds the rigs that keep them from moving.
+import ./arrange { Arrangement, arrange }
+import ./fit { Problem }
+import ./lab { Lab }
+import ./timetable { Schedule, Timetable }
+
+// Some of one unit's jobs, and an earlier unit for them.
+pub data Transfer { jobs: List<Size>, from: Size, to: Size }
+
+// This is a share of the searches' steps, since there are many transfers to try.
+const transfers_per_search = 100
+
+// Leaves the timetable tidy, and with no unit whose jobs were found to fit on one earlier unit.
+pub fn settle(problem: Problem, lab: Lab, edit timetable: Timetable, steps: Int) {
+  // A unit is best explained by one job, so jobs move until one can't. That's only done once,
+  // because tidying renumbers the units, and jobs could then move back and forth for ever.
+  timetable.tidy(problem, lab)
+  for from in 1..timetable.schedules.size {
+    // Nothing depends on a unit's last job, so the rest keep their times.
+    while timetable.schedules[from].runs.last()?.job is some(last)
+        and timetable.schedules[from].jobs.all(job => {
+          first_taker(problem, lab, timetable, [job], from, steps) is not none
+        }) {
+      _ = move(problem, lab, edit timetable, [last], from, steps)
+    }
+  }
+
+  var has_moved = true
+  while has_moved {
+    has_moved = false
+    timetable.tidy(problem, lab)
+    for from in reverse 1..timetable.schedules.size {
+      jobs = timetable.schedules[from].jobs
+      if move(problem, lab, edit timetable, jobs, from, steps) { has_moved = true }
+    }
+  }
+}
+
+// Returns false if no earlier unit takes the jobs.
+fn move(
+  problem: Problem,
+  lab: Lab,
+  edit timetable: Timetable,
+  jobs: [Size],
+  from: Size,
+  steps: Int,
+) -> Bool {
+  (to, schedule) = first_taker(problem, lab, timetable, jobs, from, steps) else return false
+  rest = timetable.schedules[from].without(jobs)
+  _ = timetable.assign(lab, from, rest)
+  _ = timetable.assign(lab, to, schedule)
+  true
+}
+
+fn first_taker(
+  problem: Problem,
+  lab: Lab,
+  timetable: Timetable,
+  jobs: [Size],
+  from: Size,
+  steps: Int,
+) -> (Size, Schedule)? {
+  for to, theirs in timetable.schedules[..from] {
+    if theirs.jobs.is_empty() or not problem.can_join(jobs, theirs.jobs) { continue }
+    transfer = Transfer { jobs: copy jobs, from, to }
+    if try_transfer(problem, lab, timetable, transfer, steps) is :found(schedule) {
+      return (to, schedule)
+    }
+  }
+
+  none
+}
+
+// The jobs have to be able to join the unit, but for the rigs. They give up their own bookings, and
+// may change the unit's order and days, but every other run keeps its time.
+pub fn try_transfer(
+  problem: Problem,
+  lab: Lab,
+  timetable: Timetable,
+  transfer: Transfer,
+  steps: Int,
+) -> Arrangement {
+  theirs = timetable.schedules[transfer.to]
+  moving = timetable.schedules[transfer.from].runs.filter(run => transfer.jobs.has(run.job))
+  var load = copy timetable.load, steps_left = steps / transfers_per_search
+  for run in theirs.runs + moving { load.release(run.asks(lab), run.start) }
+  arrange(problem, lab, load, problem.in_order(theirs.jobs + transfer.jobs), edit steps_left)
+}
+
+// Names rigs that are enough to make a transfer impossible, if all of them together are.
+pub fn rigs_in_the_way(
+  problem: Problem,
+  lab: Lab,
+  timetable: Timetable,
+  transfer: Transfer,
+  steps: Int,
+) -> Text {
+  rigs = lab.rigs_at_fault(timetable.schedules[transfer.to].jobs + transfer.jobs, eased => {
+    try_transfer(problem, eased, timetable, transfer, steps) is :impossible
+  })
+
+  problem.program.rig_names(rigs)
+}

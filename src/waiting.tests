@@ -1,0 +1,49 @@
+import ./helpers { expect_complete }
+import ./program { Program, Rig, Test }
+import ./reasons { reasons }
+import ./rig_facts
+import ./rig_model
+import ./rig_search { rig_search }
+
+const plenty = 100_000_000
+
+test "however bad a timetable is, once it's settled its reasons are true and nothing waits idly" {
+  set_time_limit(120s)
+  var about_one = 0, about_all = 0, several_rigs = 0
+  for seed in 0..6000 {
+    program = rig_model.small_program(seed)
+    problem = Problem(program) catch _ { continue }
+    (lab, all) = (Lab(problem), problem.all_jobs())
+    unit_count = max(problem.samples(all) - seed % 4, 1)
+    :found(schedules) = rig_search(problem, lab, all, unit_count, plenty) else continue
+    var timetable = Timetable(lab, schedules)
+    settle(problem, lab, edit timetable, plenty)
+    expect_complete(problem, timetable.schedules, unit_count)
+    units = timetable.schedules.map(schedule => {
+      schedule.runs.map(run => (problem.jobs[run.job].tests[run.step], run.start + 1))
+    })
+
+    found = reasons(problem, lab, timetable, false, plenty)
+    rig_facts.expect_no_needless_waiting(program, units)
+    rig_facts.expect_true_reasons(program, units, found)
+    for reason in found.filter(rig_facts.mentions_waiting) {
+      if reason.job_name is none { about_all += 1 } else { about_one += 1 }
+      several_rigs += Int(reason.objections.any(said => said.text.contains("shaker and chamber")))
+    }
+  }
+
+  expect about_one >= 50 and min(about_all, several_rigs) >= 5
+}
+
+test "waiting is only blamed once it's known that no order gets round it" {
+  tests = ["A", "B"].map(name => Test { name, days: 1, uses: ["chamber"] })
+  problem = Problem(Program { deadline: 2, rigs: [Rig { name: "chamber", places: 1 }], tests })
+  lab = Lab(problem)
+  :found(schedules) = rig_search(problem, lab, [0, 1], 2, plenty) else panic("each gets a day")
+  var timetable = Timetable(lab, schedules)
+  settle(problem, lab, edit timetable, 0)
+  expect reasons(problem, lab, timetable, false, 0)[0].objections[0].text
+    == "no order was found that gets chamber in time, though there may be one"
+  settle(problem, lab, edit timetable, plenty)
+  expect timetable.units() == [[0, 1]]
+}
