@@ -9,6 +9,7 @@ import ./parse
 import ./planner { GaveUp, Solution }
 import ./program { Program }
 import ./report
+import ./rig_planner { TooFewPlaces }
 import ./rules { has_no_plan }
 
 const steps_per_effort = 500_000_000
@@ -25,9 +26,14 @@ data Options {
 Options is cli.Cli { file as "FILE" }
 
 // A run that ends without a plan on standard output.
-type Failure { exit_code: u8, message: Text }
+type Failure { exit_code: u8, message: Text, is_about_rigs: Bool = false }
 
 fn bad_input(message: Str) -> Failure { Failure { exit_code: 2, message } }
+
+fn no_plan(reason: Str, details: [Text]) -> Failure {
+  lines: List<Text> = ["no plan exists: {reason}"] + details
+  Failure { exit_code: 1, message: lines.join("\n  ") }
+}
 
 fn read_program(file: cli.FileOrDash?) -> Program {
   bytes = io.reader_or_stdin(file?.path()).read_all() catch e { fail bad_input("{e}") }
@@ -41,15 +47,15 @@ fn solve(program: Program, steps: Int) -> Solution {
   proved require program.is_well_formed()
   claim if succeeds { result.plan.program == program }
 
-  // Exit code 1, and its "no plan exists", are never given for a search that only gave up.
-  claim if fails Failure { exit_code: 1, .. } { has_no_plan(program) }
+  // Exit code 1, and its "no plan exists", are never given for a search that only gave up. Where
+  // it's the rigs that are blamed, that's only tested.
+  claim if fails Failure { exit_code: 1, is_about_rigs: false, .. } { has_no_plan(program) }
+  claim if fails Failure { is_about_rigs: true, .. } { program.uses_rigs() }
 
   planner.solve(program, steps) catch e {
     fail match e {
-      Impossible(impossible) => {
-        lines: List<Text> = ["no plan exists: {impossible.reason}"] + impossible.details
-        Failure { exit_code: 1, message: lines.join("\n  ") }
-      }
+      Impossible(why) => no_plan(why.reason, why.details)
+      TooFewPlaces(why) => Failure { ..no_plan(why.reason, why.details), is_about_rigs: true }
       GaveUp(_) => Failure {
         exit_code: 4,
         message: "no plan was found, though there may be one; try a higher --effort",

@@ -3,11 +3,17 @@ import bitset { BitSet }
 import ./bound { Bound, Group }
 import ./fit { Clash, Problem }
 import ./program { Program }
+import ./rules { has_no_plan_below }
 
-pub data Minimum { units: Int, argument: List<Text> }
+pub data Minimum { units: Int, argument: List<Text>, is_raised_by_rigs: Bool = false }
+
+// No plan has fewer units than the minimum. If it's the rigs that raise it, that's only tested.
+pub spec fn Minimum.is_proved_for(self, program: Program) -> Bool {
+  if @is_raised_by_rigs { program.uses_rigs() } else { has_no_plan_below(program, @units) }
+}
 
 pub fn by_counting(problem: Problem, bound: Bound) -> Minimum {
-  claim result.units == bound.groups.sum(group => group.units)
+  claim result.units == bound.groups.sum(group => group.units), not result.is_raised_by_rigs
 
   var argument = bound.groups.map(group => need_text(problem, group))
   if bound.groups.size > 1 {
@@ -20,11 +26,17 @@ pub fn by_counting(problem: Problem, bound: Bound) -> Minimum {
 }
 
 pub fn by_search(problem: Problem, culprits: [Size], units: Int) -> Minimum {
-  claim result.units == units
+  claim result.units == units, not result.is_raised_by_rigs
 
   names = culprits.map(job => problem.jobs[job].name()).join(", ")
   finding = "An exhaustive search found no way to run even these on {(units - 1).with_noun("unit", "units")}:"
   Minimum { units, argument: ["{finding} {names}."] }
+}
+
+pub fn by_rigs(without_rigs: Int, units: Int) -> Minimum {
+  finding = "With no limit on rigs, {without_rigs} would do, "
+    + "but no timetable fits the rigs on fewer than {units}."
+  Minimum { units, argument: [finding], is_raised_by_rigs: true }
 }
 
 fn need_text(problem: Problem, group: Group) -> Text {

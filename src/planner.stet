@@ -1,15 +1,16 @@
-// Finds a plan, and then keeps trying for one with fewer units.
+// Finds a plan, and then keeps trying for one with fewer units. It counts the rigs only after that.
 import ./bound { lower_bound }
 import ./culprits { culprits, unprepared }
 import ./fit { Problem }
 import ./jobs { Impossible }
 import ./lab { Lab }
 import ./layout { are_different, every_job, no_plan_at_all, no_plan_has_fewer, takes_at_least }
-import ./minimum { Minimum, by_counting, by_search }
+import ./minimum { Minimum, by_counting, by_rigs, by_search }
 import ./program { Program }
 import ./reasons { Reason, reasons, settled }
 import ./repack { repack }
-import ./rules { Choice, Plan, Prototype, Slot, has_no_plan, has_no_plan_below }
+import ./rig_planner { TooFewPlaces, fitted, refuse_overbooking, steps_for_rigs }
+import ./rules { Choice, Plan, Prototype, Slot, has_no_plan }
 import ./search { Answer, Units, are_too_few, search }
 import ./shortage { shortage }
 import ./timetable { Schedule, Timetable }
@@ -20,8 +21,7 @@ pub type Solution {
   pub readonly reasons: List<Reason>,
   pub readonly minimum: Minimum,
 }
-  // No plan has fewer prototypes than the minimum.
-  claim has_no_plan_below(@plan.program, @minimum.units)
+  claim @minimum.is_proved_for(@plan.program)
 
 // No plan was found, but there may be one.
 pub data GaveUp {}
@@ -35,9 +35,16 @@ pub fn solve(program: Program, steps: Int) -> Solution {
 
   // A program is only called impossible if it has no plan, on any number of prototypes.
   claim if fails Impossible(_) { has_no_plan(program) }
+  claim if fails TooFewPlaces(_) { program.uses_rigs() }
 
   problem = Problem(program)
-  var units = first_plan(problem, steps)
+  lab = Lab(problem)
+  var units = first_plan(problem, steps) catch GaveUp(gave_up) {
+    if program.uses_rigs() { refuse_overbooking(problem, lab) }
+    fail gave_up
+  }
+
+  if program.uses_rigs() { refuse_overbooking(problem, lab) }
   var minimum = by_counting(problem, lower_bound(problem))
   while units.size > minimum.units {
     // The minimum is true whenever the loop ends, even if that's because a search gave up.
@@ -54,15 +61,42 @@ pub fn solve(program: Program, steps: Int) -> Solution {
   }
 
   units = settled(problem, in_build_order(problem, units))
-  lab = Lab(problem)
-  timetable = Timetable(lab, units.map(unit => Schedule.without_waiting(problem, unit)))
-  plan = checked_plan(problem, lab, timetable)
   proof no_plan_has_fewer(problem, every_job(problem), minimum.units)
-  Solution {
-    plan,
-    reasons: reasons(problem, lab, timetable, units.size == minimum.units, steps),
-    minimum,
+  if program.uses_rigs() { return with_rigs(problem, lab, units, minimum, steps) }
+  timetable = Timetable(lab, units.map(unit => Schedule.without_waiting(problem, unit)))
+  solution(problem, lab, timetable, minimum, steps)
+}
+
+// The units and the minimum are those without the rigs.
+fn with_rigs(problem: Problem, lab: Lab, units: Units, minimum: Minimum, steps: Int) -> Solution {
+  proved require problem.program.uses_rigs(), minimum.is_proved_for(problem.program)
+  claim if succeeds { result.plan.program == problem.program }
+
+  rig_steps = steps_for_rigs(problem, steps)
+  found = fitted(problem, lab, units, rig_steps) else fail GaveUp {}
+  count = found.timetable.schedules.size
+  best = if found.is_fewest { by_rigs(units.size, count) } else { minimum }
+  solution(problem, lab, found.timetable, best, rig_steps)
+}
+
+fn solution(
+  problem: Problem,
+  lab: Lab,
+  timetable: Timetable,
+  minimum: Minimum,
+  steps: Int,
+) -> Solution {
+  proved require minimum.is_proved_for(problem.program)
+  claim result.plan.program == problem.program
+
+  var prototypes = List<Prototype>()
+  for unit, slots in take timetable.slots(problem, lab) {
+    prototypes.push(prototype(problem, timetable.schedules[unit], slots))
   }
+
+  plan = Plan.checked(problem.program, prototypes) else panic("the search broke one of the rules")
+  is_fewest = plan.prototypes.size == minimum.units
+  Solution { plan, reasons: reasons(problem, lab, timetable, is_fewest, steps), minimum }
 }
 
 // With a unit for every sample, only the jobs that need a prepared unit can be hard to place.
@@ -111,17 +145,6 @@ fn place(problem: Problem, start: Units, hard: [Size], unit_count: Size, steps: 
 fn in_build_order(problem: Problem, take units: Units) -> Units {
   units.sort_by(unit => (problem.variant(unit), -problem.days(unit)))
   units
-}
-
-fn checked_plan(problem: Problem, lab: Lab, timetable: Timetable) -> Plan {
-  claim result.program == problem.program
-
-  var prototypes = List<Prototype>()
-  for unit, slots in take timetable.slots(problem, lab) {
-    prototypes.push(prototype(problem, timetable.schedules[unit], slots))
-  }
-
-  Plan.checked(problem.program, prototypes) else panic("the search broke one of the rules")
 }
 
 fn prototype(problem: Problem, schedule: Schedule, take slots: List<Slot>) -> Prototype {

@@ -31,8 +31,9 @@ fn verdict(solution: Solution) -> Text {
   spec program = solution.plan.program
   spec fewest = solution.minimum.units
 
-  // It says one of two things, and either is true.
-  claim (result == "No plan has fewer."
+  // It says one of two things, and either is true, unless it rests on the search for a timetable.
+  claim (solution.minimum.is_raised_by_rigs and program.uses_rigs())
+    or (result == "No plan has fewer."
       and has_no_plan_below(program, solution.plan.prototypes.size))
     or (result == "Fewer may be possible, but not fewer than {fewest}."
       and has_no_plan_below(program, fewest)

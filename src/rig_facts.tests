@@ -4,9 +4,16 @@ import ./facts
 import ./program { Program, Test }
 import ./reasons { Reason }
 import ./rig_model { Calendar }
+import ./rules { Plan }
 
 // A unit's tests in order, each with its first day.
 pub type Dated = List<(Test, Int)>
+
+pub fn dated(plan: Plan) -> List<Dated> {
+  plan.prototypes.map(unit => {
+    List.filled_by(unit.tests.size, at => (unit.tests[at], Int(unit.slots[at].first_day)))
+  })
+}
 
 fn tests_of(unit: Dated) -> List<Test> { unit.map(((run, _)) => run) }
 
@@ -34,6 +41,32 @@ pub fn expect_no_needless_waiting(program: Program, units: [Dated]) {
       }
 
       ready = day + run.days
+    }
+  }
+}
+
+// Going by day and then by prototype, each test gets the lowest place that's free on its first day.
+pub fn expect_lowest_places(plan: Plan) {
+  var held_until = Map<(Text, Int), Int>()
+  for day in 1..=plan.program.deadline {
+    for slot in plan.prototypes.flat_map(unit => unit.slots.filter(slot => slot.first_day == day)) {
+      for place in slot.places {
+        expect every lower in 1..place.number { (held_until.get((place.rig, lower)) else 0) >= day }
+        held_until[(place.rig, place.number)] = slot.last_day
+      }
+    }
+  }
+}
+
+pub fn expect_first_booked_first(plan: Plan) {
+  for at, unit in plan.prototypes {
+    booked = unit.slots.first_where(slot => not slot.places.is_empty()) else continue
+    for other in plan.prototypes[..at] {
+      if other.variant == unit.variant and facts.days(other.tests) == facts.days(unit.tests) {
+        expect other.slots.any(
+          slot => not slot.places.is_empty() and slot.first_day <= booked.first_day
+        )
+      }
     }
   }
 }
