@@ -1,8 +1,8 @@
 // Reads a test program from its text. README.md describes the format.
 import unicode
 import ./program {
-  BuildOption, Names, Positive, Program, Samples, Test, are_listed_once, are_named, are_named_once,
-  has_its_treatments, max_samples,
+  BuildOption, Names, Places, Positive, Program, Rig, Samples, Test, are_listed_once, are_named,
+  are_named_once, has_its_treatments, max_places, max_samples,
 }
 
 // `line` is none for a mistake that's about the whole file.
@@ -14,13 +14,16 @@ type Line { number: Int, key: Text, value: Text }
 // A `test:` line, and the lines below it that describe that test.
 type TestLines { heading: Line, details: List<Line> = [] }
 
-const detail_keys: List<Text> = ["days", "samples", "build", "needs", "accepts", "leaves"]
+const detail_keys: List<Text> = ["days", "samples", "build", "needs", "accepts", "leaves", "uses"]
 
 pub fn parse(text: Str) -> Program {
   claim if succeeds { result.is_well_formed() }
 
   var deadline: Positive? = none, options = List<BuildOption>(), conditions = List<Text>()
-  var test_lines = List<TestLines>(), series_lines = List<Line>(), is_in_test = false
+  var rigs = List<Rig>()
+  var test_lines = List<TestLines>()
+  var series_lines = List<Line>()
+  var is_in_test = false
   for line in split_lines(text) {
     if detail_keys.has(line.key) {
       if not is_in_test {
@@ -40,6 +43,7 @@ pub fn parse(text: Str) -> Program {
         if deadline is not none { fail line.mistake("the deadline is given twice") }
         deadline = line.days()
       }
+      key if key.starts_with("rig ") => add_rig(edit rigs, line)
       else => add_option(edit options, line)
     }
   }
@@ -48,7 +52,7 @@ pub fn parse(text: Str) -> Program {
     else fail Mistake { line: none, message: "there's no line such as 'deadline: 30 days'" }
 
   // Tests and series come last, so that the file may declare what they name in any order.
-  var program = Program { deadline: last_day, options, conditions }
+  var program = Program { deadline: last_day, options, conditions, rigs }
   add_tests(edit program, test_lines)
   for line in series_lines { add_series(edit program, line) }
   program
@@ -100,6 +104,18 @@ fn add_option(edit options: List<BuildOption>, line: Line) {
   }
 
   options.push(BuildOption { name, values })
+}
+
+fn add_rig(edit rigs: List<Rig>, line: Line) {
+  name = line.key.trim_prefix("rig ")
+  if name.has(',') or name.has('=') { fail line.mistake("a rig's name can't have ',' or '='") }
+  if rigs.any(rig => rig.name == name) { fail line.mistake("the rig '{name}' is declared twice") }
+  count = line.value.to_int() else fail line.bad_places(name)
+  rigs.push(Rig { name, places: Places.of(count) else fail line.bad_places(name) })
+}
+
+fn Line.bad_places(self, rig: Str) -> Mistake {
+  @mistake("the rig '{rig}' has to have 1 to {max_places} places, and not '{@value}'")
 }
 
 fn add_conditions(edit conditions: List<Text>, line: Line) {
@@ -187,6 +203,7 @@ fn TestLines.test(self, program: Program) -> Test {
     listed.leaves = line.conditions(names.filter(name => name != "destroyed"), program.conditions)
   }
 
+  if @detail("uses") is some(line) { listed.uses = line.rigs(program.rigs) }
   listed
 }
 
@@ -302,6 +319,15 @@ fn Line.accepted(self, declared: [Text], needs: [Text]) -> List<Text> {
   }
 
   declared.filter(name => not refused.has(name))
+}
+
+fn Line.rigs(self, declared: [Rig]) -> List<Text> {
+  names = @names(@value, ",")
+  if names.first_where(name => not declared.any(rig => rig.name == name)) is some(name) {
+    fail @mistake("no rig is called '{name}'")
+  }
+
+  declared.filter(rig => names.has(rig.name)).map(rig => rig.name)
 }
 
 fn Line.build(self, options: [BuildOption]) -> List<BuildOption> {

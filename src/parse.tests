@@ -1,6 +1,7 @@
 import unicode
 import ./facts
 import ./model
+import ./rig_model
 import ./writer
 
 const every_part = """
@@ -16,6 +17,7 @@ const every_part = """
     build: door = steel or glass, ice maker=yes
     accepts: anything but dropped
     leaves: worn
+    uses: power meter, chamber
 
   test: Drop: corner #2
     days: 1
@@ -27,6 +29,8 @@ const every_part = """
   option ice maker: no, yes
   conditions: worn
   conditions: dropped
+  rig chamber: 2
+  rig power meter: 1000
   """
 
 test "every part of the format is read, in any order" {
@@ -37,6 +41,7 @@ test "every part of the format is read, in any order" {
       BuildOption { name: "ice maker", values: ["no", "yes"] },
     ],
     conditions: ["worn", "dropped"],
+    rigs: [Rig { name: "chamber", places: 2 }, Rig { name: "power meter", places: 1000 }],
     tests: [
       Test { name: "Leak before", days: 1, samples: 2 },
       Test {
@@ -49,6 +54,7 @@ test "every part of the format is read, in any order" {
         ],
         accepts: ["worn"],
         leaves: ["worn"],
+        uses: ["chamber", "power meter"],
       },
       Test {
         name: "Drop: corner #2",
@@ -162,6 +168,21 @@ test "a mistake in a test is refused" {
     == "7: this test both needs and refuses 'worn'"
 }
 
+test "a mistake in a rig is refused" {
+  expect complaint("rig oven: 1;rig oven: 2") == "7: the rig 'oven' is declared twice"
+  expect complaint("rig oven, big: 1") == "6: a rig's name can't have ',' or '='"
+  expect complaint("rig a=b: 1") == "6: a rig's name can't have ',' or '='"
+  expect complaint("rig: 1") == "6: 'rig:' isn't known"
+  expect complaint("uses: Oven;rig oven: 1") == "6: no rig is called 'Oven'"
+  expect complaint("uses: oven, oven;rig oven: 1") == "6: 'oven' is in this list twice"
+  expect complaint("uses: a;uses: b;rig a: 1;rig b: 1") == "7: 'uses:' is given twice for this test"
+  expect complaint("rig oven: 1;uses: oven") == "7: 'uses:' belongs below a 'test:' line"
+  for count in ["0", "-1", "1001", "1,000", "1.5", "two", "99999999999999999999"] {
+    expect complaint("rig oven: {count}")
+      == "6: the rig 'oven' has to have 1 to 1000 places, and not '{count}'"
+  }
+}
+
 test "a misspelled condition is refused wherever it's named" {
   start = each("needs:", "accepts:", "accepts: anything but", "leaves:")
   expect complaint("{start} wron") == "6: 'wron' isn't on a 'conditions:' line"
@@ -221,8 +242,10 @@ test "damaged text is read or refused, without a panic" (position: u16, new_byte
 
 test "a drawn program reads back the same, however it's named and laid out" {
   for seed, drawn in model.programs(500) {
-    program = writer.with_awkward_names(drawn, seed)
-    expect parse(writer.written(program, seed)) == program
+    for plain in [drawn, rig_model.with_rigs(drawn, seed)] {
+      program = writer.with_awkward_names(plain, seed)
+      expect parse(writer.written(program, seed)) == program
+    }
   }
 }
 

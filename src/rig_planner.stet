@@ -59,6 +59,13 @@ pub fn fitted(problem: Problem, lab: Lab, units: Units, steps: Int) -> Fitted? {
     }
   }
 
+  // The order of a unit's jobs breaks ties between reasons, so a unit that wasn't regrouped keeps
+  // it.
+  orders = Map.of(units, unit => (unit.sorted(), unit))
+  for edit schedule in best {
+    if orders.get(schedule.jobs.sorted()) is some(jobs) { schedule.jobs = jobs }
+  }
+
   var timetable = Timetable(lab, best)
   settle(problem, lab, edit timetable, steps)
   Fitted { timetable, is_fewest }

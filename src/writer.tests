@@ -1,6 +1,6 @@
 // Writes programs out in the many ways that README.md allows, without calling the parser.
 import random
-import ./program { BuildOption, Program, Test }
+import ./program { BuildOption, Program, Rig, Test }
 
 // Names that look like the format's own words, or like each other, or that aren't ASCII.
 const awkward_tests: List<Text> = [
@@ -25,17 +25,19 @@ const awkward_words: List<Text> = [
   "order", "days", "option", "größe", "2", "#1",
 ]
 
-// Gives a drawn program's tests, options, values and conditions such names.
+// Gives a drawn program's tests, options, values, conditions and rigs such names.
 pub fn with_awkward_names(program: Program, seed: Int) -> Program {
   var rng = random.new(seed), names = Map<Text, Text>()
   rename(edit names, edit rng, program.tests.map(listed => listed.name), awkward_tests)
   rename(edit names, edit rng, program.conditions, awkward_words)
   rename(edit names, edit rng, program.options.map(option => option.name), awkward_words)
   for option in program.options { rename(edit names, edit rng, option.values, awkward_words) }
+  rename(edit names, edit rng, program.rigs.map(rig => rig.name), awkward_words)
   Program {
     deadline: program.deadline,
     options: renamed_options(program.options, names),
     conditions: renamed(program.conditions, names),
+    rigs: program.rigs.map(rig => Rig { ..rig, name: names[rig.name] }),
     tests: program.tests.map(listed => Test {
       ..listed,
       name: names[listed.name],
@@ -43,6 +45,7 @@ pub fn with_awkward_names(program: Program, seed: Int) -> Program {
       needs: renamed(listed.needs, names),
       accepts: renamed(program.conditions.filter(name => listed.accepts.has(name)), names),
       leaves: renamed(listed.leaves, names),
+      uses: renamed(listed.uses, names),
     }),
     series: program.series.map(series => renamed(series, names)),
   }
@@ -70,6 +73,7 @@ pub fn written(program: Program, seed: Int) -> Text {
   var kinds = ["deadline"]
     + program.options.map(_ => "option")
     + program.conditions.map(_ => "condition")
+    + program.rigs.map(_ => "rig")
     + program.tests.map(_ => "test")
     + program.series.map(_ => "series")
   writer.rng.shuffle(edit kinds)
@@ -79,6 +83,7 @@ pub fn written(program: Program, seed: Int) -> Text {
       "deadline" => writer.line("deadline", [writer.days(program.deadline)])
       "option" => writer.line("option {program.options[next].name}", program.options[next].values)
       "condition" => writer.line("conditions", [program.conditions[next]])
+      "rig" => writer.line("rig {program.rigs[next].name}", ["{program.rigs[next].places}"])
       "test" => writer.test(program.tests[next], program.conditions)
       else => writer.line("same unit", program.series[next])
     }
@@ -104,7 +109,7 @@ fn Writer.line(edit self, key: Str, items: [Text]) {
 
 fn Writer.test(edit self, listed: Test, conditions: [Text]) {
   @line("test", [listed.name])
-  var keys = ["days", "samples", "build", "needs", "accepts", "leaves"]
+  var keys = ["days", "samples", "build", "needs", "accepts", "leaves", "uses"]
   @rng.shuffle(edit keys)
   for key in keys { @line(key, @detail(key, listed, conditions)) }
 }
@@ -119,6 +124,7 @@ fn Writer.detail(edit self, key: Str, listed: Test, conditions: [Text]) -> List<
       equals = "{@gap()}={@gap()}"
       listed.build.map(option => "{option.name}{equals}{option.values.join(" or ")}")
     }
+    "uses" => @rng.sample(listed.uses, listed.uses.size)
     "needs" if is_spelled_out and listed.needs.is_empty() and listed.accepts.is_empty() => ["new"]
     "needs" => listed.needs
     "accepts" if is_spelled_out or listed.accepts.is_empty() => listed.accepts
