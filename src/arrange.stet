@@ -15,6 +15,9 @@ type Arranger {
 
 const steps_per_job = 12
 
+// Enough to find an order that takes no second thoughts, and to try a few others.
+pub fn steps_for_a_glance(jobs: [Size]) -> Int { 3 * steps_per_job * (jobs.size + 2).pow(2) }
+
 // The jobs have to fit on one unit, and `load` has only the other units' bookings. It favors the
 // job that waits least, and then the one that's first in `jobs`.
 pub fn arrange(

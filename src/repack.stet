@@ -4,17 +4,21 @@
 // Each round takes some jobs off a few units, and then puts back as many waiting jobs as it can.
 // A job gains weight for every round that it waits, until it pushes others out.
 import random
+import ./arrange { arrange, steps_for_a_glance }
 import ./fit { Problem }
+import ./lab { Lab }
 import ./search { Units }
+import ./timetable { Schedule, Timetable }
 
 // Every unit always fits.
 type Packing {
   units: Units,
   free_days: List<Int>,
-  waiting: List<Int>,  // For each job, the samples that have no unit.
+  waiting: List<Int>,            // For each job, the samples that have no unit.
+  timetable: Timetable? = none,  // It's only kept if the rigs count.
 }
 
-type Repacker { style: Style, rng: random.Rng, weights: List<F64>, steps_left: Int }
+type Repacker { style: Style, rng: random.Rng, weights: List<F64>, steps_left: Int, lab: read Lab? }
 
 const most_units_disturbed = 4
 
@@ -30,20 +34,49 @@ table Style | gain: F64 | reward_for_gaps: F64 {
 // once to place every other job.
 pub fn repack(problem: Problem, start: Units, unit_count: Size, steps: Int) -> Units? {
   for style in Style.all {
-    if repack_in(style, problem, start, unit_count, steps / 2) is some(units) { return units }
+    packing =
+      repack_in(style, problem, none, Packing(problem, start, unit_count), steps / 2) else continue
+    return packing.units.filter(unit => not unit.is_empty())
   }
 
   none
 }
 
-fn repack_in(style: Style, problem: Problem, start: Units, unit_count: Size, steps: Int) -> Units? {
+// The same with the rigs counted. The `start` schedules have to fit them together.
+pub fn rebook(
+  problem: Problem,
+  lab: Lab,
+  start: [Schedule],
+  unit_count: Size,
+  steps: Int,
+) -> List<Schedule>? {
+  // A Packing puts the fullest units first, and its timetable has to match.
+  var kept = start.sorted_by(schedule => -problem.days(schedule.jobs))
+  kept.truncate(unit_count)
+  var first = Packing(problem, kept.map(schedule => schedule.jobs), unit_count)
+  kept.grow_to(unit_count, Schedule {})
+  first.timetable = Timetable(lab, kept)
+  for style in Style.all {
+    timetable = repack_in(style, problem, lab, copy first, steps / 2)?.timetable else continue
+    return timetable.schedules.filter(schedule => not schedule.jobs.is_empty())
+  }
+
+  none
+}
+
+fn repack_in(
+  style: Style,
+  problem: Problem,
+  lab: read Lab?,
+  take current: Packing,
+  steps: Int,
+) -> Packing? {
   weights = problem.jobs.map(job => F64(job.days))
-  var repacker = Repacker { style, rng: random.new(steps), weights, steps_left: steps }
-  var current = Packing(problem, start, unit_count)
+  var repacker = Repacker { style, rng: random.new(steps), weights, steps_left: steps, lab }
   repacker.refill(problem, edit current)
   while not current.is_complete() {
     if repacker.steps_left <= 0 { return none }
-    repacker.steps_left -= 4 * problem.jobs.size + 20 * unit_count
+    repacker.steps_left -= 4 * problem.jobs.size + 20 * current.units.size
     var next = copy current
     repacker.disturb(problem, edit next)
     repacker.refill(problem, edit next)
@@ -52,7 +85,7 @@ fn repack_in(style: Style, problem: Problem, start: Units, unit_count: Size, ste
     repacker.add_weight(problem, current)
   }
 
-  current.units.filter(unit => not unit.is_empty())
+  current
 }
 
 fn Packing.new(problem: Problem, start: Units, unit_count: Size) -> Packing {
@@ -111,12 +144,18 @@ fn Repacker.disturb(edit self, problem: Problem, edit packing: Packing) {
 
     // A job also has to go if what prepared the unit for it has gone.
     var kept = List<Size>()
-    for job in problem.in_order(packing.units[unit]) {
+    order = packing.timetable?.schedules[unit].order() else problem.in_order(packing.units[unit])
+    for job in order {
       is_prepared = problem.jobs[job].needs.list().all(condition => {
         kept.any(earlier => problem.jobs[earlier].leaves.has(condition))
       })
 
       if is_prepared and not @rng.chance(share) { kept.push(job) }
+    }
+
+    if @lab is some(lab) and edit packing.timetable is some(timetable) {
+      rest = timetable.schedules[unit].without(order.filter(job => not kept.has(job)))
+      _ = timetable.assign(lab, unit, rest)
     }
 
     packing.assign(problem, unit, kept)
@@ -145,10 +184,42 @@ fn Repacker.place_samples(edit self, problem: Problem, edit packing: Packing, jo
   candidates.sort_by(unit => packing.free_days[unit])
   for unit in candidates {
     if packing.waiting[job] == 0 { return }
-    if @prepared(problem, packing, packing.units[unit] + [job]) is some(jobs) {
+    jobs = @prepared(problem, packing, packing.units[unit] + [job]) else continue
+    if @book(problem, edit packing, unit, jobs) {
       packing.assign(problem, unit, jobs)
+    } else if jobs.size == 1 {
+      return  // The units that are left are just as empty.
     }
   }
+}
+
+// Finds days for a unit's jobs, if the rigs count. Returns false, and changes nothing, if it can't.
+fn Repacker.book(
+  edit self,
+  problem: Problem,
+  edit packing: Packing,
+  unit: Size,
+  jobs: [Size],
+) -> Bool {
+  lab = @lab else return true
+  edit timetable = packing.timetable else panic("a timetable is kept")
+  before = timetable.assign(lab, unit, Schedule {})
+
+  // Jobs that use no rig are best kept for the days when the rigs are full.
+  var order = copy jobs
+  @rng.shuffle(edit order)
+  order.sort_by(job => lab.steps[job].all(step => step.rigs.is_empty()))
+  allowed = steps_for_a_glance(jobs)
+  var steps_left = allowed
+  found = arrange(problem, lab, timetable.load, order, edit steps_left)
+  @steps_left -= 200 + 40 * jobs.size + allowed - steps_left
+  :found(schedule) = found else {
+    _ = timetable.assign(lab, unit, before)
+    return false
+  }
+
+  _ = timetable.assign(lab, unit, schedule)
+  true
 }
 
 // Adds waiting jobs to these until they lack no condition. Returns none if they don't then fit.

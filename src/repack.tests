@@ -1,5 +1,6 @@
-import ./helpers { listing }
+import ./helpers { expect_complete, listing }
 import ./model
+import ./rig_model
 
 test "it reaches the model's count on small programs" {
   set_time_limit(120s)
@@ -12,6 +13,22 @@ test "it reaches the model's count on small programs" {
       and problem.all_jobs().all(job => {
         units.count(unit => unit.has(job)) == problem.jobs[job].samples
       })
+  }
+}
+
+test "with rigs too, it reaches the model's count, and gives up on one fewer" {
+  set_time_limit(120s)
+  for seed in 0..600 {
+    program = rig_model.small_program(seed)
+    count = rig_model.fewest_units(program) else continue
+    problem = Problem(program)
+    lab = Lab(problem)
+    loose =
+      rebook(problem, lab, [], problem.samples(problem.all_jobs()), 1_000_000) else panic("none")
+    tight = rebook(problem, lab, loose, count, 1_000_000) else panic("none on {count} units")
+    expect_complete(problem, loose, 8)
+    expect_complete(problem, tight, count)
+    expect rebook(problem, lab, tight, count - 1, 20_000) is none
   }
 }
 

@@ -1,9 +1,11 @@
 // Fits a plan that ignores the rigs to them, on as few more units as it can.
+import ./arrange { arrange, steps_for_a_glance }
 import ./fit { Problem }
 import ./lab { Lab }
-import ./rig_search { rig_search, takes_part_in_treatment }
+import ./repack { rebook }
+import ./rig_search { Outcome, rig_search, takes_part_in_treatment }
 import ./search { Units }
-import ./timetable { Timetable }
+import ./timetable { Schedule, Timetable }
 import ./waiting { settle }
 
 // The rigs rule out every plan, however many units are built. Unlike Impossible, that's only
@@ -16,6 +18,9 @@ pub data Fitted { timetable: Timetable, is_fewest: Bool }
 // The searches never give up on a program that has no more samples than this.
 const small_program_samples = 8
 const endless = 1 << 60
+
+const first_turn_steps = 10_000
+const steps_per_sample = 200  // Roughly what it costs to set a turn up.
 
 pub fn steps_for_rigs(problem: Problem, steps: Int) -> Int {
   if problem.samples(problem.all_jobs()) <= small_program_samples { endless } else { steps }
@@ -41,26 +46,28 @@ pub fn refuse_overbooking(problem: Problem, lab: Lab) {
 }
 
 // `units` is the best plan that was found without the rigs. Returns none if it finds no timetable,
-// though there may be one.
+// though there may be one. All its searches for a timetable share the steps.
 pub fn fitted(problem: Problem, lab: Lab, units: Units, steps: Int) -> Fitted? {
   all = problem.all_jobs()
-  var best = match rig_search(problem, lab, all, problem.samples(all), steps) {
+  start = arranged(problem, lab, units)
+  var steps_left = steps
+  first = place(problem, lab, start, hard_jobs(problem, lab), problem.samples(all), edit steps_left)
+  var best = match first {
     :found(schedules) => schedules
     :impossible => fail no_timetable(problem, lab, steps)
     :gave_up => return none
   }
 
   var is_fewest = false
-  while best.size > units.size and not is_fewest {
-    match rig_search(problem, lab, all, best.size - 1, steps) {
+  while best.size > units.size and not is_fewest and steps_left > 0 {
+    match place(problem, lab, best, all, best.size - 1, edit steps_left) {
       :found(fewer) => best = fewer
       :impossible => is_fewest = true
       :gave_up => break
     }
   }
 
-  // The order of a unit's jobs breaks ties between reasons, so a unit that wasn't regrouped keeps
-  // it.
+  // The order of a unit's jobs breaks ties between reasons, so it's kept unless they're regrouped.
   orders = Map.of(units, unit => (unit.sorted(), unit))
   for edit schedule in best {
     if orders.get(schedule.jobs.sorted()) is some(jobs) { schedule.jobs = jobs }
@@ -69,6 +76,45 @@ pub fn fitted(problem: Problem, lab: Lab, units: Units, steps: Int) -> Fitted? {
   var timetable = Timetable(lab, best)
   settle(problem, lab, edit timetable, steps)
   Fitted { timetable, is_fewest }
+}
+
+// Reorders each unit in turn to suit the rigs, and leaves empty those that it can't.
+fn arranged(problem: Problem, lab: Lab, units: Units) -> List<Schedule> {
+  var timetable = Timetable(lab, List.filled(units.size, Schedule {}))
+  for at, unit in units {
+    var steps_left = steps_for_a_glance(unit)
+    :found(schedule) =
+      arrange(problem, lab, timetable.load, problem.in_order(unit), edit steps_left) else continue
+    _ = timetable.assign(lab, at, schedule)
+  }
+
+  timetable.schedules
+}
+
+// Puts every job on `unit_count` units. The searches take turns, as they do without the rigs, and
+// the exhaustive one only places the `hard` jobs. It seldom helps with a large program, so its
+// turns are shorter.
+fn place(
+  problem: Problem,
+  lab: Lab,
+  start: [Schedule],
+  hard: [Size],
+  unit_count: Size,
+  edit steps_left: Int,
+) -> Outcome {
+  var turn = min(first_turn_steps, steps_left)
+  loop {
+    steps_left -= turn + steps_per_sample * problem.samples(problem.all_jobs())
+    if rebook(problem, lab, start, unit_count, turn) is some(schedules) { return :found(schedules) }
+    match rig_search(problem, lab, hard, unit_count, turn / 4) {
+      :found(schedules) =>
+        return :found(rebook(problem, lab, schedules, unit_count, 0) else panic("the rest fit"))
+      :impossible => return :impossible
+      :gave_up => if steps_left <= 0 { return :gave_up }
+    }
+
+    turn = min(4 * turn, steps_left)
+  }
 }
 
 // With a unit for every sample, any other job could have its units to itself.

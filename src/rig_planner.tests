@@ -78,7 +78,7 @@ test "the same holds of any other small program" (seed: u32) {
 
 test "a larger plan is a proper one too, however soon the searches give up" {
   set_time_limit(120s)
-  steps = each(100_000, 3_000_000)
+  steps = each(20_000, 3_000_000)
   var plans = 0
   for seed, drawn in model.programs(100) {
     program = rig_model.with_rigs(Program { ..drawn, deadline: drawn.deadline + 4 }, seed)

@@ -1,0 +1,113 @@
+#!/usr/bin/env python3
+"""Runs the built program on large test programs with rigs, and checks the days that it prints."""
+import collections
+import os
+import random
+import re
+import subprocess
+
+RIGS = ["shaker", "chamber", "power meter"]
+ROW = re.compile(r"  days? (\d+)(?:-(\d+))? +(\w+) *(.*)")
+
+
+def invent(rng):
+    """Returns the deadline, 100 tests, their series, and rigs that are nearly 3/4 booked."""
+    deadline = rng.choice([20, 30, 60, 150, 365])
+    lengths = rng.choice([[1, 2, 3, 4, 5], [1, 2, 3, 5, 10, 14], [3, 5, 7, 10]])
+    tests, series = {}, []
+
+    def add(samples, *lines):
+        name = f"T{len(tests)}"
+        days = 1 if "needs: worn" in lines else rng.choice(lengths)
+        tests[name] = {"days": days, "samples": samples, "uses": [], "lines": list(lines)}
+        return name
+
+    while len(tests) < 100:
+        samples, kind = rng.choice([1, 1, 1, 2, 3]), rng.random()
+        build = [f"build: door = {rng.choice(['steel', 'glass'])}"] * (rng.random() < 0.3)
+        if kind < 0.1 and len(tests) < 99:
+            pair = [add(samples, "leaves: worn", *build), add(samples, "needs: worn")]
+            series += [pair] * (kind < 0.05)
+        elif kind < 0.2:
+            add(samples, "accepts: anything", "leaves: destroyed", *build)
+        else:
+            add(samples, *build, *["accepts: worn"] * (kind < 0.6))
+    total = sum(test["days"] * test["samples"] for test in tests.values())
+    rigs = {name: max(1, int(total / deadline * rng.choice([0.2, 0.4, 0.8]))) for name in RIGS}
+    for name, places in rigs.items():
+        days_left = places * deadline * 3 // 4
+        for test in rng.sample(list(tests.values()), len(tests)):
+            if test["days"] * test["samples"] <= days_left:
+                test["uses"].append(name)
+                days_left -= test["days"] * test["samples"]
+    return deadline, tests, series, rigs
+
+
+def listing(deadline, tests, series, rigs):
+    lines = [f"deadline: {deadline}", "conditions: worn", "option door: steel, glass"]
+    lines += [f"rig {name}: {places}" for name, places in rigs.items()]
+    for name, test in tests.items():
+        lines += [f"test: {name}", f"days: {test['days']}", f"samples: {test['samples']}"]
+        lines += test["lines"] + ["uses: " + ", ".join(test["uses"])] * bool(test["uses"])
+    return "\n".join(lines + ["same unit: " + ", ".join(names) for names in series])
+
+
+def read_rows(section):
+    for line in section.splitlines()[1:]:
+        first, last, word, rest = ROW.match(line).groups()
+        yield int(first), int(last or first), word, rest
+
+
+def check_days(output, deadline, tests, rigs):
+    sections = output.split("\n\n")
+    runs = []
+    for unit, section in enumerate((part for part in sections if part.startswith("P")), 1):
+        ready = 1
+        for first, last, name, remarks in read_rows(section):
+            assert ready <= first and last == first + tests[name]["days"] - 1 <= deadline, section
+            runs.append((first, unit, last, ready, name, remarks))
+            ready = last + 1
+    assert sections[0].endswith(f"day {max(run[2] for run in runs)} of {deadline}.")
+    assert collections.Counter(run[4] for run in runs) == {n: t["samples"] for n, t in tests.items()}
+
+    # Hands the places out again, which fails if a rig is full.
+    bookings = {rig: [[] for _ in range(places)] for rig, places in rigs.items()}
+    taken = collections.Counter()
+    for first, unit, last, _, name, remarks in sorted(runs):
+        held = []
+        for rig in tests[name]["uses"]:
+            place = next(i for i, had in enumerate(bookings[rig]) if not had or had[-1][1] < first)
+            bookings[rig][place].append((first, last, f"P{unit}", name))
+            held.append(f"{rig} {place + 1}")
+            taken.update((rig, day) for day in range(first, last + 1))
+        assert re.findall(r"uses ([^;]*)", remarks) == [", ".join(held)] * bool(held), remarks
+    printed = [(part.splitlines()[0], list(read_rows(part))) for part in sections if part[:4] == "Book"]
+    assert printed == [(f"Bookings for {rig} {place}", had) for rig in rigs
+                       for place, had in enumerate(bookings[rig], 1) if had]
+
+    for first, _, last, ready, name, _ in runs:
+        for sooner in range(ready, first):
+            new_days = range(sooner, min(sooner + tests[name]["days"], first))
+            assert any(taken[rig, day] == rigs[rig] for rig in tests[name]["uses"] for day in new_days)
+
+
+def check(deadline, tests, series, rigs):
+    before = os.times().children_user
+    output = subprocess.run([os.environ["PROGRAM"]], input=listing(deadline, tests, series, rigs),
+                            text=True, stdout=subprocess.PIPE, check=True).stdout
+    seconds = os.times().children_user - before
+    print(f"{seconds:.1f} s: {output.splitlines()[0]}")
+    assert seconds < 10
+    check_days(output, deadline, tests, rigs)
+    return output
+
+
+for seed in range(40):
+    assert "No plan has fewer." in check(*invent(random.Random(seed)))
+
+# The most samples, in the largest rig and in the smallest, with every day of the smallest booked.
+most = {
+    "Soak": {"days": 500, "samples": 1000, "uses": ["hall"], "lines": []},
+    "Drop": {"days": 1, "samples": 1000, "uses": ["hall", "crane"], "lines": []},
+}
+assert check(1000, most, [], {"hall": 1000, "crane": 1}).startswith("Build 1,000 prototypes.")
