@@ -119,3 +119,34 @@ pub fn small_program(seed: Int) -> Program {
   program.deadline = ((busiest.max() else 0) + rng.between(0, 1)).clamp(3, 8)
   program
 }
+
+// Eight samples at most, in short tests and up to two series that build on each other's treatments.
+pub fn treated_program(seed: Int) -> Program {
+  var rng = random.new(seed + 1)
+  var program = Program { deadline: rng.between(4, 6), conditions: ["worn", "wet", "hot"] }
+  for number in 0..rng.between(4, 7) {
+    left = program.conditions.filter(name => program.tests.any(run => run.leaves.has(name)))
+    program.tests.push(Test {
+      name: "T{number}",
+      days: rng.between(1, 2),
+      samples: if number == 0 { rng.between(1, 2) } else { 1 },
+      needs: rng.sample(left, rng.between(0, min(left.size, 2))),
+      accepts: rng.sample(program.conditions, rng.between(2, 3)),
+      leaves: rng.sample(program.conditions, rng.between(0, 1)),
+    })
+  }
+
+  for at in [1, 3] {
+    if at + 1 >= program.tests.size or rng.chance(0.6) { continue }
+    program.tests[at + 1].needs = program.tests[at].leaves
+    program.series.push(["T{at}", "T{at + 1}"])
+  }
+
+  rng.shuffle(edit program.tests)
+  with_rigs(program, seed)
+}
+
+// This many programs of each of the two kinds above.
+pub fn programs(count: Size) -> List<Program> {
+  List.filled_by(count, small_program) + List.filled_by(count, treated_program)
+}

@@ -3,7 +3,7 @@ import ./arrange { arrange, steps_for_a_glance }
 import ./fit { Problem }
 import ./lab { Lab }
 import ./repack { rebook }
-import ./rig_search { Outcome, rig_search, takes_part_in_treatment }
+import ./rig_search { Outcome, rig_search, wanted_conditions }
 import ./search { Units }
 import ./timetable { Schedule, Timetable }
 import ./waiting { settle }
@@ -119,8 +119,11 @@ fn place(
 
 // With a unit for every sample, any other job could have its units to itself.
 fn hard_jobs(problem: Problem, lab: Lab) -> List<Size> {
+  wanted = wanted_conditions(problem)
   problem.all_jobs().filter(job => {
-    lab.steps[job].any(step => not step.rigs.is_empty()) or takes_part_in_treatment(problem, job)
+    lab.steps[job].any(step => not step.rigs.is_empty())
+      or not problem.jobs[job].needs.is_empty()
+      or problem.jobs[job].leaves.has_any(wanted)
   })
 }
 

@@ -65,15 +65,14 @@ fn checked_answer(program: Program) -> Text {
 test "with eight samples or fewer, the answer is the model's, and all that's said is true" {
   set_time_limit(120s)
   var kinds = Map<Text, Int>()
-  for seed in 0..3000 {
-    kinds.increment(checked_answer(rig_model.small_program(seed)))
-  }
+  for program in rig_model.programs(3000) { kinds.increment(checked_answer(program)) }
 
   expect kinds.size == 5 and kinds.all((_, count) => count >= 40)
 }
 
 test "the same holds of any other small program" (seed: u32) {
   _ = checked_answer(rig_model.small_program(seed))
+  _ = checked_answer(rig_model.treated_program(seed))
 }
 
 test "a larger plan is a proper one too, however soon the searches give up" {

@@ -27,7 +27,8 @@ type Unit {
 
 type Board {
   units: List<Unit>,
-  loners: BitSet,                  // Jobs that may as well have a unit each.
+  has_units_to_spare: Bool,
+  wanted: BitSet,
   unplaced: List<Int>,             // For each job, the samples that haven't started.
   days_left: Int,                  // The days of all the runs that haven't started.
   rig_days: List<Int>,             // For each rig, the days that those need in it.
@@ -44,6 +45,7 @@ pub fn rig_search(
   unit_count: Size,
   steps: Int,
 ) -> Outcome {
+  if has_too_many_long_tests(problem, lab, jobs) { return :impossible }
   var board = Board(problem, lab, jobs, unit_count, steps)
   var untried: List<List<Move>> = [board.moves(problem, lab)]
   while board.days_left > 0 {
@@ -61,10 +63,32 @@ pub fn rig_search(
   :found(board.units.map(unit => unit.schedule).filter(schedule => not schedule.jobs.is_empty()))
 }
 
-// Whether a job needs a prepared unit, or may prepare one for another.
-pub fn takes_part_in_treatment(problem: Problem, job: Size) -> Bool {
-  not problem.jobs[job].needs.is_empty()
-    or problem.jobs.any(other => other.needs.has_any(problem.jobs[job].leaves))
+// A place has time for only so many tests of some length or more, whatever days are left over. The
+// search would only see that after trying them in every order.
+fn has_too_many_long_tests(problem: Problem, lab: Lab, jobs: [Size]) -> Bool {
+  var booked = List.filled(lab.places.size, List<(Int, Int)>())
+  for job in jobs {
+    for step in lab.steps[job] {
+      for rig in step.rigs { booked[rig].push((step.days, problem.jobs[job].samples)) }
+    }
+  }
+
+  for rig, tests in booked {
+    var count = 0
+    for (days, samples) in tests.sorted().reversed() {
+      count += samples
+      if count.ceil_div(lab.places[rig]) > lab.deadline / days { return true }
+    }
+  }
+
+  false
+}
+
+// The conditions that some job needs.
+pub fn wanted_conditions(problem: Problem) -> BitSet {
+  var wanted = BitSet.new()
+  for job in problem.jobs { wanted.add_all(job.needs) }
+  wanted
 }
 
 fn Board.new(problem: Problem, lab: Lab, jobs: [Size], unit_count: Size, steps: Int) -> Board {
@@ -72,9 +96,8 @@ fn Board.new(problem: Problem, lab: Lab, jobs: [Size], unit_count: Size, steps: 
   values = problem.program.options.map(option => BitSet.new().complement(option.values.size))
   var board = Board {
     units: List.filled(min(unit_count, samples), Unit { values, open_to: copy jobs }),
-    loners: BitSet.of(jobs.filter(job => {
-      unit_count >= samples and not takes_part_in_treatment(problem, job)
-    })),
+    has_units_to_spare: unit_count >= samples,
+    wanted: wanted_conditions(problem),
     unplaced: List.filled(problem.jobs.size, 0),
     days_left: 0,
     rig_days: List.filled(lab.places.size, 0),
@@ -177,14 +200,16 @@ fn Board.make(edit self, problem: Problem, lab: Lab, move: Move) {
 
   if move.step == 0 {
     @unplaced[move.job] -= 1
-    @units[move.unit].take_on(problem, move.job, @loners)
+    edit unit = @units[move.unit]
+    unit.take_on(problem, move.job)
+    if @has_units_to_spare { unit.close_to_strangers(problem, @wanted) }
   }
 
   @units[move.unit].schedule.runs.push(Run { job: move.job, step: move.step, start: move.start })
   @units[move.unit].free_from = end
 }
 
-fn Unit.take_on(edit self, problem: Problem, job: Size, loners: BitSet) {
+fn Unit.take_on(edit self, problem: Problem, job: Size) {
   taken = problem.jobs[job]
   @schedule.jobs.push(job)
   @reached.add_all(taken.leaves)
@@ -192,8 +217,19 @@ fn Unit.take_on(edit self, problem: Problem, job: Size, loners: BitSet) {
   @open_to = @open_to.filter(other => {
     later = problem.jobs[other]
     other != job
-      and not (loners.has(job) or loners.has(other) or rules_out(taken, later))
+      and not rules_out(taken, later)
       and every option, values in later.values { values.has_any(@values[option]) }
+  })
+}
+
+// With a unit for every sample, a job could have a new one at the same times. So it only has to
+// follow others if they prepare the unit, and it either needs that or prepares it further.
+fn Unit.close_to_strangers(edit self, problem: Problem, wanted: BitSet) {
+  if not @reached.has_any(wanted) { @open_to.clear() }
+  var missing = copy wanted
+  missing.remove_all(@reached)
+  @open_to.retain(job => {
+    not problem.jobs[job].needs.is_empty() or problem.jobs[job].leaves.has_any(missing)
   })
 }
 

@@ -1,5 +1,6 @@
 import ./helpers { expect_complete }
 import ./model
+import ./program { Program, Rig, Test }
 import ./rig_model
 
 const plenty = 100_000_000
@@ -7,8 +8,7 @@ const plenty = 100_000_000
 test "the search succeeds on as few units as the model needs, and rules out one fewer" {
   set_time_limit(120s)
   var raised = 0, ruled_out = 0
-  for seed in 0..3000 {
-    program = rig_model.small_program(seed)
+  for program in rig_model.programs(3000) {
     problem = Problem(program) catch _ { continue }
     (lab, all) = (Lab(problem), problem.all_jobs())
     without_rigs = model.fewest_units(program)
@@ -28,6 +28,14 @@ test "the search succeeds on as few units as the model needs, and rules out one 
   }
 
   expect min(raised, ruled_out) >= 40
+}
+
+test "it takes no steps to see that 21 tests of over half the time need 21 places" {
+  tests = List.filled_by(21, i => Test { name: "T{i}", days: 51 + i, uses: ["chamber"] })
+  places = each(20, 21)
+  problem = Problem(Program { deadline: 100, rigs: [Rig { name: "chamber", places }], tests })
+  expect (rig_search(problem, Lab(problem), problem.all_jobs(), 21, 0) == :impossible)
+    == (places == 20)
 }
 
 test "running out of steps isn't mistaken for there being no timetable" {

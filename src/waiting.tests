@@ -10,8 +10,7 @@ const plenty = 100_000_000
 test "however bad a timetable is, once it's settled its reasons are true and nothing waits idly" {
   set_time_limit(120s)
   var about_one = 0, about_all = 0, several_rigs = 0
-  for seed in 0..6000 {
-    program = rig_model.small_program(seed)
+  for seed, program in rig_model.programs(6000) {
     problem = Problem(program) catch _ { continue }
     (lab, all) = (Lab(problem), problem.all_jobs())
     unit_count = max(problem.samples(all) - seed % 4, 1)
