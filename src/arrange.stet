@@ -37,6 +37,56 @@ pub fn arrange(
   if steps_left < 0 { :gave_up } else { :impossible }
 }
 
+// The same, for when it matters to know that there's no order.
+pub fn arrange_with_care(
+  problem: Problem,
+  lab: Lab,
+  load: Load,
+  jobs: [Size],
+  steps: Int,
+) -> Arrangement {
+  var steps_left = min(steps_for_a_glance(jobs), steps)
+  at_a_glance = arrange(problem, lab, load, jobs, edit steps_left)
+  if at_a_glance is not :gave_up { return at_a_glance }
+  if is_stuck_on_a_few(problem, lab, load, jobs, steps) { return :impossible }
+  steps_left = steps
+  arrange(problem, lab, load, jobs, edit steps_left)
+}
+
+// Tries ever more of the jobs that have the least room, by themselves. If a few of those get in
+// each other's way, the whole search only sees it after trying every way to fit the rest around
+// them.
+fn is_stuck_on_a_few(problem: Problem, lab: Lab, load: Load, jobs: [Size], steps: Int) -> Bool {
+  hardest =
+    jobs.map(job => (room_for(lab, load, job, jobs.size), job)).sorted().map(((_, job)) => job)
+  var arranger = Arranger { steps_left: steps }
+  for count in 2..jobs.size {
+    // The jobs that are left out are taken to have prepared the unit.
+    var reached = BitSet.new()
+    for job in hardest[count..] { reached.add_all(problem.jobs[job].leaves) }
+    arranger = Arranger { steps_left: arranger.steps_left }
+    if not arranger.finish(problem, lab, load, hardest[..count], reached, 0) {
+      return arranger.steps_left >= 0
+    }
+  }
+
+  false
+}
+
+// How often a job could be run before the deadline, counting no further than `most`.
+fn room_for(lab: Lab, load: Load, job: Size, most: Int) -> Int {
+  var now = 0
+  for count in 0..most { now = soonest_end(lab, load, job, now) else return count }
+  most
+}
+
+// Returns none if the job can't end by the deadline.
+fn soonest_end(lab: Lab, load: Load, job: Size, now: Int) -> Int? {
+  var end = now
+  for step in lab.steps[job] { end = step.days + (try load.earliest(lab, step, end)) }
+  end
+}
+
 // Tries to run the jobs that are left, on a unit that has reached these conditions by now.
 fn Arranger.finish(
   edit self,
@@ -85,11 +135,7 @@ fn next_jobs(
     if choices.any(((other, _)) => lab.kinds[other] == lab.kinds[job]) { continue }
 
     // A job that can't end in time from now can't from later either.
-    var end = now
-    for step in lab.steps[job] {
-      end = step.days + (load.earliest(lab, step, end) else return [])
-    }
-
+    end = soonest_end(lab, load, job, now) else return []
     is_possible = days_left - problem.jobs[job].days <= lab.deadline - end
       and reached.has_all(problem.jobs[job].needs)
       and not problem.rules_out_any(job, left)

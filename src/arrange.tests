@@ -1,7 +1,8 @@
 import random
 import ./helpers { expect_sound, possible_units }
+import ./lab { Step }
 import ./model
-import ./program { Program }
+import ./program { Program, Rig, Test }
 import ./rig_model { Calendar }
 
 // Books some days in each rig, as other units might have.
@@ -20,15 +21,17 @@ fn some_bookings(problem: Problem, lab: Lab, seed: Int) -> (Load, Calendar) {
 
 test "a unit is arranged around other bookings just when the model can do it" {
   set_time_limit(120s)
-  var found = 0, impossible = 0
+  var found = 0, impossible = 0, by_a_few = 0
   for seed, drawn in model.programs(100) {
     problem = Problem(rig_model.with_rigs(drawn, seed)) catch _ { continue }
     lab = Lab(problem)
     (load, calendar) = some_bookings(problem, lab, seed)
     for unit in possible_units(problem) {
       var steps = 1_000_000
+      is_stuck = is_stuck_on_a_few(problem, lab, load, unit, steps)
+      by_a_few += Int(is_stuck)
       if arrange(problem, lab, load, unit.reversed(), edit steps) is :found(schedule) {
-        expect schedule.jobs.sorted() == unit.sorted()
+        expect schedule.jobs.sorted() == unit.sorted() and not is_stuck
         expect_sound(problem, calendar, [schedule])
         found += Int(unit.size > 2)
       } else {
@@ -39,7 +42,7 @@ test "a unit is arranged around other bookings just when the model can do it" {
     }
   }
 
-  expect min(found, impossible) >= 50
+  expect min(min(found, impossible), by_a_few) >= 50
 }
 
 test "running out of steps isn't mistaken for there being no order" {
@@ -49,5 +52,17 @@ test "running out of steps isn't mistaken for there being no order" {
   for unit in possible_units(problem) {
     var steps = limit
     expect arrange(problem, lab, Load(lab), unit, edit steps) is not :impossible
+    expect arrange_with_care(problem, lab, Load(lab), unit, limit) is not :impossible
   }
+}
+
+test "two tests that need the same days are found among 30 that don't matter" {
+  others = List.filled_by(30, i => Test { name: "T{i}", days: 1 + i })
+  rivals = ["oven", "crane"].map(rig => Test { name: rig, days: 5, uses: [rig] })
+  rigs = ["oven", "crane"].map(name => Rig { name, places: 1 })
+  problem = Problem(Program { deadline: 1000, rigs, tests: others + rivals })
+  lab = Lab(problem)
+  var load = Load(lab)
+  load.book(Step { days: 991, rigs: [0, 1] }, 0)
+  expect arrange_with_care(problem, lab, load, problem.all_jobs(), 100_000) == :impossible
 }

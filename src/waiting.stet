@@ -1,5 +1,5 @@
 // Moves jobs to earlier units of a timetable, and finds the rigs that keep them from moving.
-import ./arrange { Arrangement, arrange }
+import ./arrange { Arrangement, arrange_with_care }
 import ./fit { Problem }
 import ./lab { Lab }
 import ./timetable { Schedule, Timetable }
@@ -82,9 +82,10 @@ pub fn try_transfer(
 ) -> Arrangement {
   theirs = timetable.schedules[transfer.to]
   moving = timetable.schedules[transfer.from].runs.filter(run => transfer.jobs.has(run.job))
-  var load = copy timetable.load, steps_left = steps / transfers_per_search
+  var load = copy timetable.load
   for run in theirs.runs + moving { load.release(run.asks(lab), run.start) }
-  arrange(problem, lab, load, problem.in_order(theirs.jobs + transfer.jobs), edit steps_left)
+  jobs = problem.in_order(theirs.jobs + transfer.jobs)
+  arrange_with_care(problem, lab, load, jobs, steps / transfers_per_search)
 }
 
 // Names rigs that are enough to make a transfer impossible, if all of them together are.
