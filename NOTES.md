@@ -2,7 +2,11 @@
 
 ## Open questions about the spec
 
-None.
+- **Would you sooner have a plan with a reason missing than no plan?** To blame waiting, every order
+  of an earlier unit's tests has to be ruled out. With dozens of tests on a unit and rigs that are
+  almost fully booked, that search can run out of steps. Rule 7 wants a true reason for every
+  prototype, so the program then gives up, with exit code 4, though it has a sound plan. The
+  alternative is to print the plan, and say that this one reason wasn't shown.
 
 ## Rules that must always hold
 
@@ -28,7 +32,7 @@ None.
   say, and if that leaves too few aged units, say, there is no plan.
 - Every combination of options can be built, and all variants cost the same.
 - The planner may give up, if it says so. Where many tests compete for few prepared units, it may
-  find no plan though one exists.
+  find no plan though one exists. So it may where rigs are almost fully booked.
 - With eight samples or fewer in all, rigs never make it give up or say "Fewer may be possible".
 - Only the declared rigs are limited. Apart from those, units are tested side by side from day 1.
 - A test is never interrupted, and a unit that waits holds no place.
@@ -48,7 +52,7 @@ None.
 - The rigs that are named as at fault are enough to cause the trouble by themselves. If either of
   two would be, it's the one that's declared first.
 - If all of a prototype's tests could go on one earlier unit, the plan puts them there, even if the
-  searches gave up.
+  searches gave up. With rigs, that's if they fit with the other units' days as printed.
 - A reason is about the plan as it's printed. After "Fewer may be possible", a prototype that has
   one might still be spared by rearranging several units.
 - The same input and effort always give the same plan.

@@ -56,9 +56,14 @@ fn solve(program: Program, steps: Int) -> Solution {
     fail match e {
       Impossible(why) => no_plan(why.reason, why.details)
       TooFewPlaces(why) => Failure { ..no_plan(why.reason, why.details), is_about_rigs: true }
-      GaveUp(_) => Failure {
-        exit_code: 4,
-        message: "no plan was found, though there may be one; try a higher --effort",
+      GaveUp(gave_up) => {
+        outcome = if gave_up.has_a_plan {
+          "a plan was found, but not whether the rigs call for all of its prototypes"
+        } else {
+          "no plan was found, though there may be one"
+        }
+
+        Failure { exit_code: 4, message: "{outcome}; try a higher --effort" }
       }
     }
   }

@@ -537,3 +537,26 @@ test "a rig that no test uses changes nothing" with scenarios {
       == CommandResult { stdout: small_plan.utf8_lossy() }
   })
 }
+
+test "with rigs, it gives up sooner than guess, but never on eight samples" {
+  // One test has a chamber until day 5, so 'Slam' can't follow 'Energy' on a unit.
+  tests = """
+    rig chamber: 1; test: Age; days: 5; uses: chamber; leaves: wet; test: Look; days: 5; needs: wet
+    test: Energy; days: 5; uses: chamber; test: Slam; days: 4; leaves: worn
+    test: Store; days: 10; samples:
+    """
+
+  expect solve(listing(10, "{tests} 4"), 1000).minimum.units == 7
+  expect solve(listing(10, "{tests} 5"), 1_000_000_000).minimum.units == 8
+  expect solve(listing(10, "{tests} 5"), 1000) fails Failure {
+    exit_code: 4,
+    message: "a plan was found, but not whether the rigs call for all of its prototypes; try a higher --effort",
+    ..,
+  }
+}
+
+test "an overbooked rig is reported even if no plan was found without it" {
+  tests =
+    "test: Hinge; days: 1; needs: worn; uses: oven; test: Slam; days: 9; leaves: worn; uses: oven"
+  expect solve(listing(9, "rig oven: 1; {tests}"), 0) fails Failure { exit_code: 1, .. }
+}

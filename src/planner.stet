@@ -23,8 +23,8 @@ pub type Solution {
 }
   claim @minimum.is_proved_for(@plan.program)
 
-// No plan was found, but there may be one.
-pub data GaveUp {}
+// No plan was found, but there may be one. Or else one was, but not a reason for each prototype.
+pub data GaveUp { has_a_plan: Bool = false }
 
 const first_turn_steps = 10_000
 
@@ -87,7 +87,7 @@ fn solution(
   steps: Int,
 ) -> Solution {
   proved require minimum.is_proved_for(problem.program)
-  claim result.plan.program == problem.program
+  claim if succeeds { result.plan.program == problem.program }
 
   var prototypes = List<Prototype>()
   for unit, slots in take timetable.slots(problem, lab) {
@@ -96,7 +96,8 @@ fn solution(
 
   plan = Plan.checked(problem.program, prototypes) else panic("the search broke one of the rules")
   is_fewest = plan.prototypes.size == minimum.units
-  Solution { plan, reasons: reasons(problem, lab, timetable, is_fewest, steps), minimum }
+  found = reasons(problem, lab, timetable, is_fewest, steps) else fail GaveUp { has_a_plan: true }
+  Solution { plan, reasons: found, minimum }
 }
 
 // With a unit for every sample, only the jobs that need a prepared unit can be hard to place.

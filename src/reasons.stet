@@ -70,14 +70,14 @@ fn first_taker(problem: Problem, units: [List<Size>], jobs: [Size]) -> Size? {
 }
 
 // The units have to be settled, with as many `steps` if they use rigs. `is_fewest` says that no
-// plan has fewer.
+// plan has fewer. Returns none if it runs out of steps to show that waiting is a unit's reason.
 pub fn reasons(
   problem: Problem,
   lab: Lab,
   timetable: Timetable,
   is_fewest: Bool,
   steps: Int,
-) -> List<Reason> {
+) -> List<Reason>? {
   units = timetable.units()
   orders = timetable.schedules.map(schedule => schedule.order())
   var found = List<Reason>()
@@ -85,7 +85,7 @@ pub fn reasons(
     found.push(
       about_one_job(problem, units, at, (_, _) => none)
         else about_all_jobs(problem, orders, at, _ => none)
-        else about_waiting(problem, lab, timetable, at, is_fewest, steps)
+        else (try about_waiting(problem, lab, timetable, at, is_fewest, steps))
     )
   }
 
@@ -99,8 +99,8 @@ fn about_waiting(
   from: Size,
   is_fewest: Bool,
   steps: Int,
-) -> Reason {
-  units = timetable.units()[..=from]
+) -> Reason? {
+  units = timetable.units()
   reason = about_one_job(problem, units, from, (job, to) => {
     transfer = Transfer { jobs: [job], from, to }
     is_in_the_way = problem.can_join([job], units[to])
@@ -113,19 +113,16 @@ fn about_waiting(
   })
 
   orders = timetable.schedules[..=from].map(schedule => schedule.order())
-  reason
-    else about_all_jobs(problem, orders, from, to => {
-      transfer = Transfer { jobs: units[from], from, to }
-      rigs = rigs_in_the_way(problem, lab, timetable, transfer, steps)
+  reason else about_all_jobs(problem, orders, from, to => {
+    transfer = Transfer { jobs: units[from], from, to }
 
-      // If the jobs could all move, there would be a plan with fewer units.
-      if is_fewest or try_transfer(problem, lab, timetable, transfer, steps) is :impossible {
-        waiting_text(rigs)
-      } else {
-        "no order was found that gets {rigs} in time, though there may be one"
-      }
-    })
-    else panic("there's a text for every unit")
+    // If the jobs could all move, there would be a plan with fewer units.
+    if is_fewest or try_transfer(problem, lab, timetable, transfer, steps) is :impossible {
+      waiting_text(rigs_in_the_way(problem, lab, timetable, transfer, steps))
+    } else {
+      none
+    }
+  })
 }
 
 fn waiting_text(rigs: Str) -> Text { "waiting for {rigs} would run past the deadline" }

@@ -79,7 +79,7 @@ test "the model agrees that no earlier unit can take what's named, however bad t
     units = settled(problem, first.reversed())
     lab = Lab(problem)
     timetable = Timetable(lab, units.map(unit => Schedule.without_waiting(problem, unit)))
-    found = reasons(problem, lab, timetable, false, 0)
+    found = reasons(problem, lab, timetable, false, 0) else panic("no rig is used")
     schedules = units.map(unit => problem.tests(problem.in_order(unit)))
     expect_true_reasons(program, schedules, found)
     for reason in found {

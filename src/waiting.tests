@@ -22,7 +22,7 @@ test "however bad a timetable is, once it's settled its reasons are true and not
       schedule.runs.map(run => (problem.jobs[run.job].tests[run.step], run.start + 1))
     })
 
-    found = reasons(problem, lab, timetable, false, plenty)
+    found = reasons(problem, lab, timetable, false, plenty) else panic("the steps are plenty")
     rig_facts.expect_no_needless_waiting(program, units)
     rig_facts.expect_true_reasons(program, units, found)
     for reason in found.filter(rig_facts.mentions_waiting) {
@@ -41,8 +41,7 @@ test "waiting is only blamed once it's known that no order gets round it" {
   :found(schedules) = rig_search(problem, lab, [0, 1], 2, plenty) else panic("each gets a day")
   var timetable = Timetable(lab, schedules)
   settle(problem, lab, edit timetable, 0)
-  expect reasons(problem, lab, timetable, false, 0)[0].objections[0].text
-    == "no order was found that gets chamber in time, though there may be one"
+  expect reasons(problem, lab, timetable, false, 0) is none
   settle(problem, lab, edit timetable, plenty)
   expect timetable.units() == [[0, 1]]
 }
