@@ -70,6 +70,17 @@ pub proof fn every_unit_obeys(plan: Plan, unit: Prototype) {
   no_unit_is_late(plan)
   each_sample_is_a_different_unit(plan)
   prove unit.is_built_for(plan.program)
+  nothing_follows_a_destructive_test(plan, unit)
+  prove every at, run in unit.tests {
+    every j in 0..at {
+      every condition in unit.tests[j].leaves {
+        run.needs.has(condition) or run.accepts.has(condition)
+      }
+    }
+  } by {
+    no_test_gets_the_wrong_condition(plan, unit, at, condition)
+  }
+
   prove unit.is_treated_right()
   prove every series in plan.program.series {
     every at, run in unit.tests {
