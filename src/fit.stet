@@ -116,7 +116,8 @@ pub fn Problem.fit(self, unit: [Size]) -> Fit {
 
 // Whether a unit could take these jobs too, if it never had to wait.
 pub fn Problem.can_join(self, jobs: [Size], unit: [Size]) -> Bool {
-  not jobs.any(job => unit.has(job)) and @fit(unit + jobs) is :in_order(_)
+  not jobs.any(job => unit.any(other => @are_rivals(job, other)))
+    and @fit(unit + jobs) is :in_order(_)
 }
 
 // What `fit` says of some jobs holds for every route that has them, whatever else it has.
