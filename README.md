@@ -77,16 +77,89 @@ all that keeps a test off a unit, and no other test gives a reason, it's about a
     P2 is needed for its tests together, which can't all go on
       P1: their 5 days would run past the deadline
 
+## Sharing rigs
+
+examples/rigs.txt has one chamber, which two of its tests need:
+
+    deadline: 10 days
+    option voltage: 230V, 120V
+    conditions: aged, worn
+    rig chamber: 1
+    rig power meter: 2
+
+    test: Heat ageing
+      days: 5
+      build: voltage = 230V
+      uses: chamber
+      leaves: aged
+
+    test: Insulation
+      days: 5
+      needs: aged
+      uses: power meter
+
+    test: Energy
+      days: 5
+      build: voltage = 120V
+      uses: chamber, power meter
+
+    test: Slam
+      days: 4
+      build: voltage = 120V
+      leaves: worn
+
+'Energy' has to wait for the chamber, which leaves no time for 'Slam' after it:
+
+    Build 3 prototypes. No plan has fewer. Testing ends on day 10 of 10.
+
+    P1: voltage = 230V
+      days 1-5   Heat ageing  uses chamber 1; leaves it aged
+      days 6-10  Insulation   uses power meter 1
+
+    P2: voltage = 120V
+      days 6-10  Energy  uses chamber 1, power meter 2
+
+    P3: voltage = 120V
+      days 1-4  Slam  leaves it worn
+
+    Bookings for chamber 1
+      days 1-5   P1  Heat ageing
+      days 6-10  P2  Energy
+
+    Bookings for power meter 1
+      days 6-10  P1  Insulation
+
+    Bookings for power meter 2
+      days 6-10  P2  Energy
+
+    Why each additional prototype is needed
+      P2 is needed for 'Energy', which can't go on
+        P1: it needs voltage = 120V, and the tests there need voltage = 230V
+      P3 is needed for 'Slam', which can't go on
+        P1: it needs voltage = 120V, and the tests there need voltage = 230V
+        P2: waiting for chamber would run past the deadline
+
+    Why no plan has fewer than 3
+      With no limit on rigs, 2 would do, but no timetable fits the rigs on fewer than 3.
+
+A unit may wait before any test that uses a rig, even inside a series. Waiting gets no row, but it
+counts toward the deadline. Tests are reordered and regrouped to suit the rigs, and more prototypes
+are built only when that fails. If no number of them is enough, it names the rigs at fault:
+
+    protoplan: no plan exists: chamber is overbooked
+      chamber is needed for 11 days, and has 10 available: 1 place until day 10
+
 ## Listing the tests
 
 Each line is `key: value`. Indentation is optional, and a line that starts with `#` is a comment.
 
 | Line | Meaning |
 |-|-|
-| `deadline: 30 days` | The last day of testing. Every unit starts on day 1. |
+| `deadline: 30 days` | The last day of testing. Every unit is ready on day 1. |
 | `option door: steel, glass` | A build option and its values. |
 | `conditions: worn, dropped` | The lasting conditions that tests can leave a unit in. |
-| `same unit: A, B, C` | A series: these tests run back to back on one unit, in this order. Use it for a measurement, a treatment and a second measurement. **List the treatment too.** The series is refused if a later test needs a condition that the first test doesn't need and no earlier test of the series leaves. |
+| `rig chamber: 2` | A rig with 1 to 1,000 places, each of which holds one unit at a time. |
+| `same unit: A, B, C` | A series: these tests run on one unit, in this order, with no other test between them. Use it for a measurement, a treatment and a second measurement. **List the treatment too.** The series is refused if a later test needs a condition that the first test doesn't need and no earlier test of the series leaves. |
 | `test: Name` | Starts a test, which the lines below describe. Only `days:` is required. |
 | `days: 5` | How many whole days it takes. |
 | `samples: 3` | How many different units it's run on. The default is 1, and the limit is 1,000. |
@@ -94,6 +167,7 @@ Each line is `key: value`. Indentation is optional, and a line that starts with 
 | `needs: worn` | Conditions that earlier tests must have left the unit in. The default is `new`. |
 | `accepts: worn` | Other conditions that it puts up with, or `anything`, or `anything but dropped`. **Any condition that it doesn't need or accept disqualifies the unit.** |
 | `leaves: worn` | The conditions that it leaves behind. Only `destroyed` makes it a destructive test. |
+| `uses: chamber, power meter` | Each sample holds one place in each of these rigs, the same place for all its days. |
 
 ## How few is it?
 
@@ -101,8 +175,11 @@ The first line says "No plan has fewer" when counting or an exhaustive search ha
 of a few hundred tests usually get there within a second. If the searches give up, which takes some
 seconds, it says "Fewer may be possible", and how few. `--effort 10` searches ten times as long.
 
+With rigs, it never gives up on eight samples or fewer in all. A hundred tests with rigs that are
+three-quarters booked usually take under a second. Rigs that are almost fully booked may defeat it.
+
 It exits with 0 for a plan, 1 if no plan exists (and says why), 2 for a mistake in the input, 3 if
-the output was lost, and 4 if it gave up before finding any plan.
+the output was lost, and 4 if it gave up before it had a plan with a reason for each prototype.
 
 ## What's proved, checked and tested
 
@@ -112,17 +189,22 @@ the program stops with a panic if that fails. It's **proved** that in any plan t
 - No test gets a unit whose options or earlier treatment disqualify it.
 - Nothing follows a destructive test.
 - Each test is run on exactly as many different units as it has samples.
-- A unit that gets one test of a series gets them all, back to back and in order.
-- No unit's tests take longer than the deadline.
+- A unit that gets one test of a series gets them all, in order, with no other test between them.
+- Each test gets all its days in one stretch, after the unit's test before it has ended.
+- With the waiting counted, every unit finishes by the deadline. One that uses no rig never waits.
+- Each test has a place in each of its rigs for all its days, and no place holds two units on a day.
 
 **Proved, for every program and every effort.** Here a plan is anything that would pass that check,
-so these follow NOTES.md's reading of the spec, in which a series runs back to back, for example.
+so these follow NOTES.md's reading of the spec, in which no test interrupts a series, for example.
 
 - When it says "No plan has fewer", none has. When it says "not fewer than 5", no plan has fewer
-  than 5. That covers both the counting and the exhaustive search.
+  than 5. That covers both the counting and the exhaustive search, but not a minimum that the rigs
+  raise ("With no limit on rigs, 2 would do").
 - When the planner ends with "no plan exists" and exit code 1, there's none on any number of units.
+  That doesn't cover an answer that blames the rigs.
+- A program that uses no rig never gets either of those two answers about rigs.
 - A program that's read has no two tests or options of one name, and its series name only listed
-  tests, share none and include their treatments. The two proofs above rest on that.
+  tests, share none and include their treatments. The first two proofs rest on that.
 - If a later test of a series needs a condition that the first doesn't need, then in any plan the
   unit is given it inside the series.
 - The rows that are made for a unit's schedule have each of its tests, in order, by name and with
@@ -151,3 +233,16 @@ They start at the program as it was read, and end before the page is put togethe
 - The rest of the printing, such as the variants, the sample numbers, the first line's count and
   last day, and the layout. It's compared word for word with the plan. test/large.py also checks the
   printed plans of programs with up to some 870 tests and 190 series.
+
+**Only tested, about rigs,** mostly on thousands of random programs of eight samples or fewer, against
+a brute-force planner that tries every test on every day:
+
+- That no plan has fewer prototypes when the rigs are said to raise the minimum, and that there's no
+  plan when they're said to rule one out. Both rest on counting and on src/rig_search.stet.
+- That such a small program always gets one answer or the other: the fewest prototypes, or no plan.
+- The rigs that are named as at fault, the days needed and available, and how many prototypes would
+  do with no limit on rigs.
+- That waiting is a true cause wherever it's given, and is only given as a last resort.
+- That no unit waits needlessly for a rig, and how places and prototypes are numbered.
+- The places in the rows, and the lists of bookings. test/rigs.py checks those on 40 programs of 100
+  tests, with three rigs three-quarters booked, and that each gets its plan within ten seconds.

@@ -15,6 +15,8 @@ const one_test_plan = """
 
 const small_example: [u8] = embed "../examples/small.txt"
 const small_plan: [u8] = embed "../examples/small.out"
+const rigs_example: [u8] = embed "../examples/rigs.txt"
+const rigs_plan: [u8] = embed "../examples/rigs.out"
 const fridge_example: [u8] = embed "../examples/fridge.txt"
 
 fn with_tool(scene: fn()) {
@@ -37,8 +39,10 @@ test "a program is read from a file or from standard input" with scenarios {
 test "the README's examples" with scenarios {
   with_tool(() => {
     write_file("small", small_example)
+    write_file("rigs", rigs_example)
     write_file("fridge", fridge_example)
     expect run_command("small") == CommandResult { stdout: small_plan.utf8_lossy() }
+    expect run_command("rigs") == CommandResult { stdout: rigs_plan.utf8_lossy() }
     expect run_command("--effort 10 fridge").stdout
       .starts_with("Build 6 prototypes. No plan has fewer.")
   })
