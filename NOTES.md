@@ -32,7 +32,7 @@
   say, and if that leaves too few aged units, say, there is no plan.
 - Every combination of options can be built, and all variants cost the same.
 - The planner may give up, if it says so. Where many tests compete for few prepared units, it may
-  find no plan though one exists. So it may where rigs are almost fully booked.
+  find no plan though one exists. The same goes for rigs that are almost fully booked.
 - With eight samples or fewer in all, rigs never make it give up or say "Fewer may be possible".
 - Only the declared rigs are limited. Apart from those, units are tested side by side from day 1.
 - A test is never interrupted, and a unit that waits holds no place.

@@ -234,8 +234,8 @@ They start at the program as it was read, and end before the page is put togethe
   last day, and the layout. It's compared word for word with the plan. test/large.py also checks the
   printed plans of programs with up to some 870 tests and 190 series.
 
-**Only tested, about rigs,** mostly on thousands of random programs of eight samples or fewer, against
-a brute-force planner that tries every test on every day:
+**Only tested, about rigs,** mostly on thousands of random programs of eight samples or fewer,
+against a brute-force planner that tries every test on every day:
 
 - That no plan has fewer prototypes when the rigs are said to raise the minimum, and that there's no
   plan when they're said to rule one out. Both rest on counting and on src/rig_search.stet.

@@ -71,6 +71,7 @@ test "with eight samples or fewer, the answer is the model's, and all that's sai
 }
 
 test "the same holds of any other small program" (seed: u32) {
+  set_time_limit(120s)
   _ = checked_answer(rig_model.small_program(seed))
   _ = checked_answer(rig_model.treated_program(seed))
 }

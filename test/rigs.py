@@ -68,7 +68,8 @@ def check_days(output, deadline, tests, rigs):
             runs.append((first, unit, last, ready, name, remarks))
             ready = last + 1
     assert sections[0].endswith(f"day {max(run[2] for run in runs)} of {deadline}.")
-    assert collections.Counter(run[4] for run in runs) == {n: t["samples"] for n, t in tests.items()}
+    samples = collections.Counter(run[4] for run in runs)
+    assert samples == {name: test["samples"] for name, test in tests.items()}
 
     # Hands the places out again, which fails if a rig is full.
     bookings = {rig: [[] for _ in range(places)] for rig, places in rigs.items()}
@@ -81,14 +82,16 @@ def check_days(output, deadline, tests, rigs):
             held.append(f"{rig} {place + 1}")
             taken.update((rig, day) for day in range(first, last + 1))
         assert re.findall(r"uses ([^;]*)", remarks) == [", ".join(held)] * bool(held), remarks
-    printed = [(part.splitlines()[0], list(read_rows(part))) for part in sections if part[:4] == "Book"]
+    printed = [(part.splitlines()[0], list(read_rows(part)))
+               for part in sections if part.startswith("Bookings")]
     assert printed == [(f"Bookings for {rig} {place}", had) for rig in rigs
                        for place, had in enumerate(bookings[rig], 1) if had]
 
     for first, _, last, ready, name, _ in runs:
         for sooner in range(ready, first):
             new_days = range(sooner, min(sooner + tests[name]["days"], first))
-            assert any(taken[rig, day] == rigs[rig] for rig in tests[name]["uses"] for day in new_days)
+            assert any(taken[rig, day] == rigs[rig]
+                       for rig in tests[name]["uses"] for day in new_days)
 
 
 def check(deadline, tests, series, rigs):
