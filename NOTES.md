@@ -2,17 +2,19 @@
 
 ## Open questions about the spec
 
-- **Would you sooner have a plan with a reason missing than no plan?** To blame waiting, every order
-  of an earlier unit's tests has to be ruled out. With dozens of tests on a unit and rigs that are
-  almost fully booked, that search can run out of steps. Rule 7 wants a true reason for every
-  prototype, so the program then gives up, with exit code 4, though it has a sound plan. The
-  alternative is to print the plan, and say that this one reason wasn't shown.
+- **May a series go on without its treatment?** The ticket says that a series goes on without a
+  step that's left out. But without 'Door endurance', 'Leak after' needs a worn unit that its series
+  no longer wears, which rule 8 forbids. So the rule wins: that `--without` is refused with exit
+  code 2, as the file would be with those lines cut. The same goes for leaving out a first test that
+  needs a condition, if a later test needs it and the new first test doesn't. The alternative is to
+  let another test prepare the unit, but then "before" would be measured after the treatment too.
 
 ## Rules that must always hold
 
 1. No test is given a unit whose options or earlier treatment disqualify it.
 2. Nothing follows a destructive test.
-3. A test that needs three samples gets three different units, and no test is left out.
+3. A test that needs three samples gets three different units, and no test is left out unless
+   `--without` names it.
 4. Before-and-after measurements are made on the same unit, in order.
 5. With the waiting counted, every unit finishes by the deadline.
 6. When I'm told that no plan has fewer prototypes, or that there is no plan, that's true with
@@ -22,6 +24,7 @@
 8. If a later test of a series needs a condition that the first doesn't need, the unit is given it
    inside the series.
 9. No place in a rig holds two units on one day, and every test has its places for all its days.
+10. A test that's left out is on no unit and in no booking.
 
 ## Other rules that a user would notice
 
@@ -33,6 +36,7 @@
 - Every combination of options can be built, and all variants cost the same.
 - The planner may give up, if it says so. Where many tests compete for few prepared units, it may
   find no plan though one exists. The same goes for rigs that are almost fully booked.
+- If a prototype's reason can't be shown, it gives up with exit code 4, though it has a sound plan.
 - With eight samples or fewer in all, rigs never make it give up or say "Fewer may be possible".
 - Only the declared rigs are limited. Apart from those, units are tested side by side from day 1.
 - A test is never interrupted, and a unit that waits holds no place.
@@ -59,6 +63,11 @@
 - Only the number of prototypes is minimized, and not the finishing day or the number of variants.
 - The tests of a series need equal samples, and a test can be in only one series. To use a
   measurement twice, list it under two names.
+- Leaving a treatment out doesn't leave out the tests that need it. If no other test can prepare
+  their units, there is no plan.
+- A series that's down to one test is planned as that test alone.
+- A mistake in the file is reported before a name that `--without` got wrong.
+- Only a plan lists what was left out. "No plan exists" and the other messages don't.
 - Names are case-sensitive and can't have commas. Options, conditions and rigs have to be declared,
   so a misspelled one is refused. Only the first mistake in a file is reported.
 - `new`, `anything` and `destroyed` are written in lower case, and can't be declared as conditions,
