@@ -2,7 +2,7 @@
 import unicode
 import ./program {
   BuildOption, Names, Places, Positive, Program, Rig, Samples, Test, are_listed_once, are_named,
-  are_named_once, has_its_treatments, max_places, max_samples,
+  are_named_once, check_treatments, has_its_treatments, max_places, max_samples,
 }
 
 // `line` is none for a mistake that's about the whole file.
@@ -234,32 +234,16 @@ fn add_series(edit program: Program, line: Line) {
     fail line.mistake("these tests need different numbers of samples")
   }
 
-  line.check_treatments(steps)
+  check_treatments(steps) catch missing {
+    fail line.mistake(
+      "'{missing.step}' needs the unit {missing.condition}, and no earlier test of this series "
+        + "leaves it so; list the treatment in the series, or have '{steps[0].name}' need "
+        + "'{missing.condition}'"
+    )
+  }
+
   prove if are_listed_once(program.tests) { has_its_treatments(program.tests, names) }
   program.series.push(names)
-}
-
-// It isn't enough that the first test accepts a condition. It would then be run after the treatment
-// too, and a "before" would show the same as its "after".
-fn Line.check_treatments(self, steps: [Test]) {
-  claim if succeeds {
-    every at, step in steps {
-      every condition in step.needs {
-        steps[0].needs.has(condition) or any j in 0..at { steps[j].leaves.has(condition) }
-      }
-    }
-  }
-
-  for at, step in steps {
-    for condition in step.needs {
-      if steps[0].needs.has(condition) { continue }
-      if steps[..at].any(earlier => earlier.leaves.has(condition)) { continue }
-      fail @mistake(
-        "'{step.name}' needs the unit {condition}, and no earlier test of this series leaves it "
-          + "so; list the treatment in the series, or have '{steps[0].name}' need '{condition}'"
-      )
-    }
-  }
 }
 
 fn Line.mistake(self, message: Str) -> Mistake { Mistake { line: @number, message } }

@@ -95,6 +95,27 @@ pub spec fn has_its_treatments(tests: [Test], series: Names) -> Bool {
   }
 }
 
+// A step of a series needs a condition that the series doesn't see to.
+pub data MissingTreatment { step: Text, condition: Text }
+
+// It isn't enough that the first test accepts a condition. It would then be run after the treatment
+// too, and a "before" would show the same as its "after".
+pub fn check_treatments(steps: [Test]) {
+  claim succeeds == every at, step in steps {
+    every condition in step.needs {
+      steps[0].needs.has(condition) or any j in 0..at { steps[j].leaves.has(condition) }
+    }
+  }
+
+  for at, step in steps {
+    for condition in step.needs {
+      if steps[0].needs.has(condition) { continue }
+      if steps[..at].any(earlier => earlier.leaves.has(condition)) { continue }
+      fail MissingTreatment { step: step.name, condition }
+    }
+  }
+}
+
 // Writes some of an option's values, which are given by position, as a `build:` line would.
 pub fn Program.requirement(self, option: Size, values: BitSet) -> Text {
   declared = @options[option]
