@@ -227,3 +227,28 @@ fn some_steps(edit rng: random.Rng, others: [Test], length: Int, tolerance: F64)
 
   steps
 }
+
+// Each test has one chance in three of being chosen. They come in any order, and some come twice.
+pub fn some_names(program: Program, seed: Int) -> List<Text> {
+  var rng = random.new(seed + 2)
+  var names = some_of(edit rng, program.tests.map(listed => listed.name), 0.33)
+  names.append(some_of(edit rng, names, 0.2))
+  rng.shuffle(edit names)
+  names
+}
+
+// The program as an engineer would have it after cutting these tests out of the file by hand.
+pub fn cut(program: Program, names: [Text]) -> Program {
+  var rest = Program { ..program, tests: [], series: [] }
+  for listed in program.tests {
+    if not names.has(listed.name) { rest.tests.push(listed) }
+  }
+
+  for series in program.series {
+    var steps: List<Text> = copy series
+    steps.retain(name => not names.has(name))
+    if steps.size >= 2 { rest.series.push(steps) }
+  }
+
+  rest
+}
