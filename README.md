@@ -77,6 +77,24 @@ all that keeps a test off a unit, and no other test gives a reason, it's about a
     P2 is needed for its tests together, which can't all go on
       P1: their 5 days would run past the deadline
 
+## Leaving tests out
+
+To see what waiving a test would save, or to plan without one for good, leave the file as it is and
+name the test with `--without`. Give it once for each test, spelled as the plan prints it:
+
+    tmp/protoplan --without Flammability --without Drop examples/small.txt
+
+Those tests are left out with all their samples, and the second line lists them in the file's order:
+
+    Build 2 prototypes. No plan has fewer. Testing ends on day 17 of 20.
+    Left out: 'Drop', 'Flammability'.
+
+All the rest, even "no plan exists", is about the other tests alone. But the whole file is still
+checked for mistakes, and a name that's no test's exits with 2.
+
+A series goes on with its other steps in their order. **It still has to include its treatments,** so
+`--without "Door endurance"` exits with 2 here, unless 'Leak after' is left out too.
+
 ## Sharing rigs
 
 examples/rigs.txt has one chamber, which two of its tests need:

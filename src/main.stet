@@ -1,4 +1,4 @@
-// protoplan [--effort N] [FILE]
+// protoplan [--effort N] [--without NAME]... [FILE]
 //
 // Reads a test program from the named file, or from standard input if there's none, and prints a
 // plan for it.
@@ -11,6 +11,7 @@ import ./program { Program }
 import ./report
 import ./rig_planner { TooFewPlaces }
 import ./rules { has_no_plan }
+import ./waivers { Remainder }
 
 const steps_per_effort = 500_000_000
 const max_effort = 1_000_000_000  // This only keeps the count of steps within an Int.
@@ -20,10 +21,11 @@ type Effort = Int where 1 <= it <= max_effort
 // Plans a test program on as few prototypes as it can.
 data Options {
   file: cli.FileOrDash?,
-  effort: Effort = 1,  // search N times as long before giving up
+  effort: Effort = 1,          // search N times as long before giving up
+  without: List<cli.AnyText>,  // leave this test out; may be given several times
 }
 
-Options is cli.Cli { file as "FILE" }
+Options is cli.Cli { file as "FILE", without as "--without NAME" }
 
 // A run that ends without a plan on standard output.
 type Failure { exit_code: u8, message: Text, is_about_rigs: Bool = false }
@@ -41,6 +43,10 @@ fn read_program(file: cli.FileOrDash?) -> Program {
   parse.parse(text) catch e {
     fail bad_input(if e.line is some(line) { "line {line}: {e.message}" } else { e.message })
   }
+}
+
+fn leave_out(program: Program, names: [Text]) -> Remainder {
+  waivers.leave_out(program, names) catch e { fail bad_input("--without: {e.message}") }
 }
 
 fn solve(program: Program, steps: Int) -> Solution {
@@ -70,7 +76,8 @@ fn solve(program: Program, steps: Int) -> Solution {
 }
 
 fn run(options: Options) {
-  output = report.text(solve(read_program(options.file), options.effort * steps_per_effort))
+  rest = leave_out(read_program(options.file), options.without.map(name => name.text()))
+  output = report.text(solve(rest.program, options.effort * steps_per_effort), rest.left_out)
   io.with_stdout(printer => printer(output)) catch e {
     fail Failure { exit_code: 3, message: "the output is incomplete: {e.text()}" }
   }

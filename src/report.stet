@@ -9,10 +9,14 @@ import ./rules { Place, Plan, Prototype, Slot, has_no_plan_below }
 
 const page_width = 100
 
-pub fn text(solution: Solution) -> Text {
-  if solution.plan.prototypes.is_empty() { return "There are no tests, so build nothing.\n" }
+pub fn text(solution: Solution, left_out: [Text] = []) -> Text {
+  notice = left_out_line(left_out)
+  if solution.plan.prototypes.is_empty() {
+    return "There are no tests, so build nothing.\n{notice}"
+  }
+
   var sections: List<Text> =
-    [summary(solution)] + schedules(solution.plan) + bookings(solution.plan)
+    [summary(solution) + notice] + schedules(solution.plan) + bookings(solution.plan)
   if not solution.reasons.is_empty() { sections.push(why_each(solution.reasons)) }
   if solution.minimum.units > 1 { sections.push(why_not_fewer(solution.minimum)) }
   sections.join("\n")
@@ -44,6 +48,11 @@ fn verdict(solution: Solution) -> Text {
   } else {
     "Fewer may be possible, but not fewer than {solution.minimum.units}."
   }
+}
+
+// It's never wrapped, however long it is.
+fn left_out_line(names: [Text]) -> Text {
+  if names.is_empty() { "" } else { "Left out: {names.map(name => "'{name}'").join(", ")}.\n" }
 }
 
 fn schedules(plan: Plan) -> List<Text> {
