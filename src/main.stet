@@ -22,7 +22,7 @@ type Effort = Int where 1 <= it <= max_effort
 data Options {
   file: cli.FileOrDash?,
   effort: Effort = 1,          // search N times as long before giving up
-  without: List<cli.AnyText>,  // leave this test out; may be given several times
+  without: List<cli.AnyText>,  // plan without this test
 }
 
 Options is cli.Cli { file as "FILE", without as "--without NAME" }
