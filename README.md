@@ -201,6 +201,8 @@ the output was lost, and 4 if it gave up before it had a plan with a reason for 
 
 ## What's proved, checked and tested
 
+With `--without`, what's said here of a plan is about the tests that are kept.
+
 **Checked on every run.** Each plan that's found goes through a separate check (src/rules.stet), and
 the program stops with a panic if that fails. It's **proved** that in any plan that passes the check:
 
@@ -225,11 +227,16 @@ so these follow NOTES.md's reading of the spec, in which no test interrupts a se
   tests, share none and include their treatments. The first two proofs rest on that.
 - If a later test of a series needs a condition that the first doesn't need, then in any plan the
   unit is given it inside the series.
+- `--without` takes just the named tests out of the program, and leaves each series its other steps
+  in their order. In any plan for what's kept, a test that's left out is on no unit and holds no
+  place, and every other test gets all its samples. With no names, the program is unchanged.
+- The names are refused if one is no test's or a series would lack a treatment, and never otherwise.
 - The rows that are made for a unit's schedule have each of its tests, in order, by name and with
   the days that it runs on.
 
 The claims are on `Solution` and `solve` in src/planner.stet, `solve` in src/main.stet, `parse`,
-`no_series_lacks_its_treatment` in src/rules.stet, and `verdict` and `schedule_rows` in
+`no_series_lacks_its_treatment` in src/rules.stet, `leave_out` and
+`only_the_named_tests_are_missing` in src/waivers.stet, and `verdict` and `schedule_rows` in
 src/report.stet. src/layout.stet has the idea behind the first two, and src/proofs/ has the lemmas.
 
 The proofs don't say that the program gives an answer. It may give up, panic or run out of memory.
@@ -243,6 +250,8 @@ They start at the program as it was read, and end before the page is put togethe
 - That each line of the file is read as it's meant, which includes which tests are destructive.
   Programs are written out with awkward names and in many layouts, and have to read back the same.
 - That a series which includes its treatments isn't refused.
+- That the names on the command line are the ones that are left out, and the "Left out" line. Apart
+  from that line, a plan is compared word for word with the one for a file with those tests cut.
 - That no prototype's tests could all go on one earlier unit, and that no reason is just a missing
   treatment.
 - The explanations: the tests that are named for each additional prototype and the cause for each

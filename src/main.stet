@@ -11,7 +11,7 @@ import ./program { Program }
 import ./report
 import ./rig_planner { TooFewPlaces }
 import ./rules { has_no_plan }
-import ./waivers { Remainder }
+import ./waivers { Remainder, is_without }
 
 const steps_per_effort = 500_000_000
 const max_effort = 1_000_000_000  // This only keeps the count of steps within an Int.
@@ -46,6 +46,11 @@ fn read_program(file: cli.FileOrDash?) -> Program {
 }
 
 fn leave_out(program: Program, names: [Text]) -> Remainder {
+  proved require program.is_well_formed()
+  claim if succeeds {
+    result.program.is_well_formed() and is_without(program, names, result.program)
+  }
+
   waivers.leave_out(program, names) catch e { fail bad_input("--without: {e.message}") }
 }
 
