@@ -94,19 +94,32 @@ def check_days(output, deadline, tests, rigs):
                        for rig in tests[name]["uses"] for day in new_days)
 
 
-def check(deadline, tests, series, rigs):
+def check(deadline, tests, series, rigs, left_out=()):
+    command = [os.environ["PROGRAM"]] + [word for name in left_out for word in ("--without", name)]
     before = os.times().children_user
-    output = subprocess.run([os.environ["PROGRAM"]], input=listing(deadline, tests, series, rigs),
+    output = subprocess.run(command, input=listing(deadline, tests, series, rigs),
                             text=True, stdout=subprocess.PIPE, check=True).stdout
     seconds = os.times().children_user - before
     print(f"{seconds:.1f} s: {output.splitlines()[0]}")
     assert seconds < 10
+    if left_out:
+        summary, notice, rest = output.split("\n", 2)
+        assert notice == f"Left out: {', '.join(repr(name) for name in tests if name in left_out)}."
+        output = f"{summary}\n{rest}"
+        tests = {name: test for name, test in tests.items() if name not in left_out}
     check_days(output, deadline, tests, rigs)
     return output
 
 
 for seed in range(40):
     assert "No plan has fewer." in check(*invent(random.Random(seed)))
+
+# Treatments are kept, since other tests need them.
+for seed in range(10):
+    rng = random.Random(seed)
+    deadline, tests, series, rigs = invent(rng)
+    spare = [name for name, test in tests.items() if "leaves: worn" not in test["lines"]]
+    check(deadline, tests, series, rigs, left_out=rng.sample(spare, 25))
 
 # The most samples, in the largest rig and in the smallest, with every day of the smallest booked.
 most = {

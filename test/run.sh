@@ -34,6 +34,17 @@ awk 'BEGIN {
 expect_exit 2 "$PROGRAM" countless
 expect_text err 'line 6442451: the tests need too many samples to count'
 
+# Tens of thousands of tests can be left out, and they're still listed on one line.
+awk 'BEGIN {
+  print "deadline: 1"
+  for (i = 0; i <= 20000; i++) print "test: " i "\ndays: 1\nsamples: 1000"
+}' > many
+expect_exit 0 "$PROGRAM" $(seq -f '--without=%g' 20000) many
+expect_text out 'Build 1,000 prototypes. No plan has fewer.'
+sed -n 2p out > second
+expect_text second "Left out: '1', '2', "
+expect_text second "'19999', '20000'."
+
 expect_exit 2 "$PROGRAM" missing
 expect_text err 'no such file or folder'
 
