@@ -18,10 +18,10 @@ pub fn leave_out(program: Program, names: [Text]) -> Remainder {
     result.left_out == program.tests.filter(run => names.has(run.name)).map(run => run.name)
   }
 
-  claim if succeeds {
-    every name in names { is_listed(program.tests, name) }
-  }
-
+  // It only refuses an unknown name, or a series that would lack a treatment.
+  spec are_known = every name in names { is_listed(program.tests, name) }
+  spec can_all_go_on = every whole in program.series { can_go_on(program.tests, whole, names) }
+  claim succeeds == (are_known and can_all_go_on)
   claim if names.is_empty() { succeeds and result == Remainder { program, left_out: [] } }
 
   waived = Set.of(names)
