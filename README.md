@@ -214,33 +214,34 @@ the program stops with a panic if that fails. It's **proved** that in any plan t
 - With the waiting counted, every unit finishes by the deadline. One that uses no rig never waits.
 - Each test has a place in each of its rigs for all its days, and no place holds two units on a day.
 
-**Proved, for every program and every effort.** Here a plan is anything that would pass that check,
-so these follow NOTES.md's reading of the spec, in which no test interrupts a series, for example.
+**Proved, for every test program and every effort.** Here "a plan" is any that would pass that check.
+So "no plan has fewer" doesn't count one that interrupts a series or repeats a treatment, say.
 
 - When it says "No plan has fewer", none has. When it says "not fewer than 5", no plan has fewer
-  than 5. That covers both the counting and the exhaustive search, but not a minimum that the rigs
-  raise ("With no limit on rigs, 2 would do").
-- When the planner ends with "no plan exists" and exit code 1, there's none on any number of units.
-  That doesn't cover an answer that blames the rigs.
-- A program that uses no rig never gets either of those two answers about rigs.
-- A program that's read has no two tests or options of one name, and its series name only listed
-  tests, share none and include their treatments. The first two proofs rest on that.
-- If a later test of a series needs a condition that the first doesn't need, then in any plan the
-  unit is given it inside the series.
-- `--without` takes just the named tests out of the program, and leaves each series its other steps
-  in their order. In any plan for what's kept, a test that's left out is on no unit and holds no
-  place, and every other test gets all its samples. With no names, the program is unchanged.
-- The names are refused if one is no test's or a series would lack a treatment, and never otherwise.
-- The rows that are made for a unit's schedule have each of its tests, in order, by name and with
-  the days that it runs on.
+  than 5.
+- When it says "no plan exists" and exits with 1, there's none on any number of units.
+- Those answers are only tested where it blames the rigs, either for more prototypes ("With no limit
+  on rigs, 2 would do") or for there being no plan. It never blames them if no test uses one.
+- It never accepts a file in which two tests or two options have one name, a test is in two series,
+  or a series names an unknown test.
+- If a later test of a series needs a condition that the first doesn't need, an earlier test of that
+  series leaves the unit in it. **That doesn't make the unit new at the start:** if the first test
+  accepts the condition, another test may already have left it so.
+- `--without` takes out just the named tests, and each series keeps its other steps in their order.
+  A test that's left out is on no unit and in no booking, and every other test gets all its samples.
+  If the option isn't given, nothing is taken out.
+- `--without` is refused if a name is no test's or a series would lack a treatment, and never
+  otherwise. A treatment only counts if a later step `needs` its condition, not if it `accepts` it.
+- A unit's rows give each of its tests, in order, by name and with the days that it runs on.
 
-The claims are on `Solution` and `solve` in src/planner.stet, `solve` in src/main.stet, `parse`,
-`no_series_lacks_its_treatment` in src/rules.stet, `leave_out` and
-`only_the_named_tests_are_missing` in src/waivers.stet, and `verdict` and `schedule_rows` in
-src/report.stet. src/layout.stet has the idea behind the first two, and src/proofs/ has the lemmas.
+The proofs don't say that protoplan gives an answer. It may give up, panic, run out of memory or
+search for a very long time. They also take the tests as they were read, and stop short of the
+printed page: that each line is read as it's meant, and that the page shows the plan, is only tested.
 
-The proofs don't say that the program gives an answer. It may give up, panic or run out of memory.
-They start at the program as it was read, and end before the page is put together.
+The claims are in src/rules.stet, and on `Solution` and `solve` in src/planner.stet, `solve` in
+src/main.stet, `parse` in src/parse.stet, `leave_out` and `only_the_named_tests_are_missing` in
+src/waivers.stet, and `verdict` and `schedule_rows` in src/report.stet. src/layout.stet has the idea
+behind the first two rules, and src/proofs/ has the lemmas.
 
 **Only tested,** mostly on hundreds of small random programs, with up to three series each:
 
