@@ -76,3 +76,46 @@ of three other tests. The chamber is fully booked.
 - 3,000 tests, ten tests of 1,000 samples, 1,000 places, and a deadline of 2^63 - 1 days.
 - Names that look like options or have colons, quotes and odd Unicode; repeated, empty and unknown
   names for `--without`; a link, a pipe, a folder, an empty file, a plan as input, and a full disk.
+
+## 2027-01-09, at 5647a84
+
+I found no new bug. The one above is still open, since the code hasn't changed.
+
+### For the owner to decide
+
+1. **Is giving up acceptable on eight tests, with one chamber that's 57% booked?** It's rare, and it
+   says so, but README.md and NOTES.md only warn of rigs that are almost fully booked, and of many
+   tests that compete for few prepared units. Here every treatment has its own follow-up test:
+
+       tr ';' '\n' > c.txt <<END
+       deadline: 30; conditions: fitted, worn, soaked, aged; rig chamber: 5
+       test: Fit;    days: 2;  samples: 8; uses: chamber; leaves: fitted
+       test: Cycle;  days: 20; samples: 8; needs: fitted; leaves: worn
+       test: Energy; days: 3;  samples: 8; uses: chamber; needs: fitted, worn
+       test: Soak;   days: 5;  samples: 5; uses: chamber; leaves: soaked
+       test: Age;    days: 14; samples: 5; needs: soaked; leaves: aged
+       test: Cool;   days: 4;  samples: 5; uses: chamber; needs: soaked, aged
+       test: Noise;  days: 7;  samples: 5
+       test: Wiring; days: 6;  samples: 5
+       END
+
+   It exits 4 within a second: "no plan was found, though there may be one". Yet `--without Wiring`
+   gets a plan, and Wiring needs no rig or treatment, so five more units would do. `--effort 2`
+   finds a plan of 18.
+2. **Does the ticket's "ordinary program of 100 tests" include chains of treatments?** Of 5,000
+   programs that I built from a known plan, with 12 to 100 tests, up to ten samples each, treatments
+   that need other treatments, and rigs at most three-quarters booked, 14 exited 4 within 4 s. All
+   14 had 100 tests, and one had no rig. At least two get a plan with `--effort 20`.
+
+### What I tried
+
+- 6,000 random programs of 5 to 16 tests, mostly with more than eight samples, each also shuffled
+  and with its days tripled. A checker of my own found every plan sound, and every reason and every
+  count under "Why no plan has fewer" true. No two verdicts on one program contradicted each other.
+- The 5,000 programs above. Every plan and reason was right, and no "not fewer than" was above the
+  known plan. Of some 9,600 more with chains of treatments and a known plan, three gave up.
+- 2,500 programs with up to 1,000 tests, 1,000 samples, 40 rigs or 20 options. None panicked, and
+  none of 100 tests took over ten seconds. The slowest took 57 s, with 1,000 tests and ten rigs.
+- 650 programs of series with up to five samples, on three busy rigs. The slowest took 6 s.
+- Three tests that rule each other out in a circle, the edges of `--effort`, two files joined, a
+  decimal comma, `5 weeks`, a missing colon, and a test's line below `same unit:`.
