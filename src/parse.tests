@@ -1,3 +1,4 @@
+import random
 import unicode
 import ./facts
 import ./model
@@ -211,6 +212,69 @@ test "the format's own words are never taken for conditions, however they're spe
       expect complaint(line) == if line == "{key}: {word}" { "accepted" } else { advice }
     }
   }
+}
+
+// Puts the word among other words and marks, in any capitals, with what can't be seen inside it.
+fn with_destroyed(edit rng: random.Rng) -> Text {
+  extras = [
+    ".",
+    "!",
+    "?",
+    ",",
+    ";",
+    ":",
+    " ",
+    "\u{a0}",
+    "\u{307}",
+    "'",
+    "\"",
+    "(",
+    ")",
+    "*",
+    "-",
+    "_",
+    "#",
+    "。",
+    "2",
+    "un",
+    "gasket",
+    "scrap",
+    "anything",
+  ]
+
+  var name = ""
+  for _ in 0..rng.below(3) { name.add(extras[rng.below(extras.size)]) }
+  for letter in "destroyed".chars {
+    name.push_char(if rng.chance(0.2) { unicode.upper_char(letter) } else { letter })
+    if rng.chance(0.02) {
+      name.add(if rng.chance(0.5) { "\u{ad}" } else { "\u{2060}" })
+    }
+  }
+
+  for _ in 0..rng.below(3) { name.add(extras[rng.below(extras.size)]) }
+  name
+}
+
+test "a test that's said to leave the unit destroyed is destructive, or the file is refused" {
+  var rng = random.new(0), accepted = 0, advised = 0
+  for _ in 0..5000 {
+    name = with_destroyed(edit rng)
+    for declaration in ["", "conditions: {name}"] {
+      program = parse("deadline: 9\n{declaration}\ntest: Burn\ndays: 1\nleaves: {name}") catch e {
+        // With a comma there are other names, and one of those may be the first mistake.
+        if name.has(',') { continue }
+        expect e.line == if declaration.is_empty() { 5 } else { 2 }
+        expect e.message.ends_with("'leaves: destroyed'")
+        advised += 1
+        continue
+      }
+
+      expect program.tests[0].is_destructive
+      accepted += 1
+    }
+  }
+
+  expect min(accepted, advised) >= 20
 }
 
 test "a mistake in a series is refused" {
