@@ -12,7 +12,8 @@
 ## Rules that must always hold
 
 1. No test is given a unit whose options or earlier treatment disqualify it.
-2. Nothing follows a destructive test.
+2. Nothing follows a destructive test, or one whose row says that it leaves the unit destroyed,
+   however that was punctuated.
 3. A test that needs three samples gets three different units, and no test is left out unless
    `--without` names it.
 4. Before-and-after measurements are made on the same unit, in order.
@@ -72,5 +73,7 @@
   so a misspelled one is refused. Only the first mistake in a file is reported.
 - `new`, `anything` and `destroyed` are written in lower case, and can't be declared as conditions,
   even with capitals.
+- A condition's name counts as having `destroyed` in it even in wide letters, or with an invisible
+  character such as a soft hyphen inside the word.
 - Lines end in LF or CR LF. Any other line break inside a line is refused, even in a comment.
 - A program is refused if its samples add up to 2^31 or more, or its days over all samples to 2^63.

@@ -175,7 +175,7 @@ Each line is `key: value`. Indentation is optional, and a line that starts with 
 |-|-|
 | `deadline: 30 days` | The last day of testing. Every unit is ready on day 1. |
 | `option door: steel, glass` | A build option and its values. |
-| `conditions: worn, dropped` | The lasting conditions that tests can leave a unit in. |
+| `conditions: worn, dropped` | The lasting conditions that tests can leave a unit in. None may have `destroyed` anywhere in its name, in any capitals. |
 | `rig chamber: 2` | A rig with 1 to 1,000 places, each of which holds one unit at a time. |
 | `same unit: A, B, C` | A series: these tests run on one unit, in this order, with no other test between them. Use it for a measurement, a treatment and a second measurement. **List the treatment too.** The series is refused if a later test needs a condition that the first test doesn't need and no earlier test of the series leaves. |
 | `test: Name` | Starts a test, which the lines below describe. Only `days:` is required. |
@@ -186,6 +186,11 @@ Each line is `key: value`. Indentation is optional, and a line that starts with 
 | `accepts: worn` | Other conditions that it puts up with, or `anything`, or `anything but dropped`. **Any condition that it doesn't need or accept disqualifies the unit.** |
 | `leaves: worn` | The conditions that it leaves behind. Only `destroyed` makes it a destructive test. |
 | `uses: chamber, power meter` | Each sample holds one place in each of these rigs, the same place for all its days. |
+
+A destructive test is written `leaves: destroyed`. `destroyed.`, `destroyed # scrap` and `gasket
+destroyed` are all refused as conditions, though a test, an option, a value or a rig may have the
+word in its name. **Only that word is caught:** if you declare `scrapped`, `destoyed` or
+`de-stroyed`, it's an ordinary condition, and a test that accepts it may follow.
 
 ## How few is it?
 
@@ -250,6 +255,7 @@ behind the first two rules, and src/proofs/ has the lemmas.
   condition than the treatments leave.
 - That each line of the file is read as it's meant, which includes which tests are destructive.
   Programs are written out with awkward names and in many layouts, and have to read back the same.
+- That no condition has `destroyed` in its name, on thousands of ways to write and punctuate it.
 - That a series which includes its treatments isn't refused.
 - That the names on the command line are the ones that are left out, and the "Left out" line. Apart
   from that line, a plan is compared word for word with the one for a file with those tests cut.

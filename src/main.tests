@@ -101,8 +101,11 @@ test "'Destroyed' can't pass for a condition that a later test accepts" with sce
 
       """
 
-    expect run_command("", input: "{tests}conditions: Worn, Destroyed")
-      == refusal(2, "line 9: 'Destroyed' has a meaning of its own, so it can't be declared")
+    expect run_command("", input: "{tests}conditions: Worn, Destroyed") == refusal(
+      2,
+      "line 9: 'Destroyed' can't be declared, since it has 'destroyed' in it; "
+        + "a destructive test is written 'leaves: destroyed'",
+    )
     expect run_command("", input: "{tests}conditions: Worn")
       == refusal(2, "line 4: 'Destroyed' isn't a condition; write it as in 'leaves: destroyed'")
   })

@@ -120,6 +120,13 @@ fn Line.bad_places(self, rig: Str) -> Mistake {
 
 fn add_conditions(edit conditions: List<Text>, line: Line) {
   for name in line.names(line.value, ",") {
+    if says_destroyed(name) {
+      fail line.mistake(
+        "'{name}' can't be declared, since it has 'destroyed' in it; "
+          + "a destructive test is written 'leaves: destroyed'"
+      )
+    }
+
     if reserved_use(name) is not none {
       fail line.mistake("'{name}' has a meaning of its own, so it can't be declared")
     }
@@ -133,15 +140,24 @@ fn add_conditions(edit conditions: List<Text>, line: Line) {
 }
 
 // If a name reads as one of the format's own words, returns a line that uses that word properly.
-// Case is ignored, or 'Destroyed' could be a condition that a later test accepts.
 fn reserved_use(name: Str) -> Text? {
+  if says_destroyed(name) { return "leaves: destroyed" }
   key = unicode.name_key(name)
   match unicode.words(key) {
     ["new"] => "needs: new"
     ["anything", ..] => "accepts: anything"
-    ["destroyed"] => "leaves: destroyed"
     else => none
   }
+}
+
+// A later test could accept such a condition, and would then follow a row that says "destroyed".
+fn says_destroyed(name: Str) -> Bool {
+  var visible = ""
+  for c in unicode.nfkd(name).chars {
+    if not unicode.is_default_ignorable(c) { visible.push_char(c) }
+  }
+
+  visible.lower_ascii().contains("destroyed")
 }
 
 fn add_tests(edit program: Program, test_lines: [TestLines]) {

@@ -149,7 +149,7 @@ test "a mistake in a declaration is refused" {
   expect complaint("option size: big or small")
     == "6: separate an option's values with commas, and not with 'or'"
   expect complaint("conditions: worn") == "6: the condition 'worn' is declared twice"
-  reserved = each("new", "destroyed", "anything", "anything but x")
+  reserved = each("new", "anything", "anything but x")
   expect complaint("conditions: {reserved}")
     == "6: '{reserved}' has a meaning of its own, so it can't be declared"
 }
@@ -203,7 +203,12 @@ test "the format's own words are never taken for conditions, however they're spe
   (key, word) = each(("needs", "new"), ("accepts", "anything"), ("leaves", "destroyed"))
   for name in spellings(word) {
     expect complaint("conditions: wet, {name}")
-      == "6: '{name}' has a meaning of its own, so it can't be declared"
+      == if word == "destroyed" {
+        "6: '{name}' can't be declared, since it has 'destroyed' in it; "
+          + "a destructive test is written 'leaves: destroyed'"
+      } else {
+        "6: '{name}' has a meaning of its own, so it can't be declared"
+      }
 
     // Nor is the engineer told to declare one.
     advice = "6: '{name}' isn't a condition; write it as in '{key}: {word}'"

@@ -29,7 +29,8 @@ const awkward_words: List<Text> = [
 pub fn with_awkward_names(program: Program, seed: Int) -> Program {
   var rng = random.new(seed), names = Map<Text, Text>()
   rename(edit names, edit rng, program.tests.map(listed => listed.name), awkward_tests)
-  rename(edit names, edit rng, program.conditions, awkward_words)
+  condition_words = awkward_words.map(word => word.replace("destroyed", "destroy"))
+  rename(edit names, edit rng, program.conditions, condition_words)
   rename(edit names, edit rng, program.options.map(option => option.name), awkward_words)
   for option in program.options { rename(edit names, edit rng, option.values, awkward_words) }
   rename(edit names, edit rng, program.rigs.map(rig => rig.name), awkward_words)
