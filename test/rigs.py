@@ -98,7 +98,7 @@ def check(deadline, tests, series, rigs, left_out=()):
     command = [os.environ["PROGRAM"]] + [word for name in left_out for word in ("--without", name)]
     before = os.times().children_user
     output = subprocess.run(command, input=listing(deadline, tests, series, rigs),
-                            text=True, stdout=subprocess.PIPE, check=True).stdout
+                            text=True, stdout=subprocess.PIPE, check=True, timeout=60).stdout
     seconds = os.times().children_user - before
     print(f"{seconds:.1f} s: {output.splitlines()[0]}")
     assert seconds < 10
@@ -127,3 +127,32 @@ most = {
     "Drop": {"days": 1, "samples": 1000, "uses": ["hall", "crane"], "lines": []},
 }
 assert check(1000, most, [], {"hall": 1000, "crane": 1}).startswith("Build 1,000 prototypes.")
+
+
+def in_series(lines):
+    """Each line is a series of one-sample tests, in which c6 takes 6 days in rig c, and 6 no rig."""
+    tests, series = {}, []
+    for line in lines:
+        series.append([])
+        for rig, days in re.findall(r"([a-z]?)(\d+)", line):
+            name = f"T{len(tests)}"
+            tests[name] = {"days": int(days), "samples": 1, "uses": list(rig), "lines": []}
+            series[-1].append(name)
+    return tests, series
+
+
+# Eight series are far more than eight samples.
+check(259, *in_series([
+    "c6 d7 c1 c9 d6 d1 c4 s2 c7 c4 s9 d1",
+    "c2 d1 c7 c4 c9 s5 d3 d2 d5 c3 s4 d2",
+    "d2 d1 s4 s9 s6 s8 c5 d3 c4 d5 s8 s8",
+    "c2 s9 s3 s3 c7 d2 s6 d6 d8 c8 s2 d8",
+    "c2 d5 s8 d7 c6 s8 d3 s2 c1 c5 s4 s7",
+    "c2 s8 s9 s3 s9 s7 c7 c3 c3 d4 c4 d8",
+    "s3 c5 s3 s9 c6 d9 s1 s9 s7 c7 d8 c7",
+    "c4 s4 c3 d6 c1 d1 d3 s2 c1 d4 c7 s5",
+]), {"c": 1, "s": 1, "d": 1})
+
+tests, series = in_series(f"c5 {days} c5 {days} c5 {days} c5" for days in range(3, 11))
+tests["Label"] = {"days": 1, "samples": 1, "uses": [], "lines": []}
+check(80, tests, series, {"c": 2}, left_out=["Label"])
