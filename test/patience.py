@@ -1,0 +1,46 @@
+#!/usr/bin/env python3
+"""Checks that a program of 100 tests, with up to ten samples each, ends in seconds.
+
+The rigs are too busy for an easy answer, so most of these make the searches use up their steps.
+"""
+import os
+import random
+import subprocess
+
+PATIENCE = 30  # In seconds of work, which leaves room for a slow machine.
+
+
+def invent(rng, length, samples, rig_count, rigs_per_test):
+    """Lists about 100 tests in series of this length, with the busiest rig nine-tenths booked."""
+    lines, booked, longest = [], [0] * rig_count, 0
+    for first in range(0, 101 - length, length):
+        names, total = [f"T{number}" for number in range(first, first + length)], 0
+        for name in names:
+            days, rigs = rng.randint(1, 9), rng.sample(range(rig_count), rigs_per_test)
+            lines += [f"test: {name}", f"days: {days}", f"samples: {samples}"]
+            lines.append("uses: " + ", ".join(f"R{rig}" for rig in rigs))
+            total += days
+            for rig in rigs:
+                booked[rig] += days * samples
+        longest = max(longest, total)
+        lines += ["same unit: " + ", ".join(names)] * (length > 1)
+    lines += [f"rig R{rig}: 1" for rig in range(rig_count)]
+    return "\n".join(lines + [f"deadline: {max(longest, max(booked) * 10 // 9)}"])
+
+
+for shape in [
+    # A series' length, its samples, the rigs, and how many of them each test uses.
+    (20, 10, 20, 8),
+    (25, 10, 6, 3),
+    (50, 4, 3, 1),
+    (25, 2, 3, 1),
+    (12, 1, 6, 2),
+    (5, 10, 10, 4),
+    (1, 1, 20, 8),
+]:
+    before = os.times().children_user
+    run = subprocess.run([os.environ["PROGRAM"]], input=invent(random.Random(0), *shape), text=True,
+                         capture_output=True, timeout=3 * PATIENCE)
+    seconds = os.times().children_user - before
+    print(f"{shape}, {seconds:.1f} s: {(run.stdout + run.stderr).splitlines()[0]}")
+    assert run.returncode in (0, 1, 4) and seconds < PATIENCE
