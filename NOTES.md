@@ -26,6 +26,8 @@
    inside the series.
 9. No place in a rig holds two units on one day, and every test has its places for all its days.
 10. A test that's left out is on no unit and in no booking.
+11. A program of 100 tests, with up to ten samples each, gets its answer or gives up in seconds, not
+    minutes.
 
 ## Other rules that a user would notice
 
@@ -39,6 +41,7 @@
   find no plan though one exists. The same goes for rigs that are almost fully booked.
 - If a prototype's reason can't be shown, it gives up with exit code 4, though it has a sound plan.
 - With eight samples or fewer in all, rigs never make it give up or say "Fewer may be possible".
+  Every test of a series counts toward the eight.
 - Only the declared rigs are limited. Apart from those, units are tested side by side from day 1.
 - A test is never interrupted, and a unit that waits holds no place.
 - No unit waits needlessly: no test could start sooner, with its unit's order and all other tests

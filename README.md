@@ -198,8 +198,9 @@ The first line says "No plan has fewer" when counting or an exhaustive search ha
 of a few hundred tests usually get there within a second. If the searches give up, which takes some
 seconds, it says "Fewer may be possible", and how few. `--effort 10` searches ten times as long.
 
-With rigs, it never gives up on eight samples or fewer in all. A hundred tests with rigs that are
-three-quarters booked usually take under a second. Rigs that are almost fully booked may defeat it.
+With rigs, it never gives up on eight samples or fewer in all, where every test of a series counts.
+A hundred tests with rigs that are three-quarters booked usually take under a second, or a few if
+they're in long series. Rigs that are almost fully booked may defeat it.
 
 It exits with 0 for a plan, 1 if no plan exists (and says why), 2 for a mistake in the input, 3 if
 the output was lost, and 4 if it gave up before it had a plan with a reason for each prototype.
@@ -280,3 +281,5 @@ against a brute-force planner that tries every test on every day:
 - That no unit waits needlessly for a rig, and how places and prototypes are numbered.
 - The places in the rows, and the lists of bookings. test/rigs.py checks those on 40 programs of 100
   tests, with three rigs three-quarters booked, and that each gets its plan within ten seconds.
+- That 100 tests with up to ten samples each get an answer, or give up, in seconds. test/patience.py
+  times that on busy rigs, with series of up to 50 tests.

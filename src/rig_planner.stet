@@ -2,6 +2,7 @@
 import ./arrange { arrange, steps_for_a_glance }
 import ./fit { Problem }
 import ./lab { Lab }
+import ./program { Test }
 import ./repack { rebook }
 import ./rig_search { Outcome, rig_search, wanted_conditions }
 import ./search { Units }
@@ -15,15 +16,27 @@ pub data TooFewPlaces { reason: Text, details: List<Text> = [] }
 // `is_fewest` says that the rigs take more units, and were shown to take as many as this.
 pub data Fitted { timetable: Timetable, is_fewest: Bool }
 
-// The searches never give up on a program that has no more samples than this.
+// The searches never give up on a program whose tests have no more samples than this in all.
 const small_program_samples = 8
 const endless = 1 << 60
 
 const first_turn_steps = 10_000
+const usual_bookings = 4      // A job with no more than this takes as long as its steps say.
 const steps_per_sample = 200  // Roughly what it costs to set a turn up.
 
 pub fn steps_for_rigs(problem: Problem, steps: Int) -> Int {
-  if problem.samples(problem.all_jobs()) <= small_program_samples { endless } else { steps }
+  if is_small(problem.program.tests) { endless } else { steps }
+}
+
+// Every test of a series counts, since its unit may wait before each.
+fn is_small(tests: [Test]) -> Bool { tests.sum(run => run.samples) <= small_program_samples }
+
+// The searches count their steps by the job, but most of their time goes on booking rigs. So where
+// the average job has many bookings, a step takes longer, and they get fewer.
+fn steps_for_timetables(problem: Problem, steps: Int) -> Int {
+  bookings = problem.program.tests.sum(run => run.samples * run.uses.size)
+  usual = usual_bookings * problem.samples(problem.all_jobs())
+  if bookings > usual { steps / bookings * usual } else { steps }
 }
 
 pub fn refuse_overbooking(problem: Problem, lab: Lab) {
@@ -50,7 +63,7 @@ pub fn refuse_overbooking(problem: Problem, lab: Lab) {
 pub fn fitted(problem: Problem, lab: Lab, units: Units, steps: Int) -> Fitted? {
   all = problem.all_jobs()
   start = arranged(problem, lab, units)
-  var steps_left = steps
+  var steps_left = steps_for_timetables(problem, steps)
   first = place(problem, lab, start, hard_jobs(problem, lab), problem.samples(all), edit steps_left)
   var best = match first {
     :found(schedules) => schedules
