@@ -585,6 +585,38 @@ test "a program that only the rigs rule out exits with 1, and names them" with s
   })
 }
 
+// One-day checks, numbered from `first` to `last`, of which every tenth may use another rig.
+fn checks(first: Int, last: Int, tenth_rig: Str) -> Text {
+  var lines = ""
+  for number in first..=last {
+    rig = if number % 10 == 0 { tenth_rig } else { "bench" }
+    lines.add("test: Check {number}\ndays: 1\nuses: {rig}\n")
+  }
+
+  lines
+}
+
+test "two tests that a rig rules out have no plan, among any number of checks" {
+  set_time_limit(120s)
+  start = "deadline: 30 days\nconditions: aged\nrig chamber: 1\nrig bench: 10\n"
+  pair = "test: Age\ndays: 21\nsamples: 2\nleaves: aged\n"
+    + "test: Energy\ndays: 5\nsamples: 2\nneeds: aged\nuses: chamber\n"
+  series = "test: Before\ndays: 1\nsamples: 2\ntest: Age\ndays: 20\nsamples: 2\nleaves: aged\n"
+    + "test: After\ndays: 5\nsamples: 2\nneeds: aged\nuses: chamber\nsame unit: Before, Age, After\n"
+  for tests in [
+    pair,
+    pair + checks(1, 20, "bench"),
+    checks(1, 49, "chamber") + pair + checks(50, 98, "chamber"),
+    series + checks(1, 40, "chamber"),
+  ] {
+    expect solve(parse.parse(start + tests), steps_per_effort / 10) fails Failure {
+      exit_code: 1,
+      message: "no plan exists: waiting for chamber would run past the deadline in every timetable",
+      ..,
+    }
+  }
+}
+
 test "an undeclared rig, or a bad count of places, exits with 2" with scenarios {
   with_tool(() => {
     start = "deadline: 10 days\nrig chamber:"
