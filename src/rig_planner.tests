@@ -1,7 +1,8 @@
+import random
 import ./jobs { Impossible }
 import ./model
-import ./planner { Solution }
-import ./program { Program }
+import ./planner { GaveUp, Solution }
+import ./program { Program, Rig, Test }
 import ./rig_facts
 import ./rig_model
 
@@ -87,4 +88,74 @@ test "a larger plan is a proper one too, however soon the searches give up" {
   }
 
   expect plans >= 50
+}
+
+// These tests, with every test that leaves a condition that they need, and theirs in turn.
+fn with_sources(program: Program, tests: [Test]) -> List<Test> {
+  more = program.tests.filter(run => {
+    tests.has(run) or tests.any(other => other.needs.any(name => run.leaves.has(name)))
+  })
+
+  if more.size == tests.size { more } else { with_sources(program, more) }
+}
+
+fn with_series(program: Program, tests: [Test]) -> List<Test> {
+  series = program.series.filter(names => tests.any(run => names.has(run.name)))
+  program.tests.filter(run => tests.has(run) or series.any(names => names.has(run.name)))
+}
+
+// Whether some test's group has eight samples or fewer, and no plan by itself. The group is tried
+// with its series, and again with all that those bring in.
+fn has_a_hopeless_group(program: Program) -> Bool {
+  program.tests.any(listed => {
+    first = with_series(program, with_sources(program, [listed]))
+    var last = first
+    for _ in program.tests { last = with_series(program, with_sources(program, last)) }
+    [first, last].any(tests => {
+      // A series that starts on a prepared unit may get it from outside the group.
+      starts = tests.filter(run => program.series.any(names => names[0] == run.name))
+      others = program.tests.filter(run => not tests.has(run)).map(run => run.name)
+      tests.sum(run => run.samples) <= 8
+        and with_sources(program, starts).all(run => tests.has(run))
+        and rig_model.fewest_units(model.cut(program, others)) is none
+    })
+  })
+}
+
+// Adds tests that have a rig and units to themselves, and so can't help or hinder the others.
+fn among_bystanders(drawn: Program, seed: Int) -> Program {
+  var rng = random.new(seed), program = copy drawn
+  program.rigs.push(Rig { name: "bench", places: 4 })
+  for number in 0..9 {
+    program.tests.push(Test { name: "Check {number}", days: 1, uses: ["bench"] })
+  }
+
+  rng.shuffle(edit program.tests)
+  program
+}
+
+test "a small group that has no plan rules the whole program out at any effort, and truly" {
+  set_time_limit(120s)
+  steps = each(0, 20_000)
+  var by_conditions = 0, by_rigs = 0
+  for seed, drawn in rig_model.programs(1000) {
+    _ = planner.solve(among_bystanders(drawn, seed), steps) catch e {
+      match e {
+        GaveUp(_) => expect not has_a_hopeless_group(drawn)
+        Impossible(why) => {
+          expect model.fewest_units(drawn) is none
+          by_conditions += Int(not why.details.is_empty())
+        }
+        TooFewPlaces(why) => {
+          named = drawn.rigs.map(rig => rig.name).filter(name => why.reason.contains(name))
+          expect rig_model.fewest_units(rig_model.limited_to(drawn, named)) is none
+          by_rigs += Int(why.details.is_empty())
+        }
+      }
+
+      continue
+    }
+  }
+
+  expect min(by_conditions, by_rigs) >= 20
 }
