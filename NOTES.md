@@ -49,7 +49,12 @@
 - Places are handed out by first day and then prototype number, the lowest free place first.
 - Among units of one variant with equally many days of tests, the one that's first in a rig has the
   lower number. One that uses no rig comes after those that do.
-- Rigs are only blamed for there being no plan if there's one without them, or one is overbooked.
+- Rigs are only blamed for there being no plan if one is overbooked, or there's a plan without them,
+  for the whole program or for the small group that they rule out.
+- A small group that has no plan is only looked for once the searches have given up. The first one
+  in the file is reported, and those that rigs rule out come last.
+- A group whose series starts on a prepared unit takes in that treatment too, and it counts toward
+  the eight samples. Without it, the group would have no plan even if the program had one (rule 6).
 - An option that no test on a unit cares about gets its first listed value.
 - A reason names every earlier unit once, with the firmest true cause. From the firmest, those are a
   sample on both units, the build, two destructive tests, two tests that disqualify the unit for

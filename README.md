@@ -202,6 +202,10 @@ With rigs, it never gives up on eight samples or fewer in all, where every test 
 A hundred tests with rigs that are three-quarters booked usually take under a second, or a few if
 they're in long series. Rigs that are almost fully booked may defeat it.
 
+Take any test, with every test that leaves a condition that it needs, and theirs in turn, and the
+series of all those. If they come to eight samples or fewer and have no plan by themselves, it says
+"no plan exists", whatever else is in the program. That may take as long as giving up would.
+
 It exits with 0 for a plan, 1 if no plan exists (and says why), 2 for a mistake in the input, 3 if
 the output was lost, and 4 if it gave up before it had a plan with a reason for each prototype.
 
@@ -275,6 +279,8 @@ against a brute-force planner that tries every test on every day:
 - That no plan has fewer prototypes when the rigs are said to raise the minimum, and that there's no
   plan when they're said to rule one out. Both rest on counting and on src/rig_search.stet.
 - That such a small program always gets one answer or the other: the fewest prototypes, or no plan.
+- That a test's group of eight samples or fewer is found among other tests, and rules the program
+  out if it has no plan.
 - The rigs that are named as at fault, the days needed and available, and how many prototypes would
   do with no limit on rigs.
 - That waiting is a true cause wherever it's given, and is only given as a last resort.

@@ -321,10 +321,11 @@ test "a program that has no plan exits with 1" with scenarios {
 
 test "a search that gives up exits with 4" {
   hinge = "test: Hinge; days: 1; needs: worn"
-  expect solve(listing(9, "{hinge}; test: Slam; days: 9; leaves: worn"), 0) fails Failure {
-    exit_code: 4,
-    ..,
-  }
+  slam = "test: Slam; days: 9; leaves: worn; samples:"
+  expect solve(listing(9, "{hinge}; {slam} 8"), 0) fails Failure { exit_code: 4, .. }
+
+  // It doesn't give up on eight samples that have no plan.
+  expect solve(listing(9, "{hinge}; {slam} 7"), 0) fails Failure { exit_code: 1, .. }
 
   // With no treatment at all, it takes no search to see that there's no plan.
   expect solve(listing(9, hinge), 0) fails Failure { exit_code: 1, .. }
@@ -654,7 +655,11 @@ test "with rigs, it gives up sooner than guess, but never on eight samples" {
 test "an overbooked rig is reported even if no plan was found without it" {
   tests =
     "test: Hinge; days: 1; needs: worn; uses: oven; test: Slam; days: 9; leaves: worn; uses: oven"
-  expect solve(listing(9, "rig oven: 1; {tests}"), 0) fails Failure { exit_code: 1, .. }
+  expect solve(listing(9, "rig oven: 1; {tests}"), 0) fails Failure {
+    exit_code: 1,
+    is_about_rigs: true,
+    ..,
+  }
 }
 
 test "tests that are left out are listed once, in the file's order" with scenarios {

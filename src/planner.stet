@@ -2,6 +2,7 @@
 import ./bound { lower_bound }
 import ./culprits { culprits, unprepared }
 import ./fit { Problem }
+import ./groups { endless, small_groups }
 import ./jobs { Impossible }
 import ./lab { Lab }
 import ./layout { are_different, every_job, no_plan_at_all, no_plan_has_fewer, takes_at_least }
@@ -9,7 +10,7 @@ import ./minimum { Minimum, by_counting, by_rigs, by_search }
 import ./program { Program }
 import ./reasons { Reason, reasons, settled }
 import ./repack { repack }
-import ./rig_planner { TooFewPlaces, fitted, refuse_overbooking, steps_for_rigs }
+import ./rig_planner { TooFewPlaces, fitted, refuse_group, refuse_overbooking, steps_for_rigs }
 import ./rules { Choice, Plan, Prototype, Slot, has_no_plan }
 import ./search { Answer, Units, are_too_few, search }
 import ./shortage { shortage }
@@ -41,6 +42,7 @@ pub fn solve(program: Program, steps: Int) -> Solution {
   lab = Lab(problem)
   var units = first_plan(problem, steps) catch GaveUp(gave_up) {
     if program.uses_rigs() { refuse_overbooking(problem, lab) }
+    refuse_small_groups(problem, lab)
     fail gave_up
   }
 
@@ -71,9 +73,14 @@ pub fn solve(program: Program, steps: Int) -> Solution {
 fn with_rigs(problem: Problem, lab: Lab, units: Units, minimum: Minimum, steps: Int) -> Solution {
   proved require problem.program.uses_rigs(), minimum.is_proved_for(problem.program)
   claim if succeeds { result.plan.program == problem.program }
+  claim if fails Impossible(_) { has_no_plan(problem.program) }
 
   rig_steps = steps_for_rigs(problem, steps)
-  found = fitted(problem, lab, units, rig_steps) else fail GaveUp {}
+  found = fitted(problem, lab, units, rig_steps) else {
+    refuse_small_groups(problem, lab)
+    fail GaveUp {}
+  }
+
   count = found.timetable.schedules.size
   best = if found.is_fewest { by_rigs(units.size, count) } else { minimum }
   solution(problem, lab, found.timetable, best, rig_steps)
@@ -119,6 +126,26 @@ fn first_plan(problem: Problem, steps: Int) -> Units {
     }
     :gave_up => fail GaveUp {}
   }
+}
+
+// For when the searches of the whole program have given up. The rigs are blamed last.
+fn refuse_small_groups(problem: Problem, lab: Lab) {
+  claim if fails Impossible(_) { has_no_plan(problem.program) }
+  claim if fails TooFewPlaces(_) { problem.program.uses_rigs() }
+
+  groups = small_groups(problem)
+  for group in groups {
+    demanding =
+      problem.all_jobs().filter(job => group.has(job) and not problem.jobs[job].needs.is_empty())
+    unit_count = problem.samples(demanding)
+    if search(problem, demanding, unit_count, endless) is :impossible {
+      proof no_plan_at_all(problem, demanding)
+      fail unprepared(problem, culprits(problem, demanding, unit_count, endless))
+    }
+  }
+
+  if not problem.program.uses_rigs() { return }
+  for group in groups { refuse_group(problem, lab, group) }
 }
 
 // Puts every job on `unit_count` units. Either search may be the quick one, so they take turns of

@@ -1,8 +1,8 @@
 // Fits a plan that ignores the rigs to them, on as few more units as it can.
 import ./arrange { arrange, steps_for_a_glance }
 import ./fit { Problem }
+import ./groups { are_few, endless }
 import ./lab { Lab }
-import ./program { Test }
 import ./repack { rebook }
 import ./rig_search { Outcome, rig_search, wanted_conditions }
 import ./search { Units }
@@ -16,20 +16,13 @@ pub data TooFewPlaces { reason: Text, details: List<Text> = [] }
 // `is_fewest` says that the rigs take more units, and were shown to take as many as this.
 pub data Fitted { timetable: Timetable, is_fewest: Bool }
 
-// The searches never give up on a program whose tests have no more samples than this in all.
-const small_program_samples = 8
-const endless = 1 << 60
-
 const first_turn_steps = 10_000
 const usual_bookings = 4      // A job with no more than this takes as long as its steps say.
 const steps_per_sample = 200  // Roughly what it costs to set a turn up.
 
 pub fn steps_for_rigs(problem: Problem, steps: Int) -> Int {
-  if is_small(problem.program.tests) { endless } else { steps }
+  if are_few(problem.program.tests) { endless } else { steps }
 }
-
-// Every test of a series counts, since its unit may wait before each.
-fn is_small(tests: [Test]) -> Bool { tests.sum(run => run.samples) <= small_program_samples }
 
 // The searches count their steps by the job, but most of their time goes on booking rigs. So where
 // the average job has many bookings, a step takes longer, and they get fewer.
@@ -56,6 +49,20 @@ pub fn refuse_overbooking(problem: Problem, lab: Lab) {
   if overbooked.is_empty() { return }
   verb = if overbooked.size == 1 { "is" } else { "are" }
   fail TooFewPlaces { reason: "{problem.program.rig_names(overbooked)} {verb} overbooked", details }
+}
+
+// The group has to be one of `small_groups`, and to have a plan without the rigs.
+pub fn refuse_group(problem: Problem, lab: Lab, group: [Size]) {
+  if has_no_timetable(problem, lab, group) {
+    fail too_much_waiting(
+      problem,
+      lab.rigs_at_fault(group, eased => has_no_timetable(problem, eased, group)),
+    )
+  }
+}
+
+fn has_no_timetable(problem: Problem, lab: Lab, group: [Size]) -> Bool {
+  rig_search(problem, lab, group, problem.samples(group), endless) is :impossible
 }
 
 // `units` is the best plan that was found without the rigs. Returns none if it finds no timetable,
@@ -147,6 +154,10 @@ fn no_timetable(problem: Problem, lab: Lab, steps: Int) -> TooFewPlaces {
     rig_search(problem, eased, jobs, problem.samples(all), steps / lab.places.size) is :impossible
   })
 
+  too_much_waiting(problem, rigs)
+}
+
+fn too_much_waiting(problem: Problem, rigs: [Size]) -> TooFewPlaces {
   names = problem.program.rig_names(rigs)
   TooFewPlaces { reason: "waiting for {names} would run past the deadline in every timetable" }
 }

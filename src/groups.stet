@@ -1,0 +1,45 @@
+// Finds small groups of jobs that no other job can prepare a unit for. If one has no plan by
+// itself, the program has none. A search of the whole program may never get far enough to see that.
+import ./fit { Problem }
+import ./program { Test }
+
+// The searches never give up on tests that are few enough, so they get this many steps.
+pub const endless = 1 << 60
+
+const most_samples = 8
+
+// Every test of a series counts, since its unit may wait before each.
+pub fn are_few(tests: [Test]) -> Bool { tests.sum(run => run.samples) <= most_samples }
+
+// Each test's group, if its tests are few. A series' later steps get their treatments inside it, so
+// other tests that leave the same conditions are only taken in if there's room for them.
+pub fn small_groups(problem: Problem) -> List<List<Size>> {
+  groups = problem.program.tests.filter_map(listed => {
+    group(problem, listed, with_later_steps: true)
+      else group(problem, listed, with_later_steps: false)
+  })
+
+  Set.of(groups).keys()
+}
+
+// The jobs of a test, of every test that leaves a condition that it needs, and so on. What a
+// series' first step needs is always followed up too. Returns none once their tests aren't few.
+fn group(problem: Problem, start: Test, with_later_steps: Bool) -> List<Size>? {
+  var wanted = Set<Text>()
+  loop {
+    known = wanted.size
+    var jobs = List<Size>()
+    for at, job in problem.jobs {
+      met = job.tests.filter(
+        run => run.name == start.name or run.leaves.any(name => wanted.has(name))
+      )
+      if met.is_empty() { continue }
+      jobs.push(at)
+      wanted.extend(job.tests[0].needs)
+      for run in if with_later_steps { job.tests } else { met } { wanted.extend(run.needs) }
+    }
+
+    if not are_few(problem.tests(jobs)) { return none }
+    if wanted.size == known { return jobs }
+  }
+}
