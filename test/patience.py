@@ -10,7 +10,7 @@ import subprocess
 PATIENCE = 30  # In seconds of work, which leaves room for a slow machine.
 
 
-def invent(rng, length, samples, rig_count, rigs_per_test):
+def in_series(rng, length, samples, rig_count, rigs_per_test):
     """Lists about 100 tests in series of this length, with the busiest rig nine-tenths booked."""
     lines, booked, longest = [], [0] * rig_count, 0
     for first in range(0, 101 - length, length):
@@ -28,6 +28,29 @@ def invent(rng, length, samples, rig_count, rigs_per_test):
     return "\n".join(lines + [f"deadline: {max(longest, max(booked) * 10 // 9)}"])
 
 
+def crowded(rng):
+    """Lists 70 short tests that fill a rig, so that it's hard to see if one could change units."""
+    lines, booked = [], [0] * 3
+    for number in range(70):
+        days, samples = rng.randint(1, 6), rng.randint(1, 10)
+        rigs = [rig for rig in range(3) if rng.random() < 0.6] or [0]
+        lines += [f"test: T{number}", f"days: {days}", f"samples: {samples}"]
+        lines.append("uses: " + ", ".join(f"R{rig}" for rig in rigs))
+        for rig in rigs:
+            booked[rig] += days * samples
+    lines += [f"rig R{rig}: 5" for rig in range(3)]
+    return "\n".join(lines + [f"deadline: {max(booked) // 5 + 1}"])
+
+
+def check(title, listing):
+    before = os.times().children_user
+    run = subprocess.run([os.environ["PROGRAM"]], input=listing, text=True, capture_output=True,
+                         timeout=3 * PATIENCE)
+    seconds = os.times().children_user - before
+    print(f"{title}, {seconds:.1f} s: {(run.stdout + run.stderr).splitlines()[0]}")
+    assert run.returncode in (0, 1, 4) and seconds < PATIENCE
+
+
 for shape in [
     # A series' length, its samples, the rigs, and how many of them each test uses.
     (20, 10, 20, 8),
@@ -38,9 +61,8 @@ for shape in [
     (5, 10, 10, 4),
     (1, 1, 20, 8),
 ]:
-    before = os.times().children_user
-    run = subprocess.run([os.environ["PROGRAM"]], input=invent(random.Random(0), *shape), text=True,
-                         capture_output=True, timeout=3 * PATIENCE)
-    seconds = os.times().children_user - before
-    print(f"{shape}, {seconds:.1f} s: {(run.stdout + run.stderr).splitlines()[0]}")
-    assert run.returncode in (0, 1, 4) and seconds < PATIENCE
+    check(shape, in_series(random.Random(0), *shape))
+
+# With these seeds, hundreds of moves between units can neither be made nor ruled out.
+for seed in [2, 22]:
+    check(f"crowded {seed}", crowded(random.Random(seed)))
