@@ -7,6 +7,9 @@ import ./timetable { Run, Schedule }
 
 pub type Arrangement = found(Schedule) | impossible | gave_up
 
+// The steps that one careful search may take, and those that are left for all of them together.
+pub data Allowance { each: Int, left: Int }
+
 type Arranger {
   runs: List<Run> = [],
   too_late: Map<List<Size>, Int> = Map(),  // For the jobs that are left, a time that led nowhere.
@@ -37,37 +40,50 @@ pub fn arrange(
   if steps_left < 0 { :gave_up } else { :impossible }
 }
 
-// The same, for when it matters to know that there's no order.
+// The same, for when it matters to know that there's no order. With no steps left, it still
+// glances.
 pub fn arrange_with_care(
   problem: Problem,
   lab: Lab,
   load: Load,
   jobs: [Size],
-  steps: Int,
+  edit allowance: Allowance,
 ) -> Arrangement {
-  var steps_left = min(steps_for_a_glance(jobs), steps)
+  var steps_left = min(steps_for_a_glance(jobs), allowance.each)
   at_a_glance = arrange(problem, lab, load, jobs, edit steps_left)
   if at_a_glance is not :gave_up { return at_a_glance }
-  if is_stuck_on_a_few(problem, lab, load, jobs, steps) { return :impossible }
-  steps_left = steps
-  arrange(problem, lab, load, jobs, edit steps_left)
+  if allowance.left <= 0 { return :gave_up }
+  var for_a_few = allowance.each, for_all = allowance.each
+  outcome = if is_stuck_on_a_few(problem, lab, load, jobs, edit for_a_few) {
+    :impossible
+  } else {
+    arrange(problem, lab, load, jobs, edit for_all)
+  }
+
+  allowance.left -= 2 * allowance.each - for_a_few - for_all
+  outcome
 }
 
 // Tries ever more of the jobs that have the least room, by themselves. If a few of those get in
 // each other's way, the whole search only sees it after trying every way to fit the rest around
 // them.
-fn is_stuck_on_a_few(problem: Problem, lab: Lab, load: Load, jobs: [Size], steps: Int) -> Bool {
+fn is_stuck_on_a_few(
+  problem: Problem,
+  lab: Lab,
+  load: Load,
+  jobs: [Size],
+  edit steps_left: Int,
+) -> Bool {
   hardest =
     jobs.map(job => (room_for(lab, load, job, jobs.size), job)).sorted().map(((_, job)) => job)
-  var arranger = Arranger { steps_left: steps }
   for count in 2..jobs.size {
     // The jobs that are left out are taken to have prepared the unit.
     var reached = BitSet.new()
     for job in hardest[count..] { reached.add_all(problem.jobs[job].leaves) }
-    arranger = Arranger { steps_left: arranger.steps_left }
-    if not arranger.finish(problem, lab, load, hardest[..count], reached, 0) {
-      return arranger.steps_left >= 0
-    }
+    var arranger = Arranger { steps_left }
+    is_found = arranger.finish(problem, lab, load, hardest[..count], reached, 0)
+    steps_left = arranger.steps_left
+    if not is_found { return steps_left >= 0 }
   }
 
   false

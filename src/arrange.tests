@@ -27,8 +27,8 @@ test "a unit is arranged around other bookings just when the model can do it" {
     lab = Lab(problem)
     (load, calendar) = some_bookings(problem, lab, seed)
     for unit in possible_units(problem) {
-      var steps = 1_000_000
-      is_stuck = is_stuck_on_a_few(problem, lab, load, unit, steps)
+      var steps = 1_000_000, steps_for_a_few = 1_000_000
+      is_stuck = is_stuck_on_a_few(problem, lab, load, unit, edit steps_for_a_few)
       by_a_few += Int(is_stuck)
       if arrange(problem, lab, load, unit.reversed(), edit steps) is :found(schedule) {
         expect schedule.jobs.sorted() == unit.sorted() and not is_stuck
@@ -50,9 +50,9 @@ test "running out of steps isn't mistaken for there being no order" {
   lab = Lab(problem)
   limit = each(0, 30, 100)
   for unit in possible_units(problem) {
-    var steps = limit
+    var steps = limit, allowance = Allowance { each: limit, left: limit }
     expect arrange(problem, lab, Load(lab), unit, edit steps) is not :impossible
-    expect arrange_with_care(problem, lab, Load(lab), unit, limit) is not :impossible
+    expect arrange_with_care(problem, lab, Load(lab), unit, edit allowance) is not :impossible
   }
 }
 
@@ -64,5 +64,9 @@ test "two tests that need the same days are found among 30 that don't matter" {
   lab = Lab(problem)
   var load = Load(lab)
   load.book(Step { days: 991, rigs: [0, 1] }, 0)
-  expect arrange_with_care(problem, lab, load, problem.all_jobs(), 100_000) == :impossible
+  var allowance = Allowance { each: 100_000, left: 1 }
+  expect arrange_with_care(problem, lab, load, problem.all_jobs(), edit allowance) == :impossible
+
+  // That took more than a glance, and used up what was left.
+  expect arrange_with_care(problem, lab, load, problem.all_jobs(), edit allowance) == :gave_up
 }

@@ -2,6 +2,7 @@
 // only lacks its treatment on some earlier unit, it's explained by all of them together. Only if
 // neither way works is the waiting for rigs counted.
 import bitset { BitSet }
+import ./arrange { Allowance }
 import ./deadlock { stuck_jobs }
 import ./fit { Problem }
 import ./jobs { why_neither_first }
@@ -9,7 +10,7 @@ import ./lab { Lab }
 import ./search { Units }
 import ./timetable { Timetable }
 import ./together { why_not_together }
-import ./waiting { Transfer, rigs_in_the_way, try_transfer }
+import ./waiting { Transfer, allowance_for_transfers, rigs_in_the_way, try_transfer }
 
 // Units are numbered from 0. The objections name every earlier unit once.
 // `job_name` is none if the reason is about all of the unit's jobs together.
@@ -80,12 +81,12 @@ pub fn reasons(
 ) -> List<Reason>? {
   units = timetable.units()
   orders = timetable.schedules.map(schedule => schedule.order())
-  var found = List<Reason>()
+  var found = List<Reason>(), allowance = allowance_for_transfers(problem, steps)
   for at in 1..units.size {
     found.push(
       about_one_job(problem, units, at, (_, _) => none)
         else about_all_jobs(problem, orders, at, _ => none)
-        else (try about_waiting(problem, lab, timetable, at, is_fewest, steps))
+        else (try about_waiting(problem, lab, timetable, at, is_fewest, edit allowance))
     )
   }
 
@@ -98,15 +99,15 @@ fn about_waiting(
   timetable: Timetable,
   from: Size,
   is_fewest: Bool,
-  steps: Int,
+  edit allowance: Allowance,
 ) -> Reason? {
   units = timetable.units()
   reason = about_one_job(problem, units, from, (job, to) => {
     transfer = Transfer { jobs: [job], from, to }
     is_in_the_way = problem.can_join([job], units[to])
-      and try_transfer(problem, lab, timetable, transfer, steps) is :impossible
+      and try_transfer(problem, lab, timetable, transfer, edit allowance) is :impossible
     if is_in_the_way {
-      :waiting(rigs_in_the_way(problem, lab, timetable, transfer, steps))
+      :waiting(rigs_in_the_way(problem, lab, timetable, transfer, edit allowance))
     } else {
       none
     }
@@ -117,8 +118,8 @@ fn about_waiting(
     transfer = Transfer { jobs: units[from], from, to }
 
     // If the jobs could all move, there would be a plan with fewer units.
-    if is_fewest or try_transfer(problem, lab, timetable, transfer, steps) is :impossible {
-      waiting_text(rigs_in_the_way(problem, lab, timetable, transfer, steps))
+    if is_fewest or try_transfer(problem, lab, timetable, transfer, edit allowance) is :impossible {
+      waiting_text(rigs_in_the_way(problem, lab, timetable, transfer, edit allowance))
     } else {
       none
     }

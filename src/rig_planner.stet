@@ -2,7 +2,7 @@
 import ./arrange { arrange, steps_for_a_glance }
 import ./fit { Problem }
 import ./groups { are_few, endless }
-import ./lab { Lab }
+import ./lab { Lab, steps_for_timetables }
 import ./repack { rebook }
 import ./rig_search { Outcome, rig_search, wanted_conditions }
 import ./search { Units }
@@ -17,19 +17,10 @@ pub data TooFewPlaces { reason: Text, details: List<Text> = [] }
 pub data Fitted { timetable: Timetable, is_fewest: Bool }
 
 const first_turn_steps = 10_000
-const usual_bookings = 4      // A job with no more than this takes as long as its steps say.
 const steps_per_sample = 200  // Roughly what it costs to set a turn up.
 
 pub fn steps_for_rigs(problem: Problem, steps: Int) -> Int {
   if are_few(problem.program.tests) { endless } else { steps }
-}
-
-// The searches count their steps by the job, but most of their time goes on booking rigs. So where
-// the average job has many bookings, a step takes longer, and they get fewer.
-fn steps_for_timetables(problem: Problem, steps: Int) -> Int {
-  bookings = problem.program.tests.sum(run => run.samples * run.uses.size)
-  usual = usual_bookings * problem.samples(problem.all_jobs())
-  if bookings > usual { steps / bookings * usual } else { steps }
 }
 
 pub fn refuse_overbooking(problem: Problem, lab: Lab) {

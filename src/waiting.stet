@@ -1,17 +1,23 @@
 // Moves jobs to earlier units of a timetable, and finds the rigs that keep them from moving.
-import ./arrange { Arrangement, arrange_with_care }
+import ./arrange { Allowance, Arrangement, arrange_with_care }
 import ./fit { Problem }
-import ./lab { Lab }
+import ./lab { Lab, steps_for_timetables }
 import ./timetable { Schedule, Timetable }
 
 // Some of one unit's jobs, and an earlier unit for them.
 pub data Transfer { jobs: List<Size>, from: Size, to: Size }
 
-// This is a share of the searches' steps, since there are many transfers to try.
 const transfers_per_search = 100
+
+// There are many transfers to try, so each gets a share of a search's steps, until those are gone.
+pub fn allowance_for_transfers(problem: Problem, steps: Int) -> Allowance {
+  Allowance { each: steps / transfers_per_search, left: steps_for_timetables(problem, steps) }
+}
 
 // Leaves the timetable tidy, and with no unit whose jobs were found to fit on one earlier unit.
 pub fn settle(problem: Problem, lab: Lab, edit timetable: Timetable, steps: Int) {
+  var allowance = allowance_for_transfers(problem, steps)
+
   // A unit is best explained by one job, so jobs move until one can't. That's only done once,
   // because tidying renumbers the units, and jobs could then move back and forth for ever.
   timetable.tidy(problem, lab)
@@ -19,9 +25,9 @@ pub fn settle(problem: Problem, lab: Lab, edit timetable: Timetable, steps: Int)
     // Nothing depends on a unit's last job, so the rest keep their times.
     while timetable.schedules[from].runs.last()?.job is some(last)
         and timetable.schedules[from].jobs.all(job => {
-          first_taker(problem, lab, timetable, [job], from, steps) is not none
+          first_taker(problem, lab, timetable, [job], from, edit allowance) is not none
         }) {
-      _ = move(problem, lab, edit timetable, [last], from, steps)
+      _ = move(problem, lab, edit timetable, [last], from, edit allowance)
     }
   }
 
@@ -31,7 +37,7 @@ pub fn settle(problem: Problem, lab: Lab, edit timetable: Timetable, steps: Int)
     timetable.tidy(problem, lab)
     for from in reverse 1..timetable.schedules.size {
       jobs = timetable.schedules[from].jobs
-      if move(problem, lab, edit timetable, jobs, from, steps) { has_moved = true }
+      if move(problem, lab, edit timetable, jobs, from, edit allowance) { has_moved = true }
     }
   }
 }
@@ -43,9 +49,10 @@ fn move(
   edit timetable: Timetable,
   jobs: [Size],
   from: Size,
-  steps: Int,
+  edit allowance: Allowance,
 ) -> Bool {
-  (to, schedule) = first_taker(problem, lab, timetable, jobs, from, steps) else return false
+  (to, schedule) =
+    first_taker(problem, lab, timetable, jobs, from, edit allowance) else return false
   rest = timetable.schedules[from].without(jobs)
   _ = timetable.assign(lab, from, rest)
   _ = timetable.assign(lab, to, schedule)
@@ -58,12 +65,12 @@ fn first_taker(
   timetable: Timetable,
   jobs: [Size],
   from: Size,
-  steps: Int,
+  edit allowance: Allowance,
 ) -> (Size, Schedule)? {
   for to, theirs in timetable.schedules[..from] {
     if theirs.jobs.is_empty() or not problem.can_join(jobs, theirs.jobs) { continue }
     transfer = Transfer { jobs: copy jobs, from, to }
-    if try_transfer(problem, lab, timetable, transfer, steps) is :found(schedule) {
+    if try_transfer(problem, lab, timetable, transfer, edit allowance) is :found(schedule) {
       return (to, schedule)
     }
   }
@@ -78,14 +85,14 @@ pub fn try_transfer(
   lab: Lab,
   timetable: Timetable,
   transfer: Transfer,
-  steps: Int,
+  edit allowance: Allowance,
 ) -> Arrangement {
   theirs = timetable.schedules[transfer.to]
   moving = timetable.schedules[transfer.from].runs.filter(run => transfer.jobs.has(run.job))
   var load = copy timetable.load
   for run in theirs.runs + moving { load.release(run.asks(lab), run.start) }
   jobs = problem.in_order(theirs.jobs + transfer.jobs)
-  arrange_with_care(problem, lab, load, jobs, steps / transfers_per_search)
+  arrange_with_care(problem, lab, load, jobs, edit allowance)
 }
 
 // Names rigs that are enough to make a transfer impossible, if all of them together are.
@@ -94,10 +101,10 @@ pub fn rigs_in_the_way(
   lab: Lab,
   timetable: Timetable,
   transfer: Transfer,
-  steps: Int,
+  edit allowance: Allowance,
 ) -> Text {
   rigs = lab.rigs_at_fault(timetable.schedules[transfer.to].jobs + transfer.jobs, eased => {
-    try_transfer(problem, eased, timetable, transfer, steps) is :impossible
+    try_transfer(problem, eased, timetable, transfer, edit allowance) is :impossible
   })
 
   problem.program.rig_names(rigs)
