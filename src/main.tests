@@ -652,6 +652,23 @@ test "with rigs, it gives up sooner than guess, but never on eight samples" {
   }
 }
 
+test "two easy tests don't make it give up on six that get a plan" {
+  set_time_limit(120s)
+  lines = """
+    deadline: 30; conditions: fitted, worn, soaked, aged; rig chamber: 5
+    test: Fit;    days: 2;  samples: 8; uses: chamber; leaves: fitted
+    test: Cycle;  days: 20; samples: 8; needs: fitted; leaves: worn
+    test: Energy; days: 3;  samples: 8; uses: chamber; needs: fitted, worn
+    test: Soak;   days: 5;  samples: 5; uses: chamber; leaves: soaked
+    test: Age;    days: 14; samples: 5; needs: soaked; leaves: aged
+    test: Cool;   days: 4;  samples: 5; uses: chamber; needs: soaked, aged
+    test: Noise;  days: 7;  samples: 5
+    test: Wiring; days: 6;  samples: 5
+    """
+
+  expect solve(parse.parse(lines.replace(";", "\n")), steps_per_effort).plan.prototypes.size <= 18
+}
+
 test "an overbooked rig is reported even if no plan was found without it" {
   tests =
     "test: Hinge; days: 1; needs: worn; uses: oven; test: Slam; days: 9; leaves: worn; uses: oven"
