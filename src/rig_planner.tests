@@ -2,7 +2,7 @@ import random
 import ./jobs { Impossible }
 import ./model
 import ./planner { GaveUp, Solution }
-import ./program { Program, Rig, Test }
+import ./program { BuildOption, Program, Rig, Test }
 import ./rig_facts
 import ./rig_model
 
@@ -158,4 +158,81 @@ test "a small group that has no plan rules the whole program out at any effort, 
   }
 
   expect min(by_conditions, by_rigs) >= 20
+}
+
+// Two or three chains of treatments that take most of the time, and that mostly share a chamber.
+fn chains(edit rng: random.Rng) -> Program {
+  var program = Program {
+    deadline: 12,
+    options: [BuildOption { name: "door", values: ["a", "b"] }],
+  }
+
+  has_a_chamber = rng.chance(0.8)
+  for chain in 0..rng.between(2, 3) {
+    samples = rng.between(2, 6)
+    var had = List<Text>()
+    for link, days in [rng.between(1, 2), rng.between(4, 7), rng.between(1, 2)] {
+      name = "{chain}.{link}"
+      uses: List<Text> = if has_a_chamber and link != 1 { ["chamber"] } else { [] }
+      program.tests.push(Test { name, days, samples, needs: had, leaves: [name], uses })
+      had.push(name)
+    }
+
+    program.conditions.append(had)
+  }
+
+  program.conditions.push("scuffed")
+  program.rigs.push(Rig { name: "chamber", places: rng.between(3, 5) })
+  program
+}
+
+// Adds tests and series that use no rig, and whose only condition is one that a series gives
+// itself.
+fn with_easy_tests(rest: Program, edit rng: random.Rng) -> Program {
+  var program = copy rest
+  for number in 0..rng.between(1, 4) {
+    easy = Test {
+      name: "Easy {number}",
+      days: rng.between(1, 5),
+      samples: rng.between(1, 5),
+      build: if rng.chance(0.3) {
+        [BuildOption { name: "door", values: [rng.sample(["a", "b"], 1)[0]] }]
+      } else {
+        []
+      },
+      accepts: if rng.chance(0.3) { program.conditions } else { [] },
+      leaves: if rng.chance(0.3) { ["scuffed"] } else { [] },
+    }
+
+    at = rng.below(program.tests.size + 1)
+    if rng.chance(0.3) {
+      after = Test { ..easy, name: "After {number}", needs: easy.leaves }
+      program.tests.insert(at, after)
+      program.tests.insert(at, easy)
+      program.series.push([easy.name, after.name])
+    } else {
+      program.tests.insert(at, Test { ..easy, is_destructive: rng.chance(0.2) })
+    }
+  }
+
+  program
+}
+
+test "if a program gets a plan, it gets one with easy tests added, on no more than their own units" {
+  set_time_limit(120s)
+  steps = 1_000_000
+  var plans = 0
+  for seed in 0..200 {
+    var rng = random.new(seed)
+    rest = chains(edit rng)
+    whole = with_easy_tests(rest, edit rng)
+    alone = planner.solve(rest, steps) catch _ { continue }
+    solution = planner.solve(whole, steps)
+    added = whole.tests.sum(run => run.samples) - rest.tests.sum(run => run.samples)
+    expect solution.plan.prototypes.size <= alone.plan.prototypes.size + added
+    expect_a_proper_plan(solution)
+    plans += 1
+  }
+
+  expect plans >= 100
 }
