@@ -38,7 +38,12 @@
   say, and if that leaves too few aged units, say, there is no plan.
 - Every combination of options can be built, and all variants cost the same.
 - The planner may give up, if it says so. Where many tests compete for few prepared units, it may
-  find no plan though one exists. The same goes for rigs that are almost fully booked.
+  find no plan though one exists. The same goes for chains of treatments, and for rigs that are
+  almost fully booked.
+- An easy test uses no rig, needs no condition and leaves none that's needed. What a series only
+  needs from its own earlier steps doesn't count as needed.
+- Easy tests are only set aside once the searches have given up on the whole program. The rest are
+  then planned just as `--without` would, and the search for fewer prototypes is a tenth as long.
 - If a prototype's reason can't be shown, it gives up with exit code 4, though it has a sound plan.
 - With eight samples or fewer in all, rigs never make it give up or say "Fewer may be possible".
   Every test of a series counts toward the eight.

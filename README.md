@@ -202,6 +202,13 @@ With rigs, it never gives up on eight samples or fewer in all, where every test 
 A hundred tests with rigs that are three-quarters booked usually take under a second, or a few if
 they're in long series. Rigs that are almost fully booked may defeat it.
 
+Chains of treatments, where one test prepares a unit for a second and that for a third, may make it
+give up too, even with no rig. Try a higher `--effort`.
+
+Some tests are easy: they use no rig, need no condition, leave none that's needed, and fit the
+deadline. A series is easy if that's true of it as a whole. If the other tests get a plan by
+themselves, a plan is found with the easy ones too, on units of their own if need be.
+
 Take any test, with every test that leaves a condition that it needs, and theirs in turn, and the
 series of all those. If they come to eight samples or fewer and have no plan by themselves, it says
 "no plan exists", whatever else is in the program. That may take as long as giving up would.
@@ -256,6 +263,7 @@ behind the first two rules, and src/proofs/ has the lemmas.
 **Only tested,** mostly on hundreds of small random programs, with up to three series each:
 
 - That a plan is found, and has as few prototypes as a brute-force planner's.
+- That adding easy tests to a program doesn't cost it its plan.
 - That it doesn't give up when one test, or the destructive tests together, need more units in some
   condition than the treatments leave.
 - That each line of the file is read as it's meant, which includes which tests are destructive.

@@ -640,12 +640,12 @@ test "with rigs, it gives up sooner than guess, but never on eight samples" {
   tests = """
     rig chamber: 1; test: Age; days: 5; uses: chamber; leaves: wet; test: Look; days: 5; needs: wet
     test: Energy; days: 5; uses: chamber; test: Slam; days: 4; leaves: worn
-    test: Store; days: 10; samples:
+    rig shelf: 5; test: Store; days: 10; uses: shelf; samples:
     """
 
-  expect solve(listing(10, "{tests} 4"), 1000).minimum.units == 7
+  expect solve(listing(10, "{tests} 4"), 10).minimum.units == 7
   expect solve(listing(10, "{tests} 5"), 1_000_000_000).minimum.units == 8
-  expect solve(listing(10, "{tests} 5"), 1000) fails Failure {
+  expect solve(listing(10, "{tests} 5"), 10) fails Failure {
     exit_code: 4,
     message: "a plan was found, but not whether the rigs call for all of its prototypes; try a higher --effort",
     ..,

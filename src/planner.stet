@@ -1,16 +1,19 @@
 // Finds a plan, and then keeps trying for one with fewer units. It counts the rigs only after that.
 import ./bound { lower_bound }
 import ./culprits { culprits, unprepared }
+import ./easy { with_easy_jobs, without_easy_jobs }
 import ./fit { Problem }
 import ./groups { endless, small_groups }
 import ./jobs { Impossible }
-import ./lab { Lab }
+import ./lab { Lab, steps_for_timetables }
 import ./layout { are_different, every_job, no_plan_at_all, no_plan_has_fewer, takes_at_least }
 import ./minimum { Minimum, by_counting, by_rigs, by_search }
 import ./program { Program }
 import ./reasons { Reason, reasons, settled }
 import ./repack { repack }
-import ./rig_planner { TooFewPlaces, fitted, refuse_group, refuse_overbooking, steps_for_rigs }
+import ./rig_planner {
+  Fitted, TooFewPlaces, fitted, improved, refuse_group, refuse_overbooking, steps_for_rigs,
+}
 import ./rules { Choice, Plan, Prototype, Slot, has_no_plan }
 import ./search { Answer, Units, are_too_few, search }
 import ./shortage { shortage }
@@ -40,13 +43,65 @@ pub fn solve(program: Program, steps: Int) -> Solution {
 
   problem = Problem(program)
   lab = Lab(problem)
-  var units = first_plan(problem, steps) catch GaveUp(gave_up) {
-    if program.uses_rigs() { refuse_overbooking(problem, lab) }
-    refuse_small_groups(problem, lab)
+  from_scratch(problem, lab, steps) catch GaveUp(gave_up) {
+    if not gave_up.has_a_plan { refuse_small_groups(problem, lab) }
+    plan = plan_for_hard_jobs(problem, lab, steps) else fail gave_up
+    completed(problem, lab, plan, steps)
+  }
+}
+
+fn from_scratch(problem: Problem, lab: Lab, steps: Int) -> Solution {
+  claim if succeeds { result.plan.program == problem.program }
+  claim if fails Impossible(_) { has_no_plan(problem.program) }
+  claim if fails TooFewPlaces(_) { problem.program.uses_rigs() }
+
+  uses_rigs = problem.program.uses_rigs()
+  first = first_plan(problem, steps) catch GaveUp(gave_up) {
+    if uses_rigs { refuse_overbooking(problem, lab) }
     fail gave_up
   }
 
-  if program.uses_rigs() { refuse_overbooking(problem, lab) }
+  if uses_rigs { refuse_overbooking(problem, lab) }
+  (units, minimum) = fewest(problem, first, steps)
+  if not uses_rigs { return without_rigs(problem, lab, units, minimum, steps) }
+  rig_steps = steps_for_rigs(problem, steps)
+  found = fitted(problem, lab, units, rig_steps) else fail GaveUp {}
+  with_rigs(problem, lab, units, minimum, found, rig_steps)
+}
+
+// Plans the hard jobs just as if the easy ones were left out. Returns none if no job is easy, or
+// the others get no plan either.
+fn plan_for_hard_jobs(problem: Problem, lab: Lab, steps: Int) -> Plan? {
+  claim if fails { problem.program.uses_rigs() }
+
+  rest = Problem(try without_easy_jobs(problem, lab)) catch _ {
+    panic("its jobs were all made once")
+  }
+
+  found = from_scratch(rest, Lab(rest), steps) catch e {
+    if e is TooFewPlaces(why) and problem.program.uses_rigs() { fail why }
+    return none
+  }
+
+  found.plan
+}
+
+// Adds the easy jobs to a plan for the others. It's the third search, so it's a short one.
+fn completed(problem: Problem, lab: Lab, plan: Plan, steps: Int) -> Solution {
+  claim if succeeds { result.plan.program == problem.program }
+
+  schedules = with_easy_jobs(problem, lab, plan)
+  few_steps = steps / 10
+  (units, minimum) = fewest(problem, schedules.map(schedule => schedule.jobs), few_steps)
+  if not problem.program.uses_rigs() { return without_rigs(problem, lab, units, minimum, steps) }
+  found = improved(problem, lab, units, schedules, steps_for_timetables(problem, few_steps), steps)
+  with_rigs(problem, lab, units, minimum, found, steps)
+}
+
+// Keeps trying for a plan with fewer units, as if there were no limit on rigs.
+fn fewest(problem: Problem, take units: Units, steps: Int) -> (Units, Minimum) {
+  claim result.1.is_proved_for(problem.program)
+
   var minimum = by_counting(problem, lower_bound(problem))
   while units.size > minimum.units {
     // The minimum is true whenever the loop ends, even if that's because a search gave up.
@@ -62,28 +117,39 @@ pub fn solve(program: Program, steps: Int) -> Solution {
     }
   }
 
-  units = settled(problem, in_build_order(problem, units))
   proof no_plan_has_fewer(problem, every_job(problem), minimum.units)
-  if program.uses_rigs() { return with_rigs(problem, lab, units, minimum, steps) }
+  (settled(problem, in_build_order(problem, units)), minimum)
+}
+
+fn without_rigs(
+  problem: Problem,
+  lab: Lab,
+  units: Units,
+  minimum: Minimum,
+  steps: Int,
+) -> Solution {
+  proved require minimum.is_proved_for(problem.program)
+  claim if succeeds { result.plan.program == problem.program }
+
   timetable = Timetable(lab, units.map(unit => Schedule.without_waiting(problem, unit)))
   solution(problem, lab, timetable, minimum, steps)
 }
 
 // The units and the minimum are those without the rigs.
-fn with_rigs(problem: Problem, lab: Lab, units: Units, minimum: Minimum, steps: Int) -> Solution {
+fn with_rigs(
+  problem: Problem,
+  lab: Lab,
+  units: Units,
+  minimum: Minimum,
+  found: Fitted,
+  steps: Int,
+) -> Solution {
   proved require problem.program.uses_rigs(), minimum.is_proved_for(problem.program)
   claim if succeeds { result.plan.program == problem.program }
-  claim if fails Impossible(_) { has_no_plan(problem.program) }
-
-  rig_steps = steps_for_rigs(problem, steps)
-  found = fitted(problem, lab, units, rig_steps) else {
-    refuse_small_groups(problem, lab)
-    fail GaveUp {}
-  }
 
   count = found.timetable.schedules.size
   best = if found.is_fewest { by_rigs(units.size, count) } else { minimum }
-  solution(problem, lab, found.timetable, best, rig_steps)
+  solution(problem, lab, found.timetable, best, steps)
 }
 
 fn solution(

@@ -1,10 +1,11 @@
 // Fits a plan that ignores the rigs to them, on as few more units as it can.
 import ./arrange { arrange, steps_for_a_glance }
+import ./easy { hard_jobs }
 import ./fit { Problem }
 import ./groups { are_few, endless }
 import ./lab { Lab, steps_for_timetables }
 import ./repack { rebook }
-import ./rig_search { Outcome, rig_search, wanted_conditions }
+import ./rig_search { Outcome, rig_search }
 import ./search { Units }
 import ./timetable { Schedule, Timetable }
 import ./waiting { settle }
@@ -59,16 +60,26 @@ fn has_no_timetable(problem: Problem, lab: Lab, group: [Size]) -> Bool {
 // `units` is the best plan that was found without the rigs. Returns none if it finds no timetable,
 // though there may be one. All its searches for a timetable share the steps.
 pub fn fitted(problem: Problem, lab: Lab, units: Units, steps: Int) -> Fitted? {
-  all = problem.all_jobs()
   start = arranged(problem, lab, units)
+  unit_count = problem.samples(problem.all_jobs())
   var steps_left = steps_for_timetables(problem, steps)
-  first = place(problem, lab, start, hard_jobs(problem, lab), problem.samples(all), edit steps_left)
-  var best = match first {
-    :found(schedules) => schedules
+  match place(problem, lab, start, hard_jobs(problem, lab), unit_count, edit steps_left) {
+    :found(schedules) => improved(problem, lab, units, schedules, steps_left, steps)
     :impossible => fail no_timetable(problem, lab, steps)
-    :gave_up => return none
+    :gave_up => none
   }
+}
 
+// Spends the steps that are left on a timetable with fewer units, and then settles the best one.
+pub fn improved(
+  problem: Problem,
+  lab: Lab,
+  units: Units,
+  take best: List<Schedule>,
+  take steps_left: Int,
+  steps: Int,
+) -> Fitted {
+  all = problem.all_jobs()
   var is_fewest = false
   while best.size > units.size and not is_fewest and steps_left > 0 {
     match place(problem, lab, best, all, best.size - 1, edit steps_left) {
@@ -126,16 +137,6 @@ fn place(
 
     turn = min(4 * turn, steps_left)
   }
-}
-
-// With a unit for every sample, any other job could have its units to itself.
-fn hard_jobs(problem: Problem, lab: Lab) -> List<Size> {
-  wanted = wanted_conditions(problem)
-  problem.all_jobs().filter(job => {
-    lab.steps[job].any(step => not step.rigs.is_empty())
-      or not problem.jobs[job].needs.is_empty()
-      or problem.jobs[job].leaves.has_any(wanted)
-  })
 }
 
 fn no_timetable(problem: Problem, lab: Lab, steps: Int) -> TooFewPlaces {

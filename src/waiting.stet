@@ -8,10 +8,12 @@ import ./timetable { Schedule, Timetable }
 pub data Transfer { jobs: List<Size>, from: Size, to: Size }
 
 const transfers_per_search = 100
+const least_share = 10_000  // With less, not even a few jobs could be tried in every order.
 
 // There are many transfers to try, so each gets a share of a search's steps, until those are gone.
 pub fn allowance_for_transfers(problem: Problem, steps: Int) -> Allowance {
-  Allowance { each: steps / transfers_per_search, left: steps_for_timetables(problem, steps) }
+  each = max(steps / transfers_per_search, min(least_share, steps))
+  Allowance { each, left: steps_for_timetables(problem, steps) }
 }
 
 // Leaves the timetable tidy, and with no unit whose jobs were found to fit on one earlier unit.
