@@ -236,3 +236,37 @@ test "if a program gets a plan, it gets one with easy tests added, on no more th
 
   expect plans >= 100
 }
+
+// Short tests with several samples each, which leave one of three rigs with hardly a free day.
+fn crowded(edit rng: random.Rng) -> Program {
+  rigs = ["oven", "crane", "bench"].map(name => Rig { name, places: 2 })
+  var tests = List<Test>()
+  for number in 0..20 {
+    uses = rigs.map(rig => rig.name).filter(_ => rng.chance(0.6))
+    tests.push(Test {
+      name: "T{number}",
+      days: rng.between(1, 6),
+      samples: rng.between(1, 4),
+      uses: if uses.is_empty() { ["oven"] } else { uses },
+    })
+  }
+
+  booked = rigs.map(rig => tests.sum(run => Int(run.uses.has(rig.name)) * run.days * run.samples))
+  Program { deadline: (booked.max() else panic("there are rigs")) / 2 + 2, rigs, tests }
+}
+
+test "a long easy test gets a unit with a reason, even on rigs that are too full to search" {
+  set_time_limit(120s)
+  steps = 1_000_000
+  var plans = 0
+  for seed in 0..200 {
+    var rng = random.new(seed)
+    rest = crowded(edit rng)
+    _ = planner.solve(rest, steps) catch _ { continue }
+    store = Test { name: "Store", days: rest.deadline / 4, samples: rng.between(1, 3) }
+    expect planner.solve(Program { ..rest, tests: rest.tests + [store] }, steps) succeeds
+    plans += 1
+  }
+
+  expect plans >= 50
+}
