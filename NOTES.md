@@ -2,12 +2,11 @@
 
 ## Open questions about the spec
 
-- **May a series go on without its treatment?** The ticket says that a series goes on without a
-  step that's left out. But without 'Door endurance', 'Leak after' needs a worn unit that its series
-  no longer wears, which rule 8 forbids. So the rule wins: that `--without` is refused with exit
-  code 2, as the file would be with those lines cut. The same goes for leaving out a first test that
-  needs a condition, if a later test needs it and the new first test doesn't. The alternative is to
-  let another test prepare the unit, but then "before" would be measured after the treatment too.
+- **May a plan be printed with a prototype that has no reason?** The ticket says that easy tests
+  must never be why no plan is found, and one always is found. But on rigs that are almost fully
+  booked, it may be too hard to tell whether an easy test's own unit could be spared. Rule 7 wins
+  there: it exits with 4, and says that a plan was found but not whether all its prototypes are
+  called for. The alternative is to print the plan, and say that this one's reason isn't known.
 
 ## Rules that must always hold
 
@@ -45,6 +44,7 @@
 - Easy tests are only set aside once the searches have given up on the whole program. The rest are
   then planned just as `--without` would, and the search for fewer prototypes is a tenth as long.
 - If a prototype's reason can't be shown, it gives up with exit code 4, though it has a sound plan.
+  Where easy tests were added last, it first moves samples so that units have a test in common.
 - With eight samples or fewer in all, rigs never make it give up or say "Fewer may be possible".
   Every test of a series counts toward the eight.
 - Only the declared rigs are limited. Apart from those, units are tested side by side from day 1.

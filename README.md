@@ -207,7 +207,8 @@ give up too, even with no rig. Try a higher `--effort`.
 
 Some tests are easy: they use no rig, need no condition, leave none that's needed, and fit the
 deadline. A series is easy if that's true of it as a whole. If the other tests get a plan by
-themselves, a plan is found with the easy ones too, on units of their own if need be.
+themselves, a plan is found with the easy ones too, on units of their own if need be. It still
+has to have a reason for each prototype, which may rarely fail if the rigs are almost fully booked.
 
 Take any test, with every test that leaves a condition that it needs, and theirs in turn, and the
 series of all those. If they come to eight samples or fewer and have no plan by themselves, it says

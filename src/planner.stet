@@ -18,6 +18,7 @@ import ./rules { Choice, Plan, Prototype, Slot, has_no_plan }
 import ./search { Answer, Units, are_too_few, search }
 import ./shortage { shortage }
 import ./timetable { Schedule, Timetable }
+import ./waiting { firm_up }
 
 // The plan has more prototypes than the minimum only if the searches gave up.
 pub type Solution {
@@ -94,8 +95,12 @@ fn completed(problem: Problem, lab: Lab, plan: Plan, steps: Int) -> Solution {
   few_steps = steps / 10
   (units, minimum) = fewest(problem, schedules.map(schedule => schedule.jobs), few_steps)
   if not problem.program.uses_rigs() { return without_rigs(problem, lab, units, minimum, steps) }
-  found = improved(problem, lab, units, schedules, steps_for_timetables(problem, few_steps), steps)
-  with_rigs(problem, lab, units, minimum, found, steps)
+  steps_left = steps_for_timetables(problem, few_steps)
+  var found = improved(problem, lab, units, schedules, steps_left, steps)
+  with_rigs(problem, lab, units, minimum, found, steps) catch GaveUp(_) {
+    firm_up(problem, lab, edit found.timetable, steps)
+    with_rigs(problem, lab, units, minimum, found, steps)
+  }
 }
 
 // Keeps trying for a plan with fewer units, as if there were no limit on rigs.

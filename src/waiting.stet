@@ -2,6 +2,7 @@
 import ./arrange { Allowance, Arrangement, arrange_with_care }
 import ./fit { Problem }
 import ./lab { Lab, steps_for_timetables }
+import ./search { Units }
 import ./timetable { Schedule, Timetable }
 
 // Some of one unit's jobs, and an earlier unit for them.
@@ -110,4 +111,47 @@ pub fn rigs_in_the_way(
   })
 
   problem.program.rig_names(rigs)
+}
+
+// On full rigs, no search may be able to show that one unit's jobs don't fit on another. But two
+// units that each have a sample of one job can't be merged. So wherever only the rigs keep two
+// apart, the later one takes over such a sample from a third, if it can. It ends tidy.
+pub fn firm_up(problem: Problem, lab: Lab, edit timetable: Timetable, steps: Int) {
+  var allowance = allowance_for_transfers(problem, steps)
+  for to in 1..timetable.schedules.size {
+    for earlier in 0..to {
+      (ours, theirs) = (timetable.schedules[to].jobs, timetable.schedules[earlier].jobs)
+      if not problem.can_join(ours, theirs) { continue }
+      for transfer in spare_samples(problem, timetable.units(), earlier, to) {
+        :found(schedule) =
+          try_transfer(problem, lab, timetable, transfer, edit allowance) else continue
+        rest = timetable.schedules[transfer.from].without(transfer.jobs)
+        _ = timetable.assign(lab, transfer.from, rest)
+        _ = timetable.assign(lab, to, schedule)
+        break
+      }
+    }
+  }
+
+  timetable.tidy(problem, lab)
+}
+
+// The other samples of a unit's jobs that could go `to` another, but for the rigs. The unit that
+// gives one up mustn't need it as a treatment, and has to stay apart from those that it's apart
+// from.
+fn spare_samples(problem: Problem, units: Units, unit: Size, to: Size) -> List<Transfer> {
+  var transfers = List<Transfer>()
+  for job in units[unit] {
+    if not problem.can_join([job], units[to]) { continue }
+    for from, jobs in units {
+      if from == unit or not jobs.has(job) { continue }
+      rest = jobs.filter(other => other != job)
+      is_spare = not rest.is_empty()
+        and not rest.any(other => problem.jobs[other].needs.has_any(problem.jobs[job].leaves))
+        and units.all(other => not problem.can_join(rest, other) or problem.can_join(jobs, other))
+      if is_spare { transfers.push(Transfer { jobs: [job], from, to }) }
+    }
+  }
+
+  transfers
 }

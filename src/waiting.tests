@@ -1,4 +1,5 @@
 import ./helpers { expect_complete }
+import ./model
 import ./program { Program, Rig, Test }
 import ./reasons { reasons }
 import ./rig_facts
@@ -44,4 +45,32 @@ test "waiting is only blamed once it's known that no order gets round it" {
   expect reasons(problem, lab, timetable, false, 0) is none
   settle(problem, lab, edit timetable, plenty)
   expect timetable.units() == [[0, 1]]
+}
+
+fn mergeable_pairs(problem: Problem, schedules: [Schedule]) -> Int {
+  schedules.sum(ours => schedules.count(theirs => problem.can_join(ours.jobs, theirs.jobs)))
+}
+
+test "handing samples over leaves a sound plan, with fewer units that only the rigs keep apart" {
+  set_time_limit(120s)
+  var changed = 0
+  for seed, drawn in model.programs(500) {
+    problem = Problem(
+      rig_model.with_rigs(Program { ..drawn, deadline: drawn.deadline + 4 }, seed)
+    ) catch _ {
+      continue
+    }
+
+    (lab, all) = (Lab(problem), problem.all_jobs())
+    unit_count = max(problem.samples(all) - 1 - seed % 4, 1)
+    :found(schedules) = rig_search(problem, lab, all, unit_count, 100_000) else continue
+    var timetable = Timetable(lab, schedules)
+    firm_up(problem, lab, edit timetable, plenty)
+    expect_complete(problem, timetable.schedules, schedules.size)
+    if timetable.units().sorted() == schedules.map(schedule => schedule.jobs).sorted() { continue }
+    expect mergeable_pairs(problem, timetable.schedules) < mergeable_pairs(problem, schedules)
+    changed += 1
+  }
+
+  expect changed >= 20
 }
