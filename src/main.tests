@@ -223,6 +223,42 @@ test "a series may start on a prepared unit only if its first test needs one" wi
   })
 }
 
+test "a 'Before' that doesn't accept a worn unit isn't given one" with scenarios {
+  input = """
+    deadline: 30 days
+    conditions: worn
+    test: Slam
+      days: 2
+      accepts: worn
+      leaves: worn
+    test: Before
+      days: 1
+    test: Endurance
+      days: 10
+      accepts: worn
+      leaves: worn
+    test: After
+      days: 1
+      needs: worn
+    same unit: Before, Endurance, After
+    """
+
+  stdout = """
+    Build 1 prototype. No plan has fewer. Testing ends on day 14 of 30.
+
+    P1
+      day 1       Before
+      days 2-11   Endurance  leaves it worn
+      day 12      After
+      days 13-14  Slam       leaves it worn
+
+    """
+
+  with_tool(() => {
+    expect run_command("", input: input) == CommandResult { stdout }
+  })
+}
+
 test "a treatment that could go along with its test isn't blamed for a prototype" with scenarios {
   with_tool(() => {
     tests = """
