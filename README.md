@@ -297,4 +297,4 @@ against a brute-force planner that tries every test on every day:
 - The places in the rows, and the lists of bookings. test/rigs.py checks those on 40 programs of 100
   tests, with three rigs three-quarters booked, and that each gets its plan within ten seconds.
 - That 100 tests with up to ten samples each get an answer, or give up, in seconds. test/patience.py
-  times that on busy rigs, with single tests and with series of up to 50.
+  times that with busy rigs, series of up to 50 tests, and tests that spoil units for each other.

@@ -103,16 +103,17 @@ fn completed(problem: Problem, lab: Lab, plan: Plan, steps: Int) -> Solution {
   }
 }
 
-// Keeps trying for a plan with fewer units, as if there were no limit on rigs.
+// Keeps trying for a plan with fewer units, as if there were no limit on rigs. There may be
+// hundreds of tries, so they share the steps.
 fn fewest(problem: Problem, take units: Units, steps: Int) -> (Units, Minimum) {
   claim result.1.is_proved_for(problem.program)
 
-  var minimum = by_counting(problem, lower_bound(problem))
+  var minimum = by_counting(problem, lower_bound(problem)), steps_left = steps
   while units.size > minimum.units {
     // The minimum is true whenever the loop ends, even if that's because a search gave up.
     invariant takes_at_least(problem, every_job(problem), minimum.units)
 
-    match place(problem, units, problem.all_jobs(), units.size - 1, steps) {
+    match place(problem, units, problem.all_jobs(), units.size - 1, edit steps_left) {
       :found(fewer) => units = fewer
       :impossible => {
         to_blame = culprits(problem, problem.all_jobs(), units.size - 1, steps)
@@ -189,7 +190,8 @@ fn first_plan(problem: Problem, steps: Int) -> Units {
   }
 
   demanding = problem.all_jobs().filter(job => not problem.jobs[job].needs.is_empty())
-  match place(problem, [], demanding, unit_count, steps) {
+  var steps_left = steps
+  match place(problem, [], demanding, unit_count, edit steps_left) {
     :found(units) => units
     :impossible => {
       proof no_plan_at_all(problem, demanding)
@@ -221,11 +223,18 @@ fn refuse_small_groups(problem: Problem, lab: Lab) {
 
 // Puts every job on `unit_count` units. Either search may be the quick one, so they take turns of
 // growing length. The exhaustive one only places the `hard` jobs, so the rest have to be sure to
-// fit on the units that those leave empty.
-fn place(problem: Problem, start: Units, hard: [Size], unit_count: Size, steps: Int) -> Answer {
+// fit on the units that those leave empty. Each turn that fails leaves the next call fewer steps.
+fn place(
+  problem: Problem,
+  start: Units,
+  hard: [Size],
+  unit_count: Size,
+  edit steps_left: Int,
+) -> Answer {
   proved require are_different(hard)
   claim if result is :impossible { are_too_few(problem, hard, unit_count) }
 
+  steps = steps_left
   var turn = min(first_turn_steps, steps)
   loop {
     if repack(problem, start, unit_count, turn) is some(units) { return :found(units) }
@@ -236,6 +245,7 @@ fn place(problem: Problem, start: Units, hard: [Size], unit_count: Size, steps: 
       :gave_up => if turn == steps { return :gave_up }
     }
 
+    steps_left = max(steps_left - turn, 0)
     turn = min(4 * turn, steps)
   }
 }

@@ -1,7 +1,7 @@
 #!/usr/bin/env python3
 """Checks that a program of 100 tests, with up to ten samples each, ends in seconds.
 
-The rigs are too busy for an easy answer, so most of these make the searches use up their steps.
+None of these has an easy answer, so most of them make the searches use up their steps.
 """
 import os
 import random
@@ -42,6 +42,16 @@ def crowded(rng):
     return "\n".join(lines + [f"deadline: {max(booked) // 5 + 1}"])
 
 
+def rivals(rng):
+    """Lists 100 tests that mostly spoil a unit for each other, so that sparing each unit is slow."""
+    lines = ["deadline: 1000", "conditions: " + ", ".join(f"C{n}" for n in range(100))]
+    for number in range(100):
+        accepted = [f"C{n}" for n in range(100) if n == number or rng.random() < 0.3]
+        lines += [f"test: T{number}", f"days: {rng.randint(1, 5)}", "samples: 10"]
+        lines += [f"leaves: C{number}", "accepts: " + ", ".join(accepted)]
+    return "\n".join(lines)
+
+
 def check(title, listing):
     before = os.times().children_user
     run = subprocess.run([os.environ["PROGRAM"]], input=listing, text=True, capture_output=True,
@@ -66,3 +76,5 @@ for shape in [
 # With these seeds, hundreds of moves between units can neither be made nor ruled out.
 for seed in [2, 22]:
     check(f"crowded {seed}", crowded(random.Random(seed)))
+
+check("rivals", rivals(random.Random(0)))
