@@ -154,25 +154,6 @@ proof fn nothing_prepares(state: Search, problem: Problem, unit: Size, condition
   }
 }
 
-proof fn added_where_open(
-  layout: Layout,
-  units: [List<Size>],
-  is_open: [List<Bool>],
-  job: Size,
-  count: Int,
-) {
-  require 0 <= count <= is_open.size
-  require every unit, open in is_open {
-    if adds(layout, units, job, unit) { job < open.size and open[job] }
-  }
-
-  claim range_list(0, count).count(unit => adds(layout, units, job, unit))
-    <= is_open[..count].count(open => job < open.size and open[job])
-  decreases count
-
-  if count > 0 { added_where_open(layout, units, is_open, job, count - 1) }
-}
-
 proof fn too_few_open_units(state: Search, problem: Problem, job: Size) {
   require state.required.has(job)
   claim if state.is_accurate(problem) and state.open_count[job] < state.unplaced[job] {
@@ -180,9 +161,7 @@ proof fn too_few_open_units(state: Search, problem: Problem, job: Size) {
   }
 
   if state.is_accurate(problem) and state.open_count[job] < state.unplaced[job] {
-    prove every layout: Layout { not completes(layout, problem, state.required, state.units) } by {
-      added_where_open(layout, state.units, state.is_open, job, state.units.size)
-    }
+    prove every layout: Layout { not completes(layout, problem, state.required, state.units) }
   }
 }
 

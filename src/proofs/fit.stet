@@ -21,12 +21,6 @@ proof fn clashing_jobs_never_meet(problem: Problem, a: Size, b: Size) {
   require a != b, a < problem.jobs.size, b < problem.jobs.size
   require do_clash(problem.program, problem.jobs[a], problem.jobs[b])
   claim problem.never_meet(a, b)
-
-  prove problem.jobs[a].values.size == problem.program.options.size
-
-  prove every route: Route {
-    if route.is_possible(problem) { not (route.has(a) and route.has(b)) }
-  }
 }
 
 spec fn Problem.bars(self, unit: [Size], option: Size, value: Size) -> Bool {

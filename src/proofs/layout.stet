@@ -147,14 +147,14 @@ proof fn tiled_route_is_possible(problem: Problem, unit: Prototype, route: Route
     job => route.share_before(problem, job, unit.tests.size),
     job => if route.has(job) { days_of(problem, job) } else { 0 },
   )
-  prove route.days(problem) <= program.deadline
+  prove route.days(problem) <= program.deadline  // The first of the four parts of `is_possible`.
   prove every option, declared in program.options {
     every value, name in declared.values {
       if unit.variant[option].value == name { route.can_use(problem, option, value) }
     }
   }
 
-  prove route.can_be_built(problem)
+  prove route.can_be_built(problem)  // The second.
   prove every a, first in problem.jobs {
     every b, second in problem.jobs {
       if route.is_before(a, b) { not rules_out(first, second) }
@@ -163,15 +163,13 @@ proof fn tiled_route_is_possible(problem: Problem, unit: Prototype, route: Route
     ruled_out_is_never_later(program, unit, first, route.places[a], second, route.places[b])
   }
 
-  prove route.is_in_order(problem)
+  prove route.is_in_order(problem)  // The third.
   prove every k, run in unit.tests {
     every condition, name in program.conditions {
       every at, job in problem.jobs {
         if run.leaves.has(name) and route.spans(problem, at, k) { job.leaves.has(condition) }
       }
     }
-  } by {
-    prove job.tests[k - route.places[at]] == run
   }
 
   // A test that comes before a job's first is part of a job that comes before it.
@@ -198,8 +196,8 @@ proof fn tiled_route_is_possible(problem: Problem, unit: Prototype, route: Route
     }
   }
 
-  prove route.is_prepared(problem)
-  unfold route.is_possible(problem)
+  prove route.is_prepared(problem)  // The last.
+  unfold route.is_possible(problem)  // Together they make the claim.
 }
 
 spec fn layout_of(problem: Problem, plan: Plan) -> Layout {

@@ -131,8 +131,6 @@ proof fn placing_is_sound(before: Search, after: Search, problem: Problem, job: 
     is_placing(before, after, problem, job, unit),
     not before.units[unit].has(job)
   claim after.is_sound(problem)
-
-  prove after.trail[..after.trail.size - 1] == before.trail
 }
 
 proof fn taking_back_is_sound(
