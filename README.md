@@ -211,8 +211,9 @@ themselves, a plan is found with the easy ones too, on units of their own if nee
 has to have a reason for each prototype, which may rarely fail if the rigs are almost fully booked.
 
 Take any test, with every test that leaves a condition that it needs, and theirs in turn, and the
-series of all those. If they come to eight samples or fewer and have no plan by themselves, it says
-"no plan exists", whatever else is in the program. That may take as long as giving up would.
+series of all those, with whatever prepares a unit for those series. If they come to eight samples
+or fewer and have no plan by themselves, it says "no plan exists", whatever else is in the program.
+That may take as long as giving up would.
 
 It exits with 0 for a plan, 1 if no plan exists (and says why), 2 for a mistake in the input, 3 if
 the output was lost, and 4 if it gave up before it had a plan with a reason for each prototype.

@@ -702,7 +702,8 @@ test "two easy tests don't make it give up on six that get a plan" {
     test: Wiring; days: 6;  samples: 5
     """
 
-  expect solve(parse.parse(lines.replace(";", "\n")), steps_per_effort).plan.prototypes.size <= 18
+  program = parse.parse(lines.replace(";", "\n"))
+  expect solve(program, steps_per_effort).plan.prototypes.size <= 18
 }
 
 test "an overbooked rig is reported even if no plan was found without it" {

@@ -218,7 +218,7 @@ fn with_easy_tests(rest: Program, edit rng: random.Rng) -> Program {
   program
 }
 
-test "if a program gets a plan, it gets one with easy tests added, on no more than their own units" {
+test "adding easy tests to a program costs at most their own units, and never its plan" {
   set_time_limit(120s)
   steps = 1_000_000
   var plans = 0

@@ -43,7 +43,7 @@ def crowded(rng):
 
 
 def rivals(rng):
-    """Lists 100 tests that mostly spoil a unit for each other, so that sparing each unit is slow."""
+    """Lists 100 tests that mostly spoil a unit for each other, so each unit is slow to spare."""
     lines = ["deadline: 1000", "conditions: " + ", ".join(f"C{n}" for n in range(100))]
     for number in range(100):
         accepted = [f"C{n}" for n in range(100) if n == number or rng.random() < 0.3]

@@ -130,7 +130,7 @@ assert check(1000, most, [], {"hall": 1000, "crane": 1}).startswith("Build 1,000
 
 
 def in_series(lines):
-    """Each line is a series of one-sample tests, in which c6 takes 6 days in rig c, and 6 no rig."""
+    """Each line is a series, in which c6 is a test of 6 days in rig c, and 6 one with no rig."""
     tests, series = {}, []
     for line in lines:
         series.append([])

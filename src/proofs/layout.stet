@@ -196,7 +196,7 @@ proof fn tiled_route_is_possible(problem: Problem, unit: Prototype, route: Route
     }
   }
 
-  prove route.is_prepared(problem)  // The last.
+  prove route.is_prepared(problem)   // The last.
   unfold route.is_possible(problem)  // Together they make the claim.
 }
 
