@@ -198,15 +198,18 @@ The first line says "No plan has fewer" when counting or an exhaustive search ha
 of a few hundred tests usually get there within a second. If the searches give up, which takes some
 seconds, it says "Fewer may be possible", and how few. `--effort 10` searches ten times as long.
 
-With rigs, it never gives up on eight samples or fewer in all, where every test of a series counts.
+Rigs never make it give up, or say "Fewer may be possible", on eight samples or fewer in all, where
+every test of a series counts.
 A hundred tests with rigs that are three-quarters booked usually take under a second, or a few if
 they're in long series. Rigs that are almost fully booked may defeat it.
 
 Chains of treatments, where one test prepares a unit for a second and that for a third, may make it
-give up too, even with no rig. Try a higher `--effort`.
+give up too, even with no rig. So may many tests that compete for few prepared units. Try a higher
+`--effort`.
 
 Some tests are easy: they use no rig, need no condition, leave none that's needed, and fit the
-deadline. A series is easy if that's true of it as a whole. If the other tests get a plan by
+deadline. A series is easy if that's true of it as a whole, so what it only needs from its own
+earlier steps doesn't count as needed. If the other tests get a plan by
 themselves, a plan is found with the easy ones too, on units of their own if need be. It still
 has to have a reason for each prototype, which may rarely fail if the rigs are almost fully booked.
 
