@@ -7,19 +7,19 @@ import ./timetable { Run, Schedule }
 
 pub type Arrangement = found(Schedule) | impossible | gave_up
 
-// The steps that one careful search may take, and those that are left for all of them together.
+// The ticks that one careful search may take, and those that are left for all of them together.
 pub data Allowance { each: Int, left: Int }
 
 type Arranger {
   runs: List<Run> = [],
   too_late: Map<List<Size>, Int> = Map(),  // For the jobs that are left, a time that led nowhere.
-  steps_left: Int,
+  ticks_left: Int,
 }
 
-const steps_per_job = 12
+const ticks_per_job = 12
 
 // Enough to find an order that takes no second thoughts, and to try a few others.
-pub fn steps_for_a_glance(jobs: [Size]) -> Int { 3 * steps_per_job * (jobs.size + 2).pow(2) }
+pub fn ticks_for_a_glance(jobs: [Size]) -> Int { 3 * ticks_per_job * (jobs.size + 2).pow(2) }
 
 // The jobs have to fit on one unit, and `load` has only the other units' bookings. It favors the
 // job that waits least, and then the one that's first in `jobs`.
@@ -28,19 +28,19 @@ pub fn arrange(
   lab: Lab,
   load: Load,
   jobs: [Size],
-  edit steps_left: Int,
+  edit ticks_left: Int,
 ) -> Arrangement {
-  var arranger = Arranger { steps_left }
+  var arranger = Arranger { ticks_left }
   is_found = arranger.finish(problem, lab, load, jobs, BitSet.new(), 0)
-  steps_left = arranger.steps_left
+  ticks_left = arranger.ticks_left
   if is_found {
     return :found(Schedule { jobs: copy jobs, runs: take arranger.runs })
   }
 
-  if steps_left < 0 { :gave_up } else { :impossible }
+  if ticks_left < 0 { :gave_up } else { :impossible }
 }
 
-// The same, for when it matters to know that there's no order. With no steps left, it still
+// The same, for when it matters to know that there's no order. With no ticks left, it still
 // glances.
 pub fn arrange_with_care(
   problem: Problem,
@@ -49,8 +49,8 @@ pub fn arrange_with_care(
   jobs: [Size],
   edit allowance: Allowance,
 ) -> Arrangement {
-  var steps_left = min(steps_for_a_glance(jobs), allowance.each)
-  at_a_glance = arrange(problem, lab, load, jobs, edit steps_left)
+  var ticks_left = min(ticks_for_a_glance(jobs), allowance.each)
+  at_a_glance = arrange(problem, lab, load, jobs, edit ticks_left)
   if at_a_glance is not :gave_up { return at_a_glance }
   if allowance.left <= 0 { return :gave_up }
   var for_a_few = allowance.each, for_all = allowance.each
@@ -72,7 +72,7 @@ fn is_stuck_on_a_few(
   lab: Lab,
   load: Load,
   jobs: [Size],
-  edit steps_left: Int,
+  edit ticks_left: Int,
 ) -> Bool {
   hardest =
     jobs.map(job => (room_for(lab, load, job, jobs.size), job)).sorted().map(((_, job)) => job)
@@ -80,10 +80,10 @@ fn is_stuck_on_a_few(
     // The jobs that are left out are taken to have prepared the unit.
     var reached = BitSet.new()
     for job in hardest[count..] { reached.add_all(problem.jobs[job].leaves) }
-    var arranger = Arranger { steps_left }
+    var arranger = Arranger { ticks_left }
     is_found = arranger.finish(problem, lab, load, hardest[..count], reached, 0)
-    steps_left = arranger.steps_left
-    if not is_found { return steps_left >= 0 }
+    ticks_left = arranger.ticks_left
+    if not is_found { return ticks_left >= 0 }
   }
 
   false
@@ -114,8 +114,8 @@ fn Arranger.finish(
   now: Int,
 ) -> Bool {
   if left.is_empty() { return true }
-  @steps_left -= steps_per_job * (left.size + 2)
-  if @steps_left < 0 or (@too_late.get(left) is some(time) and time <= now) { return false }
+  @ticks_left -= ticks_per_job * (left.size + 2)
+  if @ticks_left < 0 or (@too_late.get(left) is some(time) and time <= now) { return false }
 
   done = @runs.size
   for (job, end) in next_jobs(problem, lab, load, left, reached, now) {
@@ -129,7 +129,7 @@ fn Arranger.finish(
     after.add_all(problem.jobs[job].leaves)
     if @finish(problem, lab, load, left.filter(other => other != job), after, end) { return true }
     @runs.truncate(done)
-    if @steps_left < 0 { return false }
+    if @ticks_left < 0 { return false }
   }
 
   @too_late[copy left] = now

@@ -27,15 +27,15 @@ test "a unit is arranged around other bookings just when the model can do it" {
     lab = Lab(problem)
     (load, calendar) = some_bookings(problem, lab, seed)
     for unit in possible_units(problem) {
-      var steps = 1_000_000, steps_for_a_few = 1_000_000
-      is_stuck = is_stuck_on_a_few(problem, lab, load, unit, edit steps_for_a_few)
+      var ticks = 1_000_000, ticks_for_a_few = 1_000_000
+      is_stuck = is_stuck_on_a_few(problem, lab, load, unit, edit ticks_for_a_few)
       by_a_few += Int(is_stuck)
-      if arrange(problem, lab, load, unit.reversed(), edit steps) is :found(schedule) {
+      if arrange(problem, lab, load, unit.reversed(), edit ticks) is :found(schedule) {
         expect schedule.jobs.sorted() == unit.sorted() and not is_stuck
         expect_sound(problem, calendar, [schedule])
         found += Int(unit.size > 2)
       } else {
-        expect steps >= 0
+        expect ticks >= 0
         expect not rig_model.can_be_fitted_in(problem.program, calendar, problem.tests(unit))
         impossible += Int(unit.size > 2)
       }
@@ -45,13 +45,13 @@ test "a unit is arranged around other bookings just when the model can do it" {
   expect min(min(found, impossible), by_a_few) >= 50
 }
 
-test "running out of steps isn't mistaken for there being no order" {
+test "running out of ticks isn't mistaken for there being no order" {
   problem = Problem(rig_model.with_rigs(Program { ..model.small_program(0), deadline: 99 }, 0))
   lab = Lab(problem)
   limit = each(0, 30, 100)
   for unit in possible_units(problem) {
-    var steps = limit, allowance = Allowance { each: limit, left: limit }
-    expect arrange(problem, lab, Load(lab), unit, edit steps) is not :impossible
+    var ticks = limit, allowance = Allowance { each: limit, left: limit }
+    expect arrange(problem, lab, Load(lab), unit, edit ticks) is not :impossible
     expect arrange_with_care(problem, lab, Load(lab), unit, edit allowance) is not :impossible
   }
 }

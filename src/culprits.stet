@@ -5,15 +5,15 @@ import ./layout { are_different }
 import ./search { are_too_few, search }
 
 // Given jobs that can't be placed on so many units, returns some of them that still can't. A job is
-// only let off when a search confirms that, so running out of steps just leaves the list longer.
-pub fn culprits(problem: Problem, jobs: [Size], unit_count: Size, steps: Int) -> List<Size> {
+// only let off when a search confirms that, so running out of ticks just leaves the list longer.
+pub fn culprits(problem: Problem, jobs: [Size], unit_count: Size, ticks: Int) -> List<Size> {
   proved require are_different(jobs), are_too_few(problem, jobs, unit_count)
   claim are_too_few(problem, result, unit_count)
 
   var kept = copy jobs
   for job in jobs.sorted_by(job => (problem.rival_samples(job), problem.jobs[job].days)) {
     rest = kept.filter(other => other != job)
-    if search(problem, rest, unit_count, steps / jobs.size) is :impossible { kept = rest }
+    if search(problem, rest, unit_count, ticks / jobs.size) is :impossible { kept = rest }
   }
 
   kept

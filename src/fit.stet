@@ -149,8 +149,8 @@ pub fn Problem.in_order(self, unit: [Size]) -> List<Size> {
   order
 }
 
-// Roughly what `fit` costs. Searches count steps and not time, so that their results repeat.
-pub fn Problem.steps_to_fit(self, unit: [Size]) -> Int {
+// Roughly what `fit` costs. Searches count ticks of work and not time, so their results repeat.
+pub fn Problem.ticks_to_fit(self, unit: [Size]) -> Int {
   50 + unit.size * (unit.size + @program.options.size)
 }
 

@@ -3,7 +3,7 @@
 import ./fit { Problem }
 import ./program { Test }
 
-// The searches never give up on tests that are few enough, so they get this many steps.
+// The searches never give up on tests that are few enough, so they get this many ticks.
 pub const endless = 1 << 60
 
 const most_samples = 8

@@ -13,8 +13,8 @@ import ./rig_planner { TooFewPlaces }
 import ./rules { has_no_plan }
 import ./waivers { Remainder, is_without }
 
-const steps_per_effort = 500_000_000
-const max_effort = 1_000_000_000  // This only keeps the count of steps within an Int.
+const ticks_per_effort = 500_000_000
+const max_effort = 1_000_000_000  // This only keeps the count of ticks within an Int.
 
 type Effort = Int where 1 <= it <= max_effort
 
@@ -54,7 +54,7 @@ fn leave_out(program: Program, names: [Text]) -> Remainder {
   waivers.leave_out(program, names) catch e { fail bad_input("--without: {e.message}") }
 }
 
-fn solve(program: Program, steps: Int) -> Solution {
+fn solve(program: Program, ticks: Int) -> Solution {
   proved require program.is_well_formed()
   claim if succeeds { result.plan.program == program }
 
@@ -63,7 +63,7 @@ fn solve(program: Program, steps: Int) -> Solution {
   claim if fails Failure { exit_code: 1, is_about_rigs: false, .. } { has_no_plan(program) }
   claim if fails Failure { is_about_rigs: true, .. } { program.uses_rigs() }
 
-  planner.solve(program, steps) catch e {
+  planner.solve(program, ticks) catch e {
     fail match e {
       Impossible(why) => no_plan(why.reason, why.details)
       TooFewPlaces(why) => Failure { ..no_plan(why.reason, why.details), is_about_rigs: true }
@@ -82,7 +82,7 @@ fn solve(program: Program, steps: Int) -> Solution {
 
 fn run(options: Options) {
   rest = leave_out(read_program(options.file), options.without.map(name => name.text()))
-  output = report.text(solve(rest.program, options.effort * steps_per_effort), rest.left_out)
+  output = report.text(solve(rest.program, options.effort * ticks_per_effort), rest.left_out)
   io.with_stdout(printer => printer(output)) catch e {
     fail Failure { exit_code: 3, message: "the output is incomplete: {e.text()}" }
   }

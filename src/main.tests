@@ -55,7 +55,7 @@ test "a drawn program's text gets the answer for that program, whole" with scena
     for seed, drawn in model.programs(15) {
       program = writer.with_awkward_names(drawn, seed)
       outcome = run_command("", input: writer.written(program, seed))
-      solution = planner.solve(program, steps_per_effort) catch Impossible(e) {
+      solution = planner.solve(program, ticks_per_effort) catch Impossible(e) {
         details = e.details.map(line => "\n  {line}").join("")
         expect outcome == refusal(1, "no plan exists: {e.reason}{details}")
         continue
@@ -646,7 +646,7 @@ test "two tests that a rig rules out have no plan, among any number of checks" {
     checks(1, 49, "chamber") + pair + checks(50, 98, "chamber"),
     series + checks(1, 40, "chamber"),
   ] {
-    expect solve(parse.parse(start + tests), steps_per_effort / 10) fails Failure {
+    expect solve(parse.parse(start + tests), ticks_per_effort / 10) fails Failure {
       exit_code: 1,
       message: "no plan exists: waiting for chamber would run past the deadline in every timetable",
       ..,
@@ -703,7 +703,7 @@ test "two easy tests don't make it give up on six that get a plan" {
     """
 
   program = parse.parse(lines.replace(";", "\n"))
-  expect solve(program, steps_per_effort).plan.prototypes.size <= 18
+  expect solve(program, ticks_per_effort).plan.prototypes.size <= 18
 }
 
 test "an overbooked rig is reported even if no plan was found without it" {

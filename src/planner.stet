@@ -5,14 +5,14 @@ import ./easy { with_easy_jobs, without_easy_jobs }
 import ./fit { Problem }
 import ./groups { endless, small_groups }
 import ./jobs { Impossible }
-import ./lab { Lab, steps_for_timetables }
+import ./lab { Lab, ticks_for_timetables }
 import ./layout { are_different, every_job, no_plan_at_all, no_plan_has_fewer, takes_at_least }
 import ./minimum { Minimum, by_counting, by_rigs, by_search }
 import ./program { Program }
 import ./reasons { Reason, reasons, settled }
 import ./repack { repack }
 import ./rig_planner {
-  Fitted, TooFewPlaces, fitted, improved, refuse_group, refuse_overbooking, steps_for_rigs,
+  Fitted, TooFewPlaces, fitted, improved, refuse_group, refuse_overbooking, ticks_for_rigs,
 }
 import ./rules { Choice, Plan, Prototype, Slot, has_no_plan }
 import ./search { Answer, Units, are_too_few, search }
@@ -31,10 +31,10 @@ pub type Solution {
 // No plan was found, but there may be one. Or else one was, but not a reason for each prototype.
 pub data GaveUp { has_a_plan: Bool = false }
 
-const first_turn_steps = 10_000
+const first_turn_ticks = 10_000
 
-// `steps` limits the work that's spent on each question that has no quick answer.
-pub fn solve(program: Program, steps: Int) -> Solution {
+// `ticks` limits the work that's spent on each question that has no quick answer.
+pub fn solve(program: Program, ticks: Int) -> Solution {
   proved require program.is_well_formed()
   claim if succeeds { result.plan.program == program }
 
@@ -44,42 +44,42 @@ pub fn solve(program: Program, steps: Int) -> Solution {
 
   problem = Problem(program)
   lab = Lab(problem)
-  from_scratch(problem, lab, steps) catch GaveUp(gave_up) {
+  from_scratch(problem, lab, ticks) catch GaveUp(gave_up) {
     if not gave_up.has_a_plan { refuse_small_groups(problem, lab) }
-    plan = plan_for_hard_jobs(problem, lab, steps) else fail gave_up
-    completed(problem, lab, plan, steps)
+    plan = plan_for_hard_jobs(problem, lab, ticks) else fail gave_up
+    completed(problem, lab, plan, ticks)
   }
 }
 
-fn from_scratch(problem: Problem, lab: Lab, steps: Int) -> Solution {
+fn from_scratch(problem: Problem, lab: Lab, ticks: Int) -> Solution {
   claim if succeeds { result.plan.program == problem.program }
   claim if fails Impossible(_) { has_no_plan(problem.program) }
   claim if fails TooFewPlaces(_) { problem.program.uses_rigs() }
 
   uses_rigs = problem.program.uses_rigs()
-  first = first_plan(problem, steps) catch GaveUp(gave_up) {
+  first = first_plan(problem, ticks) catch GaveUp(gave_up) {
     if uses_rigs { refuse_overbooking(problem, lab) }
     fail gave_up
   }
 
   if uses_rigs { refuse_overbooking(problem, lab) }
-  (units, minimum) = fewest(problem, first, steps)
-  if not uses_rigs { return without_rigs(problem, lab, units, minimum, steps) }
-  rig_steps = steps_for_rigs(problem, steps)
-  found = fitted(problem, lab, units, rig_steps) else fail GaveUp {}
-  with_rigs(problem, lab, units, minimum, found, rig_steps)
+  (units, minimum) = fewest(problem, first, ticks)
+  if not uses_rigs { return without_rigs(problem, lab, units, minimum, ticks) }
+  rig_ticks = ticks_for_rigs(problem, ticks)
+  found = fitted(problem, lab, units, rig_ticks) else fail GaveUp {}
+  with_rigs(problem, lab, units, minimum, found, rig_ticks)
 }
 
 // Plans the hard jobs just as if the easy ones were left out. Returns none if no job is easy, or
 // the others get no plan either.
-fn plan_for_hard_jobs(problem: Problem, lab: Lab, steps: Int) -> Plan? {
+fn plan_for_hard_jobs(problem: Problem, lab: Lab, ticks: Int) -> Plan? {
   claim if fails { problem.program.uses_rigs() }
 
   rest = Problem(try without_easy_jobs(problem, lab)) catch _ {
     panic("its jobs were all made once")
   }
 
-  found = from_scratch(rest, Lab(rest), steps) catch e {
+  found = from_scratch(rest, Lab(rest), ticks) catch e {
     if e is TooFewPlaces(why) and problem.program.uses_rigs() { fail why }
     return none
   }
@@ -88,35 +88,35 @@ fn plan_for_hard_jobs(problem: Problem, lab: Lab, steps: Int) -> Plan? {
 }
 
 // Adds the easy jobs to a plan for the others. It's the third search, so it's a short one.
-fn completed(problem: Problem, lab: Lab, plan: Plan, steps: Int) -> Solution {
+fn completed(problem: Problem, lab: Lab, plan: Plan, ticks: Int) -> Solution {
   claim if succeeds { result.plan.program == problem.program }
 
   schedules = with_easy_jobs(problem, lab, plan)
-  few_steps = steps / 10
-  (units, minimum) = fewest(problem, schedules.map(schedule => schedule.jobs), few_steps)
-  if not problem.program.uses_rigs() { return without_rigs(problem, lab, units, minimum, steps) }
-  steps_left = steps_for_timetables(problem, few_steps)
-  var found = improved(problem, lab, units, schedules, steps_left, steps)
-  with_rigs(problem, lab, units, minimum, found, steps) catch GaveUp(_) {
-    firm_up(problem, lab, edit found.timetable, steps)
-    with_rigs(problem, lab, units, minimum, found, steps)
+  few_ticks = ticks / 10
+  (units, minimum) = fewest(problem, schedules.map(schedule => schedule.jobs), few_ticks)
+  if not problem.program.uses_rigs() { return without_rigs(problem, lab, units, minimum, ticks) }
+  ticks_left = ticks_for_timetables(problem, few_ticks)
+  var found = improved(problem, lab, units, schedules, ticks_left, ticks)
+  with_rigs(problem, lab, units, minimum, found, ticks) catch GaveUp(_) {
+    firm_up(problem, lab, edit found.timetable, ticks)
+    with_rigs(problem, lab, units, minimum, found, ticks)
   }
 }
 
 // Keeps trying for a plan with fewer units, as if there were no limit on rigs. There may be
-// hundreds of tries, so they share the steps.
-fn fewest(problem: Problem, take units: Units, steps: Int) -> (Units, Minimum) {
+// hundreds of tries, so they share the ticks.
+fn fewest(problem: Problem, take units: Units, ticks: Int) -> (Units, Minimum) {
   claim result.1.is_proved_for(problem.program)
 
-  var minimum = by_counting(problem, lower_bound(problem)), steps_left = steps
+  var minimum = by_counting(problem, lower_bound(problem)), ticks_left = ticks
   while units.size > minimum.units {
     // The minimum is true whenever the loop ends, even if that's because a search gave up.
     invariant takes_at_least(problem, every_job(problem), minimum.units)
 
-    match place(problem, units, problem.all_jobs(), units.size - 1, edit steps_left) {
+    match place(problem, units, problem.all_jobs(), units.size - 1, edit ticks_left) {
       :found(fewer) => units = fewer
       :impossible => {
-        to_blame = culprits(problem, problem.all_jobs(), units.size - 1, steps)
+        to_blame = culprits(problem, problem.all_jobs(), units.size - 1, ticks)
         minimum = by_search(problem, to_blame, units.size)
       }
       :gave_up => break
@@ -132,13 +132,13 @@ fn without_rigs(
   lab: Lab,
   units: Units,
   minimum: Minimum,
-  steps: Int,
+  ticks: Int,
 ) -> Solution {
   proved require minimum.is_proved_for(problem.program)
   claim if succeeds { result.plan.program == problem.program }
 
   timetable = Timetable(lab, units.map(unit => Schedule.without_waiting(problem, unit)))
-  solution(problem, lab, timetable, minimum, steps)
+  solution(problem, lab, timetable, minimum, ticks)
 }
 
 // The units and the minimum are those without the rigs.
@@ -148,14 +148,14 @@ fn with_rigs(
   units: Units,
   minimum: Minimum,
   found: Fitted,
-  steps: Int,
+  ticks: Int,
 ) -> Solution {
   proved require problem.program.uses_rigs(), minimum.is_proved_for(problem.program)
   claim if succeeds { result.plan.program == problem.program }
 
   count = found.timetable.schedules.size
   best = if found.is_fewest { by_rigs(units.size, count) } else { minimum }
-  solution(problem, lab, found.timetable, best, steps)
+  solution(problem, lab, found.timetable, best, ticks)
 }
 
 fn solution(
@@ -163,7 +163,7 @@ fn solution(
   lab: Lab,
   timetable: Timetable,
   minimum: Minimum,
-  steps: Int,
+  ticks: Int,
 ) -> Solution {
   proved require minimum.is_proved_for(problem.program)
   claim if succeeds { result.plan.program == problem.program }
@@ -175,27 +175,27 @@ fn solution(
 
   plan = Plan.checked(problem.program, prototypes) else panic("the search broke one of the rules")
   is_fewest = plan.prototypes.size == minimum.units
-  found = reasons(problem, lab, timetable, is_fewest, steps) else fail GaveUp { has_a_plan: true }
+  found = reasons(problem, lab, timetable, is_fewest, ticks) else fail GaveUp { has_a_plan: true }
   Solution { plan, reasons: found, minimum }
 }
 
 // With a unit for every sample, only the jobs that need a prepared unit can be hard to place.
-fn first_plan(problem: Problem, steps: Int) -> Units {
+fn first_plan(problem: Problem, ticks: Int) -> Units {
   claim if fails Impossible(_) { has_no_plan(problem.program) }
 
   unit_count = problem.samples(problem.all_jobs())
   if shortage(problem) is some(jobs) {
     proof no_plan_at_all(problem, jobs)
-    fail unprepared(problem, culprits(problem, jobs, unit_count, steps))
+    fail unprepared(problem, culprits(problem, jobs, unit_count, ticks))
   }
 
   demanding = problem.all_jobs().filter(job => not problem.jobs[job].needs.is_empty())
-  var steps_left = steps
-  match place(problem, [], demanding, unit_count, edit steps_left) {
+  var ticks_left = ticks
+  match place(problem, [], demanding, unit_count, edit ticks_left) {
     :found(units) => units
     :impossible => {
       proof no_plan_at_all(problem, demanding)
-      fail unprepared(problem, culprits(problem, demanding, unit_count, steps))
+      fail unprepared(problem, culprits(problem, demanding, unit_count, ticks))
     }
     :gave_up => fail GaveUp {}
   }
@@ -223,30 +223,30 @@ fn refuse_small_groups(problem: Problem, lab: Lab) {
 
 // Puts every job on `unit_count` units. Either search may be the quick one, so they take turns of
 // growing length. The exhaustive one only places the `hard` jobs, so the rest have to be sure to
-// fit on the units that those leave empty. Each turn that fails leaves the next call fewer steps.
+// fit on the units that those leave empty. Each turn that fails leaves the next call fewer ticks.
 fn place(
   problem: Problem,
   start: Units,
   hard: [Size],
   unit_count: Size,
-  edit steps_left: Int,
+  edit ticks_left: Int,
 ) -> Answer {
   proved require are_different(hard)
   claim if result is :impossible { are_too_few(problem, hard, unit_count) }
 
-  steps = steps_left
-  var turn = min(first_turn_steps, steps)
+  ticks = ticks_left
+  var turn = min(first_turn_ticks, ticks)
   loop {
     if repack(problem, start, unit_count, turn) is some(units) { return :found(units) }
     match search(problem, hard, unit_count, turn) {
       :found(units) =>
         return :found(repack(problem, units, unit_count, 0) else panic("the rest fit"))
       :impossible => return :impossible
-      :gave_up => if turn == steps { return :gave_up }
+      :gave_up => if turn == ticks { return :gave_up }
     }
 
-    steps_left = max(steps_left - turn, 0)
-    turn = min(4 * turn, steps)
+    ticks_left = max(ticks_left - turn, 0)
+    turn = min(4 * turn, ticks)
   }
 }
 

@@ -128,8 +128,8 @@ test "a search that's cut short never says more than it knows" {
   set_time_limit(120s)
   for program in model.programs(300) {
     fewest = model.fewest_units(program)
-    for steps in [0, 300, 3000] {
-      solution = solve(program, steps) catch e {
+    for ticks in [0, 300, 3000] {
+      solution = solve(program, ticks) catch e {
         if e is Impossible(_) { expect fewest is none }
         continue
       }

@@ -70,18 +70,18 @@ fn first_taker(problem: Problem, units: [List<Size>], jobs: [Size]) -> Size? {
   units.find_where(unit => problem.can_join(jobs, unit))
 }
 
-// The units have to be settled, with as many `steps` if they use rigs. `is_fewest` says that no
-// plan has fewer. Returns none if it runs out of steps to show that waiting is a unit's reason.
+// The units have to be settled, with as many `ticks` if they use rigs. `is_fewest` says that no
+// plan has fewer. Returns none if it runs out of ticks to show that waiting is a unit's reason.
 pub fn reasons(
   problem: Problem,
   lab: Lab,
   timetable: Timetable,
   is_fewest: Bool,
-  steps: Int,
+  ticks: Int,
 ) -> List<Reason>? {
   units = timetable.units()
   orders = timetable.schedules.map(schedule => schedule.order())
-  var found = List<Reason>(), allowance = allowance_for_transfers(problem, steps)
+  var found = List<Reason>(), allowance = allowance_for_transfers(problem, ticks)
   for at in 1..units.size {
     found.push(
       about_one_job(problem, units, at, (_, _) => none)

@@ -156,9 +156,9 @@ fn expect_true_reasons(program: Program, units: [List<Test>], found: [Reason]) {
 
 test "a solution's reasons are true of its prototypes, and none is just a missing treatment" {
   set_time_limit(120s)
-  steps = each(0, 100_000_000)
+  ticks = each(0, 100_000_000)
   for program in model.programs(300) {
-    solution = planner.solve(program, steps) catch _ { continue }
+    solution = planner.solve(program, ticks) catch _ { continue }
     expect_true_reasons(program, solution.plan.prototypes.map(unit => unit.tests), solution.reasons)
   }
 }

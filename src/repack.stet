@@ -4,7 +4,7 @@
 // Each round takes some jobs off a few units, and then puts back as many waiting jobs as it can.
 // A job gains weight for every round that it waits, until it pushes others out.
 import random
-import ./arrange { arrange, steps_for_a_glance }
+import ./arrange { arrange, ticks_for_a_glance }
 import ./fit { Problem }
 import ./lab { Lab }
 import ./search { Units }
@@ -18,7 +18,7 @@ type Packing {
   timetable: Timetable? = none,  // It's only kept if the rigs count.
 }
 
-type Repacker { style: Style, rng: random.Rng, weights: List<F64>, steps_left: Int, lab: read Lab? }
+type Repacker { style: Style, rng: random.Rng, weights: List<F64>, ticks_left: Int, lab: read Lab? }
 
 const most_units_disturbed = 4
 
@@ -30,12 +30,12 @@ table Style | gain: F64 | reward_for_gaps: F64 {
   restless  | 0.1       | 0.0
 }
 
-// Starts from the fullest of the `start` units, which have to fit. However few the steps, it tries
+// Starts from the fullest of the `start` units, which have to fit. However few the ticks, it tries
 // once to place every other job.
-pub fn repack(problem: Problem, start: Units, unit_count: Size, steps: Int) -> Units? {
+pub fn repack(problem: Problem, start: Units, unit_count: Size, ticks: Int) -> Units? {
   for style in Style.all {
     packing =
-      repack_in(style, problem, none, Packing(problem, start, unit_count), steps / 2) else continue
+      repack_in(style, problem, none, Packing(problem, start, unit_count), ticks / 2) else continue
     return packing.units.filter(unit => not unit.is_empty())
   }
 
@@ -48,7 +48,7 @@ pub fn rebook(
   lab: Lab,
   start: [Schedule],
   unit_count: Size,
-  steps: Int,
+  ticks: Int,
 ) -> List<Schedule>? {
   // A Packing puts the fullest units first, and its timetable has to match.
   var kept = start.sorted_by(schedule => -problem.days(schedule.jobs))
@@ -57,7 +57,7 @@ pub fn rebook(
   kept.grow_to(unit_count, Schedule {})
   first.timetable = Timetable(lab, kept)
   for style in Style.all {
-    timetable = repack_in(style, problem, lab, copy first, steps / 2)?.timetable else continue
+    timetable = repack_in(style, problem, lab, copy first, ticks / 2)?.timetable else continue
     return timetable.schedules.filter(schedule => not schedule.jobs.is_empty())
   }
 
@@ -69,14 +69,14 @@ fn repack_in(
   problem: Problem,
   lab: read Lab?,
   take current: Packing,
-  steps: Int,
+  ticks: Int,
 ) -> Packing? {
   weights = problem.jobs.map(job => F64(job.days))
-  var repacker = Repacker { style, rng: random.new(steps), weights, steps_left: steps, lab }
+  var repacker = Repacker { style, rng: random.new(ticks), weights, ticks_left: ticks, lab }
   repacker.refill(problem, edit current)
   while not current.is_complete() {
-    if repacker.steps_left <= 0 { return none }
-    repacker.steps_left -= 4 * problem.jobs.size + 20 * current.units.size
+    if repacker.ticks_left <= 0 { return none }
+    repacker.ticks_left -= 4 * problem.jobs.size + 20 * current.units.size
     var next = copy current
     repacker.disturb(problem, edit next)
     repacker.refill(problem, edit next)
@@ -140,7 +140,7 @@ fn Repacker.disturb(edit self, problem: Problem, edit packing: Packing) {
   for _ in 0..@rng.between(1, most_units_disturbed) {
     unit = @rng.choice(used) else return
     share = @rng.float()
-    @steps_left -= problem.steps_to_fit(packing.units[unit])
+    @ticks_left -= problem.ticks_to_fit(packing.units[unit])
 
     // A job also has to go if what prepared the unit for it has gone.
     var kept = List<Size>()
@@ -180,7 +180,7 @@ fn Repacker.place_samples(edit self, problem: Problem, edit packing: Packing, jo
     if may_join(problem, job, jobs, packing.free_days[unit]) { candidates.push(unit) }
   }
 
-  @steps_left -= 20 + 2 * packing.units.size
+  @ticks_left -= 20 + 2 * packing.units.size
   candidates.sort_by(unit => packing.free_days[unit])
   for unit in candidates {
     if packing.waiting[job] == 0 { return }
@@ -209,10 +209,10 @@ fn Repacker.book(
   var order = copy jobs
   @rng.shuffle(edit order)
   order.sort_by(job => lab.steps[job].all(step => step.rigs.is_empty()))
-  allowed = steps_for_a_glance(jobs)
-  var steps_left = allowed
-  found = arrange(problem, lab, timetable.load, order, edit steps_left)
-  @steps_left -= 200 + 40 * jobs.size + allowed - steps_left
+  allowed = ticks_for_a_glance(jobs)
+  var ticks_left = allowed
+  found = arrange(problem, lab, timetable.load, order, edit ticks_left)
+  @ticks_left -= 200 + 40 * jobs.size + allowed - ticks_left
   :found(schedule) = found else {
     _ = timetable.assign(lab, unit, before)
     return false
@@ -230,12 +230,12 @@ fn Repacker.prepared(
   take jobs: List<Size>,
 ) -> List<Size>? {
   loop {
-    @steps_left -= problem.steps_to_fit(jobs)
+    @ticks_left -= problem.ticks_to_fit(jobs)
     fit = problem.fit(jobs)
     if fit is :in_order(_) { return jobs }
     :lacks(conditions) = fit else return none
     free_days = problem.program.deadline - problem.days(jobs)
-    @steps_left -= problem.jobs.size
+    @ticks_left -= problem.jobs.size
     var helpers = List<Size>()
     for job, samples in packing.waiting {
       is_useful = samples > 0 and problem.jobs[job].leaves.has_any(conditions)

@@ -158,9 +158,9 @@ fn expected_explanations(solution: Solution) -> List<Text> {
 }
 
 test "what's printed is the plan that was checked, word for word" {
-  steps = each(0, 100_000_000)
+  ticks = each(0, 100_000_000)
   for seed, drawn in model.programs(200) {
-    solution = planner.solve(writer.with_awkward_names(drawn, seed), steps) catch _ { continue }
+    solution = planner.solve(writer.with_awkward_names(drawn, seed), ticks) catch _ { continue }
     sections = text(solution).split_text("\n\n")
     count = solution.plan.prototypes.size
     expect sections[0] == expected_summary(solution)

@@ -1,9 +1,9 @@
 // Fits a plan that ignores the rigs to them, on as few more units as it can.
-import ./arrange { arrange, steps_for_a_glance }
+import ./arrange { arrange, ticks_for_a_glance }
 import ./easy { hard_jobs }
 import ./fit { Problem }
 import ./groups { are_few, endless }
-import ./lab { Lab, steps_for_timetables }
+import ./lab { Lab, ticks_for_timetables }
 import ./repack { rebook }
 import ./rig_search { Outcome, rig_search }
 import ./search { Units }
@@ -17,11 +17,11 @@ pub data TooFewPlaces { reason: Text, details: List<Text> = [] }
 // `is_fewest` says that the rigs take more units, and were shown to take as many as this.
 pub data Fitted { timetable: Timetable, is_fewest: Bool }
 
-const first_turn_steps = 10_000
-const steps_per_sample = 200  // Roughly what it costs to set a turn up.
+const first_turn_ticks = 10_000
+const ticks_per_sample = 200  // Roughly what it costs to set a turn up.
 
-pub fn steps_for_rigs(problem: Problem, steps: Int) -> Int {
-  if are_few(problem.program.tests) { endless } else { steps }
+pub fn ticks_for_rigs(problem: Problem, ticks: Int) -> Int {
+  if are_few(problem.program.tests) { endless } else { ticks }
 }
 
 pub fn refuse_overbooking(problem: Problem, lab: Lab) {
@@ -58,31 +58,31 @@ fn has_no_timetable(problem: Problem, lab: Lab, group: [Size]) -> Bool {
 }
 
 // `units` is the best plan that was found without the rigs. Returns none if it finds no timetable,
-// though there may be one. All its searches for a timetable share the steps.
-pub fn fitted(problem: Problem, lab: Lab, units: Units, steps: Int) -> Fitted? {
+// though there may be one. All its searches for a timetable share the ticks.
+pub fn fitted(problem: Problem, lab: Lab, units: Units, ticks: Int) -> Fitted? {
   start = arranged(problem, lab, units)
   unit_count = problem.samples(problem.all_jobs())
-  var steps_left = steps_for_timetables(problem, steps)
-  match place(problem, lab, start, hard_jobs(problem, lab), unit_count, edit steps_left) {
-    :found(schedules) => improved(problem, lab, units, schedules, steps_left, steps)
-    :impossible => fail no_timetable(problem, lab, steps)
+  var ticks_left = ticks_for_timetables(problem, ticks)
+  match place(problem, lab, start, hard_jobs(problem, lab), unit_count, edit ticks_left) {
+    :found(schedules) => improved(problem, lab, units, schedules, ticks_left, ticks)
+    :impossible => fail no_timetable(problem, lab, ticks)
     :gave_up => none
   }
 }
 
-// Spends the steps that are left on a timetable with fewer units, and then settles the best one.
+// Spends the ticks that are left on a timetable with fewer units, and then settles the best one.
 pub fn improved(
   problem: Problem,
   lab: Lab,
   units: Units,
   take best: List<Schedule>,
-  take steps_left: Int,
-  steps: Int,
+  take ticks_left: Int,
+  ticks: Int,
 ) -> Fitted {
   all = problem.all_jobs()
   var is_fewest = false
-  while best.size > units.size and not is_fewest and steps_left > 0 {
-    match place(problem, lab, best, all, best.size - 1, edit steps_left) {
+  while best.size > units.size and not is_fewest and ticks_left > 0 {
+    match place(problem, lab, best, all, best.size - 1, edit ticks_left) {
       :found(fewer) => best = fewer
       :impossible => is_fewest = true
       :gave_up => break
@@ -96,7 +96,7 @@ pub fn improved(
   }
 
   var timetable = Timetable(lab, best)
-  settle(problem, lab, edit timetable, steps)
+  settle(problem, lab, edit timetable, ticks)
   Fitted { timetable, is_fewest }
 }
 
@@ -104,9 +104,9 @@ pub fn improved(
 fn arranged(problem: Problem, lab: Lab, units: Units) -> List<Schedule> {
   var timetable = Timetable(lab, List.filled(units.size, Schedule {}))
   for at, unit in units {
-    var steps_left = steps_for_a_glance(unit)
+    var ticks_left = ticks_for_a_glance(unit)
     :found(schedule) =
-      arrange(problem, lab, timetable.load, problem.in_order(unit), edit steps_left) else continue
+      arrange(problem, lab, timetable.load, problem.in_order(unit), edit ticks_left) else continue
     _ = timetable.assign(lab, at, schedule)
   }
 
@@ -122,28 +122,28 @@ fn place(
   start: [Schedule],
   hard: [Size],
   unit_count: Size,
-  edit steps_left: Int,
+  edit ticks_left: Int,
 ) -> Outcome {
-  var turn = min(first_turn_steps, steps_left)
+  var turn = min(first_turn_ticks, ticks_left)
   loop {
-    steps_left -= turn + steps_per_sample * problem.samples(problem.all_jobs())
+    ticks_left -= turn + ticks_per_sample * problem.samples(problem.all_jobs())
     if rebook(problem, lab, start, unit_count, turn) is some(schedules) { return :found(schedules) }
     match rig_search(problem, lab, hard, unit_count, turn / 4) {
       :found(schedules) =>
         return :found(rebook(problem, lab, schedules, unit_count, 0) else panic("the rest fit"))
       :impossible => return :impossible
-      :gave_up => if steps_left <= 0 { return :gave_up }
+      :gave_up => if ticks_left <= 0 { return :gave_up }
     }
 
-    turn = min(4 * turn, steps_left)
+    turn = min(4 * turn, ticks_left)
   }
 }
 
-fn no_timetable(problem: Problem, lab: Lab, steps: Int) -> TooFewPlaces {
+fn no_timetable(problem: Problem, lab: Lab, ticks: Int) -> TooFewPlaces {
   all = problem.all_jobs()
   rigs = lab.rigs_at_fault(all, eased => {
     jobs = hard_jobs(problem, eased)
-    rig_search(problem, eased, jobs, problem.samples(all), steps / lab.places.size) is :impossible
+    rig_search(problem, eased, jobs, problem.samples(all), ticks / lab.places.size) is :impossible
   })
 
   too_much_waiting(problem, rigs)

@@ -79,11 +79,11 @@ test "the same holds of any other small program" (seed: u32) {
 
 test "a larger plan is a proper one too, however soon the searches give up" {
   set_time_limit(120s)
-  steps = each(20_000, 3_000_000)
+  ticks = each(20_000, 3_000_000)
   var plans = 0
   for seed, drawn in model.programs(100) {
     program = rig_model.with_rigs(Program { ..drawn, deadline: drawn.deadline + 4 }, seed)
-    expect_a_proper_plan(planner.solve(program, steps) catch _ { continue })
+    expect_a_proper_plan(planner.solve(program, ticks) catch _ { continue })
     plans += 1
   }
 
@@ -136,10 +136,10 @@ fn among_bystanders(drawn: Program, seed: Int) -> Program {
 
 test "a small group that has no plan rules the whole program out at any effort, and truly" {
   set_time_limit(120s)
-  steps = each(0, 20_000)
+  ticks = each(0, 20_000)
   var by_conditions = 0, by_rigs = 0
   for seed, drawn in rig_model.programs(1000) {
-    _ = planner.solve(among_bystanders(drawn, seed), steps) catch e {
+    _ = planner.solve(among_bystanders(drawn, seed), ticks) catch e {
       match e {
         GaveUp(_) => expect not has_a_hopeless_group(drawn)
         Impossible(why) => {
@@ -220,14 +220,14 @@ fn with_easy_tests(rest: Program, edit rng: random.Rng) -> Program {
 
 test "adding easy tests to a program costs at most their own units, and never its plan" {
   set_time_limit(120s)
-  steps = 1_000_000
+  ticks = 1_000_000
   var plans = 0
   for seed in 0..200 {
     var rng = random.new(seed)
     rest = chains(edit rng)
     whole = with_easy_tests(rest, edit rng)
-    alone = planner.solve(rest, steps) catch _ { continue }
-    solution = planner.solve(whole, steps)
+    alone = planner.solve(rest, ticks) catch _ { continue }
+    solution = planner.solve(whole, ticks)
     added = whole.tests.sum(run => run.samples) - rest.tests.sum(run => run.samples)
     expect solution.plan.prototypes.size <= alone.plan.prototypes.size + added
     expect_a_proper_plan(solution)
@@ -257,14 +257,14 @@ fn crowded(edit rng: random.Rng) -> Program {
 
 test "a long easy test gets a unit with a reason, even on rigs that are too full to search" {
   set_time_limit(120s)
-  steps = 1_000_000
+  ticks = 1_000_000
   var plans = 0
   for seed in 0..200 {
     var rng = random.new(seed)
     rest = crowded(edit rng)
-    _ = planner.solve(rest, steps) catch _ { continue }
+    _ = planner.solve(rest, ticks) catch _ { continue }
     store = Test { name: "Store", days: rest.deadline / 4, samples: rng.between(1, 3) }
-    expect planner.solve(Program { ..rest, tests: rest.tests + [store] }, steps) succeeds
+    expect planner.solve(Program { ..rest, tests: rest.tests + [store] }, ticks) succeeds
     plans += 1
   }
 

@@ -34,7 +34,7 @@ type Board {
   rig_days: List<Int>,             // For each rig, the days that those need in it.
   ends: List<List<Int>>,           // For each rig, when its runs end, in order.
   trail: List<(Move, Unit)> = [],  // Each move, with its unit as it was before.
-  steps_left: Int,
+  ticks_left: Int,
 }
 
 // Places every sample of these jobs, and no others.
@@ -43,14 +43,14 @@ pub fn rig_search(
   lab: Lab,
   jobs: [Size],
   unit_count: Size,
-  steps: Int,
+  ticks: Int,
 ) -> Outcome {
   if has_too_many_long_tests(problem, lab, jobs) { return :impossible }
-  var board = Board(problem, lab, jobs, unit_count, steps)
+  var board = Board(problem, lab, jobs, unit_count, ticks)
   var untried: List<List<Move>> = [board.moves(problem, lab)]
   while board.days_left > 0 {
     if untried[untried.size - 1].pop() is some(move) {
-      if board.steps_left < 0 { return :gave_up }
+      if board.ticks_left < 0 { return :gave_up }
       board.make(problem, lab, move)
       untried.push(board.moves(problem, lab))
     } else {
@@ -91,7 +91,7 @@ pub fn wanted_conditions(problem: Problem) -> BitSet {
   wanted
 }
 
-fn Board.new(problem: Problem, lab: Lab, jobs: [Size], unit_count: Size, steps: Int) -> Board {
+fn Board.new(problem: Problem, lab: Lab, jobs: [Size], unit_count: Size, ticks: Int) -> Board {
   samples = problem.samples(jobs)
   values = problem.program.options.map(option => BitSet.new().complement(option.values.size))
   var board = Board {
@@ -102,7 +102,7 @@ fn Board.new(problem: Problem, lab: Lab, jobs: [Size], unit_count: Size, steps: 
     days_left: 0,
     rig_days: List.filled(lab.places.size, 0),
     ends: List.filled(lab.places.size, List<Int>()),
-    steps_left: steps,
+    ticks_left: ticks,
   }
 
   for job in jobs {
@@ -121,10 +121,10 @@ fn Board.add_work(edit self, step: Step, samples: Int) {
 // The moves that may come next, with the first one last. There are none at a dead end.
 fn Board.moves(edit self, problem: Problem, lab: Lab) -> List<Move> {
   last = @trail.last()?.0 else Move { start: 0, job: 0, unit: 0, step: 0 }
-  @steps_left -= 100 + 4 * problem.jobs.size + lab.places.sum()
+  @ticks_left -= 100 + 4 * problem.jobs.size + lab.places.sum()
   var moves = List<Move>(), takers = List.filled(problem.jobs.size, 0), unit_days = i128(0)
   for at, unit in @units {
-    @steps_left -= 10 + 6 * unit.open_to.size
+    @ticks_left -= 10 + 6 * unit.open_to.size
     var ready = max(unit.free_from, last.start)
     unit_days += lab.deadline - ready
     var is_in_series = false

@@ -30,7 +30,7 @@ test "the search succeeds on as few units as the model needs, and rules out one 
   expect min(raised, ruled_out) >= 40
 }
 
-test "it takes no steps to see that 21 tests of over half the time need 21 places" {
+test "it takes no ticks to see that 21 tests of over half the time need 21 places" {
   tests = List.filled_by(21, i => Test { name: "T{i}", days: 51 + i, uses: ["chamber"] })
   places = each(20, 21)
   problem = Problem(Program { deadline: 100, rigs: [Rig { name: "chamber", places }], tests })
@@ -38,12 +38,12 @@ test "it takes no steps to see that 21 tests of over half the time need 21 place
     == (places == 20)
 }
 
-test "running out of steps isn't mistaken for there being no timetable" {
-  steps = each(0, 300, 1000)
+test "running out of ticks isn't mistaken for there being no timetable" {
+  ticks = each(0, 300, 1000)
   for seed in 0..100 {
     problem = Problem(rig_model.small_program(seed)) catch _ { continue }
     (lab, all) = (Lab(problem), problem.all_jobs())
-    hurried = rig_search(problem, lab, all, 3, steps)
+    hurried = rig_search(problem, lab, all, 3, ticks)
     expect hurried == :gave_up or hurried == rig_search(problem, lab, all, 3, plenty)
   }
 }

@@ -26,7 +26,7 @@ type Search {
   open_count: List<Int>,      // For each job, the units that are open to it.
   trouble: List<Int>,         // For each job, one more than the dead ends that it has caused.
   trail: List<Change> = [],
-  steps_left: Int,
+  ticks_left: Int,
 }
 
 const dead_ends_before_restart = 50
@@ -41,7 +41,7 @@ pub spec fn are_too_few(problem: Problem, required: [Size], units: Int) -> Bool 
 }
 
 // Places every sample of the required jobs. It uses other jobs only to prepare units for those.
-pub fn search(problem: Problem, required: [Size], most_units: Size, steps: Int) -> Answer {
+pub fn search(problem: Problem, required: [Size], most_units: Size, ticks: Int) -> Answer {
   proved require are_different(required)
   claim if result is :impossible { are_too_few(problem, required, most_units) }
 
@@ -55,14 +55,14 @@ pub fn search(problem: Problem, required: [Size], most_units: Size, steps: Int) 
     is_open: List.filled(unit_count, List.filled(job_count, true)),
     open_count: List.filled(job_count, Int(unit_count)),
     trouble: List.filled(job_count, 1),
-    steps_left: steps,
+    ticks_left: ticks,
   }
 
   proof starts_sound(state, problem)
 
   // Each restart begins with the jobs that have caused the most trouble so far.
   var patience = dead_ends_before_restart
-  while state.steps_left > 0 {
+  while state.ticks_left > 0 {
     answer = state.run(problem, patience)
     proof if answer is :impossible {
       no_way_on_fewer(problem, required, state.required, most_units, unit_count)
@@ -82,7 +82,7 @@ fn Search.run(edit self, problem: Problem, patience: Int) -> Answer {
   claim if result is :impossible { has_no_layout(problem, @required, @units.size) }
 
   var dead_ends = 0, changed_unit: Size? = none
-  while @steps_left > 0 and dead_ends < patience {
+  while @ticks_left > 0 and dead_ends < patience {
     // The tallies are right, and every closing is justified by what was placed before it.
     invariant @is_sound(problem)
 
@@ -112,9 +112,9 @@ fn Search.next(edit self, problem: Problem, changed_unit: Size?) -> Next {
     is_hopeless(problem, @required, @units)
   }
 
-  @steps_left -= problem.jobs.size + @units.size
+  @ticks_left -= problem.jobs.size + @units.size
   if changed_unit is some(unit) {
-    @steps_left -= problem.steps_to_fit(@units[unit])
+    @ticks_left -= problem.ticks_to_fit(@units[unit])
     match problem.fit(@units[unit]) {
       :in_order(_) => {}
       :lacks(conditions) => return @prepare(problem, unit, conditions)
@@ -187,7 +187,7 @@ fn Search.has_enough_days(edit self, problem: Problem) -> Bool {
     for at, job in @required {
       invariant usable == @required[..at].sum(earlier => start.days_offered(problem, unit, earlier))
 
-      @steps_left -= 1
+      @ticks_left -= 1
       if @can_take(unit, job) { usable += problem.jobs[job].days }
       if usable >= @free_days[unit] { break }
     }

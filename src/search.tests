@@ -33,7 +33,7 @@ test "a job that isn't required is only used to prepare a unit" {
   expect search(problem, [2], 3, plenty) == :found([[2, 1]])
 }
 
-test "running out of steps isn't mistaken for there being no way" {
+test "running out of ticks isn't mistaken for there being no way" {
   problem = Problem(listing(9, "test: A; days: 1; test: B; days: 1"))
   expect search(problem, [0, 1], 1, 1) == :gave_up
 }

@@ -1,7 +1,7 @@
 // Moves jobs to earlier units of a timetable, and finds the rigs that keep them from moving.
 import ./arrange { Allowance, Arrangement, arrange_with_care }
 import ./fit { Problem }
-import ./lab { Lab, steps_for_timetables }
+import ./lab { Lab, ticks_for_timetables }
 import ./search { Units }
 import ./timetable { Schedule, Timetable }
 
@@ -11,15 +11,15 @@ pub data Transfer { jobs: List<Size>, from: Size, to: Size }
 const transfers_per_search = 100
 const least_share = 10_000  // With less, not even a few jobs could be tried in every order.
 
-// There are many transfers to try, so each gets a share of a search's steps, until those are gone.
-pub fn allowance_for_transfers(problem: Problem, steps: Int) -> Allowance {
-  each = max(steps / transfers_per_search, min(least_share, steps))
-  Allowance { each, left: steps_for_timetables(problem, steps) }
+// There are many transfers to try, so each gets a share of a search's ticks, until those are gone.
+pub fn allowance_for_transfers(problem: Problem, ticks: Int) -> Allowance {
+  each = max(ticks / transfers_per_search, min(least_share, ticks))
+  Allowance { each, left: ticks_for_timetables(problem, ticks) }
 }
 
 // Leaves the timetable tidy, and with no unit whose jobs were found to fit on one earlier unit.
-pub fn settle(problem: Problem, lab: Lab, edit timetable: Timetable, steps: Int) {
-  var allowance = allowance_for_transfers(problem, steps)
+pub fn settle(problem: Problem, lab: Lab, edit timetable: Timetable, ticks: Int) {
+  var allowance = allowance_for_transfers(problem, ticks)
 
   // A unit is best explained by one job, so jobs move until one can't. That's only done once,
   // because tidying renumbers the units, and jobs could then move back and forth for ever.
@@ -116,8 +116,8 @@ pub fn rigs_in_the_way(
 // On full rigs, no search may be able to show that one unit's jobs don't fit on another. But two
 // units that each have a sample of one job can't be merged. So wherever only the rigs keep two
 // apart, the later one takes over such a sample from a third, if it can. It ends tidy.
-pub fn firm_up(problem: Problem, lab: Lab, edit timetable: Timetable, steps: Int) {
-  var allowance = allowance_for_transfers(problem, steps)
+pub fn firm_up(problem: Problem, lab: Lab, edit timetable: Timetable, ticks: Int) {
+  var allowance = allowance_for_transfers(problem, ticks)
   for to in 1..timetable.schedules.size {
     for earlier in 0..to {
       (ours, theirs) = (timetable.schedules[to].jobs, timetable.schedules[earlier].jobs)

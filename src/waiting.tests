@@ -23,7 +23,7 @@ test "however bad a timetable is, once it's settled its reasons are true and not
       schedule.runs.map(run => (problem.jobs[run.job].tests[run.step], run.start + 1))
     })
 
-    found = reasons(problem, lab, timetable, false, plenty) else panic("the steps are plenty")
+    found = reasons(problem, lab, timetable, false, plenty) else panic("the ticks are plenty")
     rig_facts.expect_no_needless_waiting(program, units)
     rig_facts.expect_true_reasons(program, units, found)
     for reason in found.filter(rig_facts.mentions_waiting) {

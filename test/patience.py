@@ -1,7 +1,7 @@
 #!/usr/bin/env python3
 """Checks that a program of 100 tests, with up to ten samples each, ends in seconds.
 
-None of these has an easy answer, so most of them make the searches use up their steps.
+None of these has an easy answer, so most of them make the searches use up their ticks.
 """
 import os
 import random

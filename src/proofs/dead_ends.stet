@@ -76,7 +76,7 @@ spec fn counts_openings(problem: Problem, is_open: [List<Bool>], open_count: [In
 
 // Only the heuristics' counters differ.
 spec fn Search.has_the_board_of(self, other: Search) -> Bool {
-  identical(self, Search { ..other, trouble: @trouble, steps_left: @steps_left })
+  identical(self, Search { ..other, trouble: @trouble, ticks_left: @ticks_left })
 }
 
 spec fn Search.offers(self, unit: Int, job: Int) -> Bool {

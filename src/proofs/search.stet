@@ -1,4 +1,4 @@
-// Every step of the search, forward or back, keeps its tallies right and its closings justified. So
+// Every move of the search, forward or back, keeps its tallies right and its closings justified. So
 // if it has to undo every choice, there's no layout at all.
 part of search
 
