@@ -3,9 +3,8 @@
 import bitset { BitSet }
 import ./fit { Problem }
 import ./lab { Lab, Load }
+import ./outcome { Outcome }
 import ./timetable { Run, Schedule }
-
-pub type Arrangement = found(Schedule) | impossible | gave_up
 
 // The ticks that one careful search may take, and those that are left for all of them together.
 pub data Allowance { each: Int, left: Int }
@@ -29,7 +28,7 @@ pub fn arrange(
   load: Load,
   jobs: [Size],
   edit ticks_left: Int,
-) -> Arrangement {
+) -> Outcome<Schedule> {
   var arranger = Arranger { ticks_left }
   is_found = arranger.finish(problem, lab, load, jobs, BitSet.new(), 0)
   ticks_left = arranger.ticks_left
@@ -48,7 +47,7 @@ pub fn arrange_with_care(
   load: Load,
   jobs: [Size],
   edit allowance: Allowance,
-) -> Arrangement {
+) -> Outcome<Schedule> {
   var ticks_left = min(ticks_for_a_glance(jobs), allowance.each)
   at_a_glance = arrange(problem, lab, load, jobs, edit ticks_left)
   if at_a_glance is not :gave_up { return at_a_glance }

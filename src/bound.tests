@@ -33,6 +33,6 @@ test "the time for each build is rounded up separately" {
     == 4
 }
 
-test "a job isn't counted both alone and in a group" {
+test "a job isn't counted both alone and with others" {
   expect bound_of(9, "test: A; days: 9; test: B; days: 5; test: C; days: 4") == 2
 }

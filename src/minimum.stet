@@ -1,6 +1,6 @@
 // Puts into words why no plan can have fewer units.
 import bitset { BitSet }
-import ./bound { Bound, Group }
+import ./bound { Bound, Quota }
 import ./fit { Clash, Problem }
 import ./program { Program }
 import ./rules { has_no_plan_below }
@@ -13,10 +13,10 @@ pub spec fn Minimum.is_proved_for(self, program: Program) -> Bool {
 }
 
 pub fn by_counting(problem: Problem, bound: Bound) -> Minimum {
-  claim result.units == bound.groups.sum(group => group.units), not result.is_raised_by_rigs
+  claim result.units == bound.quotas.sum(quota => quota.units), not result.is_raised_by_rigs
 
-  var argument = bound.groups.map(group => need_text(problem, group))
-  if bound.groups.size > 1 {
+  var argument = bound.quotas.map(quota => need_text(problem, quota))
+  if bound.quotas.size > 1 {
     argument.push(
       "No unit can serve two of those lines, because their tests {clashes_text(problem, bound)}."
     )
@@ -39,9 +39,9 @@ pub fn by_rigs(without_rigs: Int, units: Int) -> Minimum {
   Minimum { units, argument: [finding], is_raised_by_rigs: true }
 }
 
-fn need_text(problem: Problem, group: Group) -> Text {
-  units = group.units.with_noun("unit", "units")
-  match group.need {
+fn need_text(problem: Problem, quota: Quota) -> Text {
+  units = quota.units.with_noun("unit", "units")
+  match quota.need {
     :samples(job) => "{units} for {problem.jobs[job].name()}"
     :time(values, days) =>
       "{units} for {tests_text(problem.program, values)}, which take {days} days in all"
@@ -59,11 +59,11 @@ fn tests_text(program: Program, values: [BitSet]) -> Text {
 
 fn clashes_text(problem: Problem, bound: Bound) -> Text {
   var kinds = Set<Text>()
-  for at, group in bound.groups {
-    earlier_jobs = bound.groups[..at].flat_map(earlier => earlier.jobs.list())
-    for job in group.jobs.list() {
+  for at, quota in bound.quotas {
+    earlier_jobs = bound.quotas[..at].flat_map(earlier => earlier.jobs.list())
+    for job in quota.jobs.list() {
       for other in earlier_jobs {
-        kinds.add(kind_text(problem.clash(job, other) else panic("the groups are apart")))
+        kinds.add(kind_text(problem.clash(job, other) else panic("the quotas are apart")))
       }
     }
   }

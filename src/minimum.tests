@@ -10,7 +10,7 @@ fn argument(deadline: Int, lines: Str) -> List<Text> {
   by_counting(problem, lower_bound(problem)).argument
 }
 
-test "the argument lists each group, and why they can't share" {
+test "the argument lists each quota, and why they can't share" {
   expect argument(9, """
     test: A; days: 4; build: door = steel or wood
     test: B; days: 3; build: door = steel or wood

@@ -8,6 +8,7 @@ import ./jobs { Impossible }
 import ./lab { Lab, ticks_for_timetables }
 import ./layout { are_different, every_job, no_plan_at_all, no_plan_has_fewer, takes_at_least }
 import ./minimum { Minimum, by_counting, by_rigs, by_search }
+import ./outcome { Outcome }
 import ./program { Program }
 import ./reasons { Reason, reasons, settled }
 import ./repack { repack }
@@ -15,7 +16,7 @@ import ./rig_planner {
   Fitted, TooFewPlaces, fitted, improved, refuse_group, refuse_overbooking, ticks_for_rigs,
 }
 import ./rules { Choice, Plan, Prototype, Slot, has_no_plan }
-import ./search { Answer, Units, are_too_few, search }
+import ./search { Units, are_too_few, search }
 import ./shortage { shortage }
 import ./timetable { Schedule, Timetable }
 import ./waiting { firm_up }
@@ -222,23 +223,24 @@ fn refuse_small_groups(problem: Problem, lab: Lab) {
 }
 
 // Puts every job on `unit_count` units. Either search may be the quick one, so they take turns of
-// growing length. The exhaustive one only places the `hard` jobs, so the rest have to be sure to
-// fit on the units that those leave empty. Each turn that fails leaves the next call fewer ticks.
+// growing length. The exhaustive one only places the `required` jobs, so the rest have to be sure
+// to fit on the units that those leave empty. Each turn that fails leaves the next call fewer
+// ticks.
 fn place(
   problem: Problem,
   start: Units,
-  hard: [Size],
+  required: [Size],
   unit_count: Size,
   edit ticks_left: Int,
-) -> Answer {
-  proved require are_different(hard)
-  claim if result is :impossible { are_too_few(problem, hard, unit_count) }
+) -> Outcome<Units> {
+  proved require are_different(required)
+  claim if result is :impossible { are_too_few(problem, required, unit_count) }
 
   ticks = ticks_left
   var turn = min(first_turn_ticks, ticks)
   loop {
     if repack(problem, start, unit_count, turn) is some(units) { return :found(units) }
-    match search(problem, hard, unit_count, turn) {
+    match search(problem, required, unit_count, turn) {
       :found(units) =>
         return :found(repack(problem, units, unit_count, 0) else panic("the rest fit"))
       :impossible => return :impossible

@@ -4,8 +4,9 @@ import ./easy { hard_jobs }
 import ./fit { Problem }
 import ./groups { are_few, endless }
 import ./lab { Lab, ticks_for_timetables }
+import ./outcome { Outcome }
 import ./repack { rebook }
-import ./rig_search { Outcome, rig_search }
+import ./rig_search { rig_search }
 import ./search { Units }
 import ./timetable { Schedule, Timetable }
 import ./waiting { settle }
@@ -114,21 +115,21 @@ fn arranged(problem: Problem, lab: Lab, units: Units) -> List<Schedule> {
 }
 
 // Puts every job on `unit_count` units. The searches take turns, as they do without the rigs, and
-// the exhaustive one only places the `hard` jobs. It seldom helps with a large program, so its
+// the exhaustive one only places the `required` jobs. It seldom helps with a large program, so its
 // turns are shorter.
 fn place(
   problem: Problem,
   lab: Lab,
   start: [Schedule],
-  hard: [Size],
+  required: [Size],
   unit_count: Size,
   edit ticks_left: Int,
-) -> Outcome {
+) -> Outcome<List<Schedule>> {
   var turn = min(first_turn_ticks, ticks_left)
   loop {
     ticks_left -= turn + ticks_per_sample * problem.samples(problem.all_jobs())
     if rebook(problem, lab, start, unit_count, turn) is some(schedules) { return :found(schedules) }
-    match rig_search(problem, lab, hard, unit_count, turn / 4) {
+    match rig_search(problem, lab, required, unit_count, turn / 4) {
       :found(schedules) =>
         return :found(rebook(problem, lab, schedules, unit_count, 0) else panic("the rest fit"))
       :impossible => return :impossible

@@ -8,9 +8,8 @@ import bitset { BitSet }
 import ./fit { Problem }
 import ./jobs { rules_out }
 import ./lab { Lab, Step }
+import ./outcome { Outcome }
 import ./timetable { Run, Schedule }
-
-pub type Outcome = found(List<Schedule>) | impossible | gave_up
 
 // A timetable's moves are made in this order.
 type Move { start: Int, job: Size, unit: Size, step: Size }
@@ -44,7 +43,7 @@ pub fn rig_search(
   jobs: [Size],
   unit_count: Size,
   ticks: Int,
-) -> Outcome {
+) -> Outcome<List<Schedule>> {
   if has_too_many_long_tests(problem, lab, jobs) { return :impossible }
   var board = Board(problem, lab, jobs, unit_count, ticks)
   var untried: List<List<Move>> = [board.moves(problem, lab)]

@@ -5,11 +5,10 @@ part proofs/dead_ends, proofs/search
 import bitset { BitSet }
 import ./fit { Problem }
 import ./layout { Layout, Route, are_different, days_fit_in, days_of, samples_of }
+import ./outcome { Outcome }
 
 // The jobs on each unit, in no particular order.
 pub type Units = List<List<Size>>
-
-pub type Answer = found(Units) | impossible | gave_up
 
 // Each choice puts a job on a unit. Undoing it closes that unit to the job, which is the other
 // branch. A unit is only ever closed to a job if no solution from here has the job there.
@@ -41,7 +40,7 @@ pub spec fn are_too_few(problem: Problem, required: [Size], units: Int) -> Bool 
 }
 
 // Places every sample of the required jobs. It uses other jobs only to prepare units for those.
-pub fn search(problem: Problem, required: [Size], most_units: Size, ticks: Int) -> Answer {
+pub fn search(problem: Problem, required: [Size], most_units: Size, ticks: Int) -> Outcome<Units> {
   proved require are_different(required)
   claim if result is :impossible { are_too_few(problem, required, most_units) }
 
@@ -63,12 +62,12 @@ pub fn search(problem: Problem, required: [Size], most_units: Size, ticks: Int) 
   // Each restart begins with the jobs that have caused the most trouble so far.
   var patience = dead_ends_before_restart
   while state.ticks_left > 0 {
-    answer = state.run(problem, patience)
-    proof if answer is :impossible {
+    outcome = state.run(problem, patience)
+    proof if outcome is :impossible {
       no_way_on_fewer(problem, required, state.required, most_units, unit_count)
     }
 
-    if answer is not :gave_up { return answer }
+    if outcome is not :gave_up { return outcome }
     while state.undo_choice(problem) is not none {}
     patience *= 2
   }
@@ -76,7 +75,7 @@ pub fn search(problem: Problem, required: [Size], most_units: Size, ticks: Int) 
   :gave_up
 }
 
-fn Search.run(edit self, problem: Problem, patience: Int) -> Answer {
+fn Search.run(edit self, problem: Problem, patience: Int) -> Outcome<Units> {
   proved require @is_sound(problem)
   claim @is_sound(problem), @has_the_goal_of(old self)
   claim if result is :impossible { has_no_layout(problem, @required, @units.size) }

@@ -1,7 +1,8 @@
 // Moves jobs to earlier units of a timetable, and finds the rigs that keep them from moving.
-import ./arrange { Allowance, Arrangement, arrange_with_care }
+import ./arrange { Allowance, arrange_with_care }
 import ./fit { Problem }
 import ./lab { Lab, ticks_for_timetables }
+import ./outcome { Outcome }
 import ./search { Units }
 import ./timetable { Schedule, Timetable }
 
@@ -89,7 +90,7 @@ pub fn try_transfer(
   timetable: Timetable,
   transfer: Transfer,
   edit allowance: Allowance,
-) -> Arrangement {
+) -> Outcome<Schedule> {
   theirs = timetable.schedules[transfer.to]
   moving = timetable.schedules[transfer.from].runs.filter(run => transfer.jobs.has(run.job))
   var load = copy timetable.load

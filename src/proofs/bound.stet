@@ -1,11 +1,11 @@
-// Each group needs its units, and no unit serves two of the chosen groups, so their units add up.
+// Each quota needs its units, and no unit serves two of the chosen quotas, so their units add up.
 part of bound
 
-spec fn Group.is_on(self, route: Route) -> Bool {
+spec fn Quota.is_on(self, route: Route) -> Bool {
   any job: Size { @jobs.has(job) and route.has(job) }
 }
 
-spec fn Group.is_needed(self, problem: Problem) -> Bool {
+spec fn Quota.is_needed(self, problem: Problem) -> Bool {
   opaque
   every layout: Layout {
     if layout.serves(problem, every_job(problem)) {
@@ -14,31 +14,31 @@ spec fn Group.is_needed(self, problem: Problem) -> Bool {
   }
 }
 
-spec fn are_apart(problem: Problem, a: Group, b: Group) -> Bool {
+spec fn are_apart(problem: Problem, a: Quota, b: Quota) -> Bool {
   every route: Route {
     if route.is_possible(problem) { not (a.is_on(route) and b.is_on(route)) }
   }
 }
 
-spec fn keeps_apart(problem: Problem, groups: [Group], apart: [BitSet]) -> Bool {
-  apart.size == groups.size and every a, first in groups {
-    every b, second in groups {
+spec fn keeps_apart(problem: Problem, quotas: [Quota], apart: [BitSet]) -> Bool {
+  apart.size == quotas.size and every a, first in quotas {
+    every b, second in quotas {
       if apart[a].has(b) { are_apart(problem, first, second) }
     }
   }
 }
 
 spec fn are_all_apart(apart: [BitSet], chosen: [Size]) -> Bool {
-  (every group in chosen { group < apart.size }) and every j in 0..chosen.size {
+  (every quota in chosen { quota < apart.size }) and every j in 0..chosen.size {
     every i in 0..j {
       apart[chosen[i]].has(chosen[j]) or apart[chosen[j]].has(chosen[i])
     }
   }
 }
 
-proof fn samples_are_needed(problem: Problem, group: Group) {
-  require any at, job in problem.jobs { group.jobs.has(at) and group.units == job.samples }
-  claim group.is_needed(problem)
+proof fn samples_are_needed(problem: Problem, quota: Quota) {
+  require any at, job in problem.jobs { quota.jobs.has(at) and quota.units == job.samples }
+  claim quota.is_needed(problem)
 }
 
 // The days that a route spends on these jobs.
@@ -46,22 +46,22 @@ spec fn days_on(problem: Problem, route: Route, jobs: [Size]) -> Int {
   jobs.sum(job => if route.has(job) { days_of(problem, job) } else { 0 })
 }
 
-proof fn time_is_needed(problem: Problem, group: Group, jobs: [Size]) {
-  require are_different(jobs), every job in jobs { job < problem.jobs.size and group.jobs.has(job) }
-  require (group.units - 1) * problem.program.deadline
+proof fn time_is_needed(problem: Problem, quota: Quota, jobs: [Size]) {
+  require are_different(jobs), every job in jobs { job < problem.jobs.size and quota.jobs.has(job) }
+  require (quota.units - 1) * problem.program.deadline
     < jobs.sum(job => problem.jobs[job].days * problem.jobs[job].samples)
-  claim group.is_needed(problem)
+  claim quota.is_needed(problem)
 
-  unfold group.is_needed(problem)
+  unfold quota.is_needed(problem)
   deadline = problem.program.deadline
   prove every layout: Layout {
     if layout.serves(problem, every_job(problem)) {
-      layout.routes.count(route => group.is_on(route)) >= group.units
+      layout.routes.count(route => quota.is_on(route)) >= quota.units
     }
   } by {
     routes = layout.routes
     prove every route in routes {
-      days_on(problem, route, jobs) <= deadline * Int(group.is_on(route))
+      days_on(problem, route, jobs) <= deadline * Int(quota.is_on(route))
     } by {
       unfold route.is_possible(problem)
       filter_sum(jobs, job => route.has(job), job => days_of(problem, job))
@@ -91,54 +91,54 @@ proof fn time_is_needed(problem: Problem, group: Group, jobs: [Size]) {
     sum_le(
       routes,
       route => days_on(problem, route, jobs),
-      route => deadline * Int(group.is_on(route)),
+      route => deadline * Int(quota.is_on(route)),
     )
     sum_scaled(
       routes,
       deadline,
-      route => Int(group.is_on(route)),
-      route => deadline * Int(group.is_on(route)),
+      route => Int(quota.is_on(route)),
+      route => deadline * Int(quota.is_on(route)),
     )
   }
 }
 
-spec fn is_any_on(groups: [Group], chosen: [Size], route: Route) -> Bool {
-  any group in chosen { group < groups.size and groups[group].is_on(route) }
+spec fn is_any_on(quotas: [Quota], chosen: [Size], route: Route) -> Bool {
+  any quota in chosen { quota < quotas.size and quotas[quota].is_on(route) }
 }
 
-// Each further group takes units that none of the earlier ones are on.
+// Each further quota takes units that none of the earlier ones are on.
 proof fn units_add_up(
   problem: Problem,
-  groups: [Group],
+  quotas: [Quota],
   apart: [BitSet],
   chosen: [Size],
   layout: Layout,
 ) {
-  require keeps_apart(problem, groups, apart), are_all_apart(apart, chosen)
-  require every group in groups { group.is_needed(problem) },
+  require keeps_apart(problem, quotas, apart), are_all_apart(apart, chosen)
+  require every quota in quotas { quota.is_needed(problem) },
     layout.serves(problem, every_job(problem))
-  claim chosen.sum(group => groups[group].units)
-    <= layout.routes.count(route => is_any_on(groups, chosen, route))
+  claim chosen.sum(quota => quotas[quota].units)
+    <= layout.routes.count(route => is_any_on(quotas, chosen, route))
   decreases chosen.size
 
   if chosen.last() is some(last) {
     rest = chosen[..chosen.size - 1]
-    units_add_up(problem, groups, apart, rest, layout)
+    units_add_up(problem, quotas, apart, rest, layout)
     prove every route in layout.routes {
-      Int(is_any_on(groups, rest, route)) + Int(groups[last].is_on(route))
-        <= Int(is_any_on(groups, chosen, route))
+      Int(is_any_on(quotas, rest, route)) + Int(quotas[last].is_on(route))
+        <= Int(is_any_on(quotas, chosen, route))
     }
   }
 }
 
-proof fn needs_add_up(problem: Problem, groups: [Group], apart: [BitSet], chosen: [Size]) {
-  require keeps_apart(problem, groups, apart), are_all_apart(apart, chosen)
-  require every group in groups { group.is_needed(problem) }
+proof fn needs_add_up(problem: Problem, quotas: [Quota], apart: [BitSet], chosen: [Size]) {
+  require keeps_apart(problem, quotas, apart), are_all_apart(apart, chosen)
+  require every quota in quotas { quota.is_needed(problem) }
   claim every layout: Layout {
     if layout.serves(problem, every_job(problem)) {
-      layout.routes.size >= chosen.sum(group => groups[group].units)
+      layout.routes.size >= chosen.sum(quota => quotas[quota].units)
     }
   } by {
-    units_add_up(problem, groups, apart, chosen, layout)
+    units_add_up(problem, quotas, apart, chosen, layout)
   }
 }
