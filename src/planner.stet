@@ -10,16 +10,16 @@ import ./layout { are_different, every_job, no_plan_at_all, no_plan_has_fewer, t
 import ./minimum { Minimum, by_counting, by_rigs, by_search }
 import ./outcome { Outcome }
 import ./program { Program }
-import ./reasons { Reason, reasons, settled }
+import ./reasons { Reason, reasons }
 import ./repack { repack }
 import ./rig_planner {
   Fitted, TooFewPlaces, fitted, improved, refuse_group, refuse_overbooking, ticks_for_rigs,
 }
 import ./rules { Choice, Plan, Prototype, Slot, has_no_plan }
 import ./search { Units, are_too_few, search }
+import ./settle { settle_units, share_samples }
 import ./shortage { shortage }
 import ./timetable { Schedule, Timetable }
-import ./waiting { firm_up }
 
 // The plan has more prototypes than the minimum only if the searches gave up.
 pub type Solution {
@@ -99,7 +99,7 @@ fn completed(problem: Problem, lab: Lab, plan: Plan, ticks: Int) -> Solution {
   ticks_left = ticks_for_timetables(problem, few_ticks)
   var found = improved(problem, lab, units, schedules, ticks_left, ticks)
   with_rigs(problem, lab, units, minimum, found, ticks) catch GaveUp(_) {
-    firm_up(problem, lab, edit found.timetable, ticks)
+    share_samples(problem, lab, edit found.timetable, ticks)
     with_rigs(problem, lab, units, minimum, found, ticks)
   }
 }
@@ -125,7 +125,7 @@ fn fewest(problem: Problem, take units: Units, ticks: Int) -> (Units, Minimum) {
   }
 
   proof no_plan_has_fewer(problem, every_job(problem), minimum.units)
-  (settled(problem, in_build_order(problem, units)), minimum)
+  (settle_units(problem, in_build_order(problem, units)), minimum)
 }
 
 fn without_rigs(

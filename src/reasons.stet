@@ -10,7 +10,7 @@ import ./lab { Lab }
 import ./search { Units }
 import ./timetable { Timetable }
 import ./together { why_not_together }
-import ./waiting { Transfer, allowance_for_transfers, rigs_in_the_way, try_transfer }
+import ./transfer { Transfer, allowance_for_transfers, try_transfer }
 
 // Units are numbered from 0. The objections name every earlier unit once.
 // `job_name` is none if the reason is about all of the unit's jobs together.
@@ -25,50 +25,6 @@ type Obstacle =
   | no_time
   | no_order
   | waiting(rigs: Text)
-
-// Moves jobs to earlier units until each unit has one that can't move by itself, and no earlier
-// unit can take all of its jobs. Each unit then has a reason.
-pub fn settled(problem: Problem, take units: Units) -> Units {
-  var has_moved = true
-  while has_moved {
-    has_moved = false
-    for at in 1..units.size {
-      while not units[at].is_empty()
-          and units[at].all(job => first_taker(problem, units[..at], [job]) is not none) {
-        // Nothing depends on a unit's last job, so the rest still fit.
-        units[at] = problem.in_order(units[at])
-        job = units[at].pop() else panic("the unit isn't empty")
-        taker = first_taker(problem, units[..at], [job]) else panic("every job here can move")
-        units[taker].push(job)
-        has_moved = true
-      }
-    }
-
-    units.retain(unit => not unit.is_empty())
-    if not has_moved { has_moved = move_whole_units(problem, edit units) }
-  }
-
-  units
-}
-
-// Once no single job is left to move, moves all of a unit's jobs to one earlier unit wherever it
-// can. Returns whether any moved.
-fn move_whole_units(problem: Problem, edit units: Units) -> Bool {
-  count = units.size
-  for at in reverse 1..count {
-    // Jobs that need no treatment would have moved one at a time.
-    if units[at].all(job => problem.jobs[job].needs.is_empty()) { continue }
-    taker = first_taker(problem, units[..at], units[at]) else continue
-    jobs = units.remove(at)
-    units[taker].append(jobs)
-  }
-
-  units.size < count
-}
-
-fn first_taker(problem: Problem, units: [List<Size>], jobs: [Size]) -> Size? {
-  units.find_where(unit => problem.can_join(jobs, unit))
-}
 
 // The units have to be settled, with as many `ticks` if they use rigs. `is_fewest` says that no
 // plan has fewer. Returns none if it runs out of ticks to show that waiting is a unit's reason.
@@ -124,6 +80,21 @@ fn about_waiting(
       none
     }
   })
+}
+
+// Names rigs that are enough to make a transfer impossible, if all of them together are.
+fn rigs_in_the_way(
+  problem: Problem,
+  lab: Lab,
+  timetable: Timetable,
+  transfer: Transfer,
+  edit allowance: Allowance,
+) -> Text {
+  rigs = lab.rigs_at_fault(timetable.schedules[transfer.to].jobs + transfer.jobs, eased => {
+    try_transfer(problem, eased, timetable, transfer, edit allowance) is :impossible
+  })
+
+  problem.program.rig_names(rigs)
 }
 
 fn waiting_text(rigs: Str) -> Text { "waiting for {rigs} would run past the deadline" }

@@ -4,6 +4,7 @@ import ./model
 import ./planner
 import ./program { Program, Test }
 import ./repack { repack }
+import ./settle { settle_units }
 import ./timetable { Schedule }
 
 // What stops the last of these tests from joining all the others on one unit.
@@ -36,38 +37,6 @@ test "each obstacle is put into words" {
   ]) == "in every order, some test would get the unit in the wrong condition"
 }
 
-test "a unit that has no reason is emptied into earlier ones" {
-  problem = Problem(listing(2, "test: A; days: 1; test: B; days: 1; test: C; days: 1"))
-  expect settled(problem, [[0], [1], [2]]) == [[0, 1], [2]]
-}
-
-test "a treatment and the test that needs it move to an earlier unit together" {
-  tests =
-    "test: Energy; days: 7; test: Slam; days: 3; leaves: worn; test: Hinge; days: 2; needs: worn"
-  expect settled(Problem(listing(12, tests)), [[0], [1, 2]]) == [[0, 1, 2]]
-  expect settled(Problem(listing(11, tests)), [[0], [1, 2]]) == [[0], [1, 2]]
-}
-
-test "whichever two units are settled, they become one just when the model says that they can" {
-  set_time_limit(120s)
-  var moved_together = 0
-  for program in model.programs(40) {
-    problem = Problem(program) catch _ { continue }
-    units = possible_units(problem)
-    for ours in units {
-      for theirs in units {
-        can_share = not ours.any(job => theirs.has(job))
-          and facts.can_share_a_unit(program, problem.tests(ours + theirs))
-        expect settled(problem, [theirs, ours]).size == if can_share { 1 } else { 2 }
-        has_a_stuck_job = ours.any(job => first_taker(problem, [theirs], [job]) is none)
-        moved_together += Int(can_share and has_a_stuck_job)
-      }
-    }
-  }
-
-  expect moved_together >= 10
-}
-
 test "the model agrees that no earlier unit can take what's named, however bad the plan" {
   set_time_limit(120s)
   var about_all = 0
@@ -76,7 +45,7 @@ test "the model agrees that no earlier unit can take what's named, however bad t
     problem = Problem(program)
     first =
       repack(problem, [], problem.samples(problem.all_jobs()), 1_000_000) else panic("no plan")
-    units = settled(problem, first.reversed())
+    units = settle_units(problem, first.reversed())
     lab = Lab(problem)
     timetable = Timetable(lab, units.map(unit => Schedule.without_waiting(problem, unit)))
     found = reasons(problem, lab, timetable, false, 0) else panic("no rig is used")
@@ -110,8 +79,6 @@ test "whichever job meets whichever unit, the cause that's given is true" {
         // No job of one sample is ever offered to its own unit.
         if wanted.samples == 1 and unit.has(job) { continue }
         causes = facts.objections(program, wanted.tests, tests)
-        expect (first_taker(problem, [unit], [job]) is not none)
-          == facts.can_share_a_unit(program, wanted.tests + tests)
         match obstacle(problem, unit, job) {
           some(kind) => {
             expect causes.has(describe(problem, job, kind))

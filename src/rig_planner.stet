@@ -8,8 +8,8 @@ import ./outcome { Outcome }
 import ./repack { rebook }
 import ./rig_search { rig_search }
 import ./search { Units }
+import ./settle { settle_timetable }
 import ./timetable { Schedule, Timetable }
-import ./waiting { settle }
 
 // The rigs rule out every plan, however many units are built. Unlike Impossible, that's only
 // tested.
@@ -97,7 +97,7 @@ pub fn improved(
   }
 
   var timetable = Timetable(lab, best)
-  settle(problem, lab, edit timetable, ticks)
+  settle_timetable(problem, lab, edit timetable, ticks)
   Fitted { timetable, is_fewest }
 }
 

@@ -1,4 +1,5 @@
-import ./helpers { expect_complete }
+import ./facts
+import ./helpers { expect_complete, listing, possible_units }
 import ./model
 import ./program { Program, Rig, Test }
 import ./reasons { reasons }
@@ -7,6 +8,53 @@ import ./rig_model
 import ./rig_search { rig_search }
 
 const plenty = 100_000_000
+
+test "a unit that has no reason is emptied into earlier ones" {
+  problem = Problem(listing(2, "test: A; days: 1; test: B; days: 1; test: C; days: 1"))
+  expect settle_units(problem, [[0], [1], [2]]) == [[0, 1], [2]]
+}
+
+test "a treatment and the test that needs it move to an earlier unit together" {
+  tests =
+    "test: Energy; days: 7; test: Slam; days: 3; leaves: worn; test: Hinge; days: 2; needs: worn"
+  expect settle_units(Problem(listing(12, tests)), [[0], [1, 2]]) == [[0, 1, 2]]
+  expect settle_units(Problem(listing(11, tests)), [[0], [1, 2]]) == [[0], [1, 2]]
+}
+
+test "whichever two units are settled, they become one just when the model says that they can" {
+  set_time_limit(120s)
+  var moved_together = 0
+  for program in model.programs(40) {
+    problem = Problem(program) catch _ { continue }
+    units = possible_units(problem)
+    for ours in units {
+      for theirs in units {
+        can_share = not ours.any(job => theirs.has(job))
+          and facts.can_share_a_unit(program, problem.tests(ours + theirs))
+        expect settle_units(problem, [theirs, ours]).size == if can_share { 1 } else { 2 }
+        has_a_stuck_job = ours.any(job => first_taker(problem, [theirs], [job]) is none)
+        moved_together += Int(can_share and has_a_stuck_job)
+      }
+    }
+  }
+
+  expect moved_together >= 10
+}
+
+test "whichever job meets whichever unit, it's taken just when the model says that it can be" {
+  set_time_limit(120s)
+  for program in model.programs(200) + List.filled_by(50, model.tangled_program) {
+    problem = Problem(program) catch _ { continue }
+    for unit in possible_units(problem) {
+      for job, wanted in problem.jobs {
+        // No job of one sample is ever offered to its own unit.
+        if wanted.samples == 1 and unit.has(job) { continue }
+        expect (first_taker(problem, [unit], [job]) is not none)
+          == facts.can_share_a_unit(program, wanted.tests + problem.tests(unit))
+      }
+    }
+  }
+}
 
 test "however bad a timetable is, once it's settled its reasons are true and nothing waits idly" {
   set_time_limit(120s)
@@ -17,7 +65,7 @@ test "however bad a timetable is, once it's settled its reasons are true and not
     unit_count = max(problem.samples(all) - seed % 4, 1)
     :found(schedules) = rig_search(problem, lab, all, unit_count, plenty) else continue
     var timetable = Timetable(lab, schedules)
-    settle(problem, lab, edit timetable, plenty)
+    settle_timetable(problem, lab, edit timetable, plenty)
     expect_complete(problem, timetable.schedules, unit_count)
     units = timetable.schedules.map(schedule => {
       schedule.runs.map(run => (problem.jobs[run.job].tests[run.step], run.start + 1))
@@ -41,9 +89,9 @@ test "waiting is only blamed once it's known that no order gets round it" {
   lab = Lab(problem)
   :found(schedules) = rig_search(problem, lab, [0, 1], 2, plenty) else panic("each gets a day")
   var timetable = Timetable(lab, schedules)
-  settle(problem, lab, edit timetable, 0)
+  settle_timetable(problem, lab, edit timetable, 0)
   expect reasons(problem, lab, timetable, false, 0) is none
-  settle(problem, lab, edit timetable, plenty)
+  settle_timetable(problem, lab, edit timetable, plenty)
   expect timetable.units() == [[0, 1]]
 }
 
@@ -65,7 +113,7 @@ test "handing samples over leaves a sound plan, with fewer units that only the r
     unit_count = max(problem.samples(all) - 1 - seed % 4, 1)
     :found(schedules) = rig_search(problem, lab, all, unit_count, 100_000) else continue
     var timetable = Timetable(lab, schedules)
-    firm_up(problem, lab, edit timetable, plenty)
+    share_samples(problem, lab, edit timetable, plenty)
     expect_complete(problem, timetable.schedules, schedules.size)
     if timetable.units().sorted() == schedules.map(schedule => schedule.jobs).sorted() { continue }
     expect mergeable_pairs(problem, timetable.schedules) < mergeable_pairs(problem, schedules)

@@ -1,25 +1,58 @@
-// Moves jobs to earlier units of a timetable, and finds the rigs that keep them from moving.
-import ./arrange { Allowance, arrange_with_care }
+// Moves jobs between the units of a finished plan, so that each unit can be given a reason.
+import ./arrange { Allowance }
 import ./fit { Problem }
-import ./lab { Lab, ticks_for_timetables }
-import ./outcome { Outcome }
+import ./lab { Lab }
 import ./search { Units }
 import ./timetable { Schedule, Timetable }
+import ./transfer { Transfer, allowance_for_transfers, make_transfer, try_transfer }
 
-// Some of one unit's jobs, and an earlier unit for them.
-pub data Transfer { jobs: List<Size>, from: Size, to: Size }
+// Moves jobs to earlier units until each unit has one that can't move by itself, and no earlier
+// unit can take all of its jobs. If no rig is used, each unit then has a reason.
+pub fn settle_units(problem: Problem, take units: Units) -> Units {
+  var has_moved = true
+  while has_moved {
+    has_moved = false
+    for at in 1..units.size {
+      while not units[at].is_empty()
+          and units[at].all(job => first_taker(problem, units[..at], [job]) is not none) {
+        // Nothing depends on a unit's last job, so the rest still fit.
+        units[at] = problem.in_order(units[at])
+        job = units[at].pop() else panic("the unit isn't empty")
+        taker = first_taker(problem, units[..at], [job]) else panic("every job here can move")
+        units[taker].push(job)
+        has_moved = true
+      }
+    }
 
-const transfers_per_search = 100
-const least_share = 10_000  // With less, not even a few jobs could be tried in every order.
+    units.retain(unit => not unit.is_empty())
+    if not has_moved { has_moved = move_whole_units(problem, edit units) }
+  }
 
-// There are many transfers to try, so each gets a share of a search's ticks, until those are gone.
-pub fn allowance_for_transfers(problem: Problem, ticks: Int) -> Allowance {
-  each = max(ticks / transfers_per_search, min(least_share, ticks))
-  Allowance { each, left: ticks_for_timetables(problem, ticks) }
+  units
 }
 
-// Leaves the timetable tidy, and with no unit whose jobs were found to fit on one earlier unit.
-pub fn settle(problem: Problem, lab: Lab, edit timetable: Timetable, ticks: Int) {
+// Once no single job is left to move, moves all of a unit's jobs to one earlier unit wherever it
+// can. Returns whether any moved.
+fn move_whole_units(problem: Problem, edit units: Units) -> Bool {
+  count = units.size
+  for at in reverse 1..count {
+    // Jobs that need no treatment would have moved one at a time.
+    if units[at].all(job => problem.jobs[job].needs.is_empty()) { continue }
+    taker = first_taker(problem, units[..at], units[at]) else continue
+    jobs = units.remove(at)
+    units[taker].append(jobs)
+  }
+
+  units.size < count
+}
+
+fn first_taker(problem: Problem, units: [List<Size>], jobs: [Size]) -> Size? {
+  units.find_where(unit => problem.can_join(jobs, unit))
+}
+
+// The same with the rigs counted. It leaves the timetable tidy, and with no unit whose jobs were
+// found to fit on one earlier unit.
+pub fn settle_timetable(problem: Problem, lab: Lab, edit timetable: Timetable, ticks: Int) {
   var allowance = allowance_for_transfers(problem, ticks)
 
   // A unit is best explained by one job, so jobs move until one can't. That's only done once,
@@ -29,9 +62,9 @@ pub fn settle(problem: Problem, lab: Lab, edit timetable: Timetable, ticks: Int)
     // Nothing depends on a unit's last job, so the rest keep their times.
     while timetable.schedules[from].runs.last()?.job is some(last)
         and timetable.schedules[from].jobs.all(job => {
-          first_taker(problem, lab, timetable, [job], from, edit allowance) is not none
+          first_transfer(problem, lab, timetable, [job], from, edit allowance) is not none
         }) {
-      _ = move(problem, lab, edit timetable, [last], from, edit allowance)
+      _ = move_earlier(problem, lab, edit timetable, [last], from, edit allowance)
     }
   }
 
@@ -41,13 +74,13 @@ pub fn settle(problem: Problem, lab: Lab, edit timetable: Timetable, ticks: Int)
     timetable.tidy(problem, lab)
     for from in reverse 1..timetable.schedules.size {
       jobs = timetable.schedules[from].jobs
-      if move(problem, lab, edit timetable, jobs, from, edit allowance) { has_moved = true }
+      if move_earlier(problem, lab, edit timetable, jobs, from, edit allowance) { has_moved = true }
     }
   }
 }
 
 // Returns false if no earlier unit takes the jobs.
-fn move(
+fn move_earlier(
   problem: Problem,
   lab: Lab,
   edit timetable: Timetable,
@@ -55,69 +88,36 @@ fn move(
   from: Size,
   edit allowance: Allowance,
 ) -> Bool {
-  (to, schedule) =
-    first_taker(problem, lab, timetable, jobs, from, edit allowance) else return false
-  rest = timetable.schedules[from].without(jobs)
-  _ = timetable.assign(lab, from, rest)
-  _ = timetable.assign(lab, to, schedule)
+  (transfer, schedule) =
+    first_transfer(problem, lab, timetable, jobs, from, edit allowance) else return false
+  make_transfer(lab, edit timetable, transfer, schedule)
   true
 }
 
-fn first_taker(
+// The transfer to the first earlier unit that has days for the jobs, with its new schedule.
+fn first_transfer(
   problem: Problem,
   lab: Lab,
   timetable: Timetable,
   jobs: [Size],
   from: Size,
   edit allowance: Allowance,
-) -> (Size, Schedule)? {
+) -> (Transfer, Schedule)? {
   for to, theirs in timetable.schedules[..from] {
     if theirs.jobs.is_empty() or not problem.can_join(jobs, theirs.jobs) { continue }
     transfer = Transfer { jobs: copy jobs, from, to }
     if try_transfer(problem, lab, timetable, transfer, edit allowance) is :found(schedule) {
-      return (to, schedule)
+      return (transfer, schedule)
     }
   }
 
   none
 }
 
-// The jobs have to be able to join the unit, but for the rigs. They give up their own bookings, and
-// may change the unit's order and days, but every other run keeps its time.
-pub fn try_transfer(
-  problem: Problem,
-  lab: Lab,
-  timetable: Timetable,
-  transfer: Transfer,
-  edit allowance: Allowance,
-) -> Outcome<Schedule> {
-  theirs = timetable.schedules[transfer.to]
-  moving = timetable.schedules[transfer.from].runs.filter(run => transfer.jobs.has(run.job))
-  var load = copy timetable.load
-  for run in theirs.runs + moving { load.release(run.asks(lab), run.start) }
-  jobs = problem.in_order(theirs.jobs + transfer.jobs)
-  arrange_with_care(problem, lab, load, jobs, edit allowance)
-}
-
-// Names rigs that are enough to make a transfer impossible, if all of them together are.
-pub fn rigs_in_the_way(
-  problem: Problem,
-  lab: Lab,
-  timetable: Timetable,
-  transfer: Transfer,
-  edit allowance: Allowance,
-) -> Text {
-  rigs = lab.rigs_at_fault(timetable.schedules[transfer.to].jobs + transfer.jobs, eased => {
-    try_transfer(problem, eased, timetable, transfer, edit allowance) is :impossible
-  })
-
-  problem.program.rig_names(rigs)
-}
-
 // On full rigs, no search may be able to show that one unit's jobs don't fit on another. But two
 // units that each have a sample of one job can't be merged. So wherever only the rigs keep two
 // apart, the later one takes over such a sample from a third, if it can. It ends tidy.
-pub fn firm_up(problem: Problem, lab: Lab, edit timetable: Timetable, ticks: Int) {
+pub fn share_samples(problem: Problem, lab: Lab, edit timetable: Timetable, ticks: Int) {
   var allowance = allowance_for_transfers(problem, ticks)
   for to in 1..timetable.schedules.size {
     for earlier in 0..to {
@@ -126,9 +126,7 @@ pub fn firm_up(problem: Problem, lab: Lab, edit timetable: Timetable, ticks: Int
       for transfer in spare_samples(problem, timetable.units(), earlier, to) {
         :found(schedule) =
           try_transfer(problem, lab, timetable, transfer, edit allowance) else continue
-        rest = timetable.schedules[transfer.from].without(transfer.jobs)
-        _ = timetable.assign(lab, transfer.from, rest)
-        _ = timetable.assign(lab, to, schedule)
+        make_transfer(lab, edit timetable, transfer, schedule)
         break
       }
     }
