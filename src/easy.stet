@@ -4,13 +4,12 @@ import ./fit { Problem }
 import ./jobs { rules_out }
 import ./lab { Lab }
 import ./program { Program }
-import ./rig_search { wanted_conditions }
 import ./rules { Plan }
 import ./timetable { Run, Schedule }
 import ./waivers { leave_out }
 
 pub fn hard_jobs(problem: Problem, lab: Lab) -> List<Size> {
-  wanted = wanted_conditions(problem)
+  wanted = problem.wanted_conditions()
   problem.all_jobs().filter(job => {
     lab.steps[job].any(step => not step.rigs.is_empty())
       or not problem.jobs[job].needs.is_empty()
@@ -61,7 +60,7 @@ fn schedules_of(problem: Problem, plan: Plan) -> List<Schedule> {
       Run { job, step, start: unit.slots[at].first_day - 1 }
     })
 
-    Schedule { jobs: runs.filter(run => run.step == 0).map(run => run.job), runs }
+    Schedule.of_runs(runs)
   })
 }
 

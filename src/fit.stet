@@ -88,6 +88,13 @@ pub fn Problem.days(self, unit: [Size]) -> Int {
 
 pub fn Problem.tests(self, unit: [Size]) -> List<Test> { unit.flat_map(job => @jobs[job].tests) }
 
+// The conditions that some job needs.
+pub fn Problem.wanted_conditions(self) -> BitSet {
+  var wanted = BitSet.new()
+  for job in @jobs { wanted.add_all(job.needs) }
+  wanted
+}
+
 // The first value of an option that suits all of a unit's jobs.
 fn Problem.value_for(self, unit: [Size], option: Size) -> Size? {
   claim if result is none { @has_no_value(unit, option) }

@@ -83,20 +83,13 @@ fn has_too_many_long_tests(problem: Problem, lab: Lab, jobs: [Size]) -> Bool {
   false
 }
 
-// The conditions that some job needs.
-pub fn wanted_conditions(problem: Problem) -> BitSet {
-  var wanted = BitSet.new()
-  for job in problem.jobs { wanted.add_all(job.needs) }
-  wanted
-}
-
 fn Board.new(problem: Problem, lab: Lab, jobs: [Size], unit_count: Size, ticks: Int) -> Board {
   samples = problem.samples(jobs)
   values = problem.program.options.map(option => BitSet.new().complement(option.values.size))
   var board = Board {
     units: List.filled(min(unit_count, samples), Unit { values, open_to: copy jobs }),
     has_units_to_spare: unit_count >= samples,
-    wanted: wanted_conditions(problem),
+    wanted: problem.wanted_conditions(),
     unplaced: List.filled(problem.jobs.size, 0),
     days_left: 0,
     rig_days: List.filled(lab.places.size, 0),

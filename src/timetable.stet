@@ -29,6 +29,12 @@ pub fn Schedule.without_waiting(problem: Problem, unit: [Size]) -> Schedule {
   Schedule { jobs: copy unit, runs }
 }
 
+pub fn Schedule.of_runs(take runs: List<Run>) -> Schedule {
+  var schedule = Schedule { runs }
+  schedule.jobs = schedule.order()
+  schedule
+}
+
 pub fn Schedule.order(self) -> List<Size> { @runs.filter(run => run.step == 0).map(run => run.job) }
 
 // Leaves the other jobs at their times.
