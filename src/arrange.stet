@@ -1,24 +1,17 @@
 // An exhaustive search for an order of one unit's jobs that ends by the deadline, while the other
 // units keep their bookings. In any one order, it never hurts to run each test as soon as it can.
 import bitset { BitSet }
+import ./effort { Allowance, ticks_for_a_glance, ticks_per_job }
 import ./fit { Problem }
 import ./lab { Lab, Load }
 import ./outcome { Outcome }
 import ./timetable { Run, Schedule }
-
-// The ticks that one careful search may take, and those that are left for all of them together.
-pub data Allowance { each: Int, left: Int }
 
 type Arranger {
   runs: List<Run> = [],
   too_late: Map<List<Size>, Int> = Map(),  // For the jobs that are left, a time that led nowhere.
   ticks_left: Int,
 }
-
-const ticks_per_job = 12
-
-// Enough to find an order that takes no second thoughts, and to try a few others.
-pub fn ticks_for_a_glance(jobs: [Size]) -> Int { 3 * ticks_per_job * (jobs.size + 2).pow(2) }
 
 // The jobs have to fit on one unit, and `load` has only the other units' bookings. It favors the
 // job that waits least, and then the one that's first in `jobs`.

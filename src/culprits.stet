@@ -1,4 +1,5 @@
 // When the exhaustive search rules a placement out, narrows that down to a few jobs to blame.
+import ./effort { ticks_per_suspect }
 import ./fit { Problem }
 import ./jobs { Impossible, rules_out, why_ruled_out }
 import ./layout { are_different }
@@ -13,7 +14,8 @@ pub fn culprits(problem: Problem, jobs: [Size], unit_count: Size, ticks: Int) ->
   var kept = copy jobs
   for job in jobs.sorted_by(job => (problem.rival_samples(job), problem.jobs[job].days)) {
     rest = kept.filter(other => other != job)
-    if search(problem, rest, unit_count, ticks / jobs.size) is :impossible { kept = rest }
+    share = ticks_per_suspect(ticks, jobs.size)
+    if search(problem, rest, unit_count, share) is :impossible { kept = rest }
   }
 
   kept

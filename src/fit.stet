@@ -156,7 +156,7 @@ pub fn Problem.in_order(self, unit: [Size]) -> List<Size> {
   order
 }
 
-// Roughly what `fit` costs. Searches count ticks of work and not time, so their results repeat.
+// Roughly what `fit` costs.
 pub fn Problem.ticks_to_fit(self, unit: [Size]) -> Int {
   50 + unit.size * (unit.size + @program.options.size)
 }

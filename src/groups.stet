@@ -1,15 +1,8 @@
 // Finds small groups of jobs that no other job can prepare a unit for. If one has no plan by
 // itself, the program has none. A search of the whole program may never get far enough to see that.
+import ./effort { are_few }
 import ./fit { Problem }
 import ./program { Test }
-
-// The searches never give up on tests that are few enough, so they get this many ticks.
-pub const endless = 1 << 60
-
-const most_samples = 8
-
-// Every test of a series counts, since its unit may wait before each.
-pub fn are_few(tests: [Test]) -> Bool { tests.sum(run => run.samples) <= most_samples }
 
 // Each test's group, if its tests are few. A series' later steps get their treatments inside it, so
 // other tests that leave the same conditions are only taken in if there's room for them.

@@ -12,8 +12,6 @@ pub data Lab {
   kinds: List<Size>,        // Jobs of one kind could trade places in any unit's order.
 }
 
-const usual_bookings = 4  // A job with no more than this takes as long as its ticks say.
-
 pub fn Lab.new(problem: Problem) -> Lab {
   program = problem.program
   steps = problem.jobs.map(job => {
@@ -33,14 +31,6 @@ pub fn Lab.new(problem: Problem) -> Lab {
   }
 
   Lab { deadline: program.deadline, places: program.rigs.map(rig => Int(rig.places)), steps, kinds }
-}
-
-// The searches count their ticks by the job, but most of their time goes on booking rigs. So where
-// the average job has many bookings, a tick takes longer, and they get fewer.
-pub fn ticks_for_timetables(problem: Problem, ticks: Int) -> Int {
-  bookings = problem.program.tests.sum(run => run.samples * run.uses.size)
-  usual = usual_bookings * problem.samples(problem.all_jobs())
-  if bookings > usual { ticks / bookings * usual } else { ticks }
 }
 
 // Given jobs that the rigs rule out, returns some rigs that are enough for that. A rig is only let

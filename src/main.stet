@@ -4,6 +4,7 @@
 // plan for it.
 import cli
 import io
+import ./effort { Effort, ticks_per_effort }
 import ./jobs { Impossible }
 import ./parse
 import ./planner { GaveUp, Solution }
@@ -12,11 +13,6 @@ import ./report
 import ./rig_planner { TooFewPlaces }
 import ./rules { has_no_plan }
 import ./waivers { Remainder, is_without }
-
-const ticks_per_effort = 500_000_000
-const max_effort = 1_000_000_000  // This only keeps the count of ticks within an Int.
-
-type Effort = Int where 1 <= it <= max_effort
 
 // Plans a test program on as few prototypes as it can.
 data Options {

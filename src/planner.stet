@@ -2,10 +2,11 @@
 import ./bound { lower_bound }
 import ./culprits { culprits, unprepared }
 import ./easy { with_easy_jobs, without_easy_jobs }
+import ./effort { Allowance, Budget, endless, first_turn, next_turn }
 import ./fit { Problem }
-import ./groups { endless, small_groups }
+import ./groups { small_groups }
 import ./jobs { Impossible }
-import ./lab { Lab, ticks_for_timetables }
+import ./lab { Lab }
 import ./layout { are_different, every_job, no_plan_at_all, no_plan_has_fewer, takes_at_least }
 import ./minimum { Minimum, by_counting, by_rigs, by_search }
 import ./outcome { Outcome }
@@ -13,11 +14,11 @@ import ./program { Program }
 import ./reasons { Reason, reasons }
 import ./repack { repack }
 import ./rig_planner {
-  Fitted, TooFewPlaces, fitted, improved, refuse_group, refuse_overbooking, ticks_for_rigs,
+  TooFewPlaces, fewest_with_rigs, first_timetable, refuse_group, refuse_overbooking,
 }
 import ./rules { Choice, Plan, Prototype, Slot, has_no_plan }
 import ./search { Units, are_too_few, search }
-import ./settle { settle_units, share_samples }
+import ./settle { settle_timetable, settle_units, share_samples }
 import ./shortage { shortage }
 import ./timetable { Schedule, Timetable }
 
@@ -31,8 +32,6 @@ pub type Solution {
 
 // No plan was found, but there may be one. Or else one was, but not a reason for each prototype.
 pub data GaveUp { has_a_plan: Bool = false }
-
-const first_turn_ticks = 10_000
 
 // `ticks` limits the work that's spent on each question that has no quick answer.
 pub fn solve(program: Program, ticks: Int) -> Solution {
@@ -58,17 +57,23 @@ fn from_scratch(problem: Problem, lab: Lab, ticks: Int) -> Solution {
   claim if fails TooFewPlaces(_) { problem.program.uses_rigs() }
 
   uses_rigs = problem.program.uses_rigs()
-  first = first_plan(problem, ticks) catch GaveUp(gave_up) {
+  var budget = Budget(problem, ticks)
+  first = first_plan(problem, budget.without_rigs) catch GaveUp(gave_up) {
     if uses_rigs { refuse_overbooking(problem, lab) }
     fail gave_up
   }
 
   if uses_rigs { refuse_overbooking(problem, lab) }
-  (units, minimum) = fewest(problem, first, ticks)
-  if not uses_rigs { return without_rigs(problem, lab, units, minimum, ticks) }
-  rig_ticks = ticks_for_rigs(problem, ticks)
-  found = fitted(problem, lab, units, rig_ticks) else fail GaveUp {}
-  with_rigs(problem, lab, units, minimum, found, rig_ticks)
+  (units, minimum) = fewest(problem, first, budget.without_rigs)
+  if not uses_rigs {
+    return without_rigs(problem, lab, units, minimum, budget.transfers)
+  }
+
+  schedules = first_timetable(problem, lab, units, edit budget) else fail GaveUp {}
+  found = fewest_with_rigs(problem, lab, units, schedules, budget.timetables)
+  var timetable = Timetable(lab, found.schedules)
+  settle_timetable(problem, lab, edit timetable, budget.transfers)
+  with_rigs(problem, lab, units, minimum, timetable, found.is_fewest, budget.transfers)
 }
 
 // Plans the hard jobs just as if the easy ones were left out. Returns none if no job is easy, or
@@ -93,14 +98,20 @@ fn completed(problem: Problem, lab: Lab, plan: Plan, ticks: Int) -> Solution {
   claim if succeeds { result.plan.program == problem.program }
 
   schedules = with_easy_jobs(problem, lab, plan)
-  few_ticks = ticks / 10
-  (units, minimum) = fewest(problem, schedules.map(schedule => schedule.jobs), few_ticks)
-  if not problem.program.uses_rigs() { return without_rigs(problem, lab, units, minimum, ticks) }
-  ticks_left = ticks_for_timetables(problem, few_ticks)
-  var found = improved(problem, lab, units, schedules, ticks_left, ticks)
-  with_rigs(problem, lab, units, minimum, found, ticks) catch GaveUp(_) {
-    share_samples(problem, lab, edit found.timetable, ticks)
-    with_rigs(problem, lab, units, minimum, found, ticks)
+  budget = Budget.for_adding_easy_jobs(problem, ticks)
+  (units, minimum) = fewest(problem, schedules.map(schedule => schedule.jobs), budget.without_rigs)
+  if not problem.program.uses_rigs() {
+    return without_rigs(problem, lab, units, minimum, budget.transfers)
+  }
+
+  found = fewest_with_rigs(problem, lab, units, schedules, budget.timetables)
+  var timetable = Timetable(lab, found.schedules)
+  settle_timetable(problem, lab, edit timetable, budget.transfers)
+  with_rigs(
+    problem, lab, units, minimum, timetable, found.is_fewest, budget.transfers,
+  ) catch GaveUp(_) {
+    share_samples(problem, lab, edit timetable, budget.transfers)
+    with_rigs(problem, lab, units, minimum, timetable, found.is_fewest, budget.transfers)
   }
 }
 
@@ -133,13 +144,13 @@ fn without_rigs(
   lab: Lab,
   units: Units,
   minimum: Minimum,
-  ticks: Int,
+  allowance: Allowance,
 ) -> Solution {
   proved require minimum.is_proved_for(problem.program)
   claim if succeeds { result.plan.program == problem.program }
 
   timetable = Timetable(lab, units.map(unit => Schedule.without_waiting(problem, unit)))
-  solution(problem, lab, timetable, minimum, ticks)
+  solution(problem, lab, timetable, minimum, allowance)
 }
 
 // The units and the minimum are those without the rigs.
@@ -148,15 +159,16 @@ fn with_rigs(
   lab: Lab,
   units: Units,
   minimum: Minimum,
-  found: Fitted,
-  ticks: Int,
+  timetable: Timetable,
+  is_fewest: Bool,
+  allowance: Allowance,
 ) -> Solution {
   proved require problem.program.uses_rigs(), minimum.is_proved_for(problem.program)
   claim if succeeds { result.plan.program == problem.program }
 
-  count = found.timetable.schedules.size
-  best = if found.is_fewest { by_rigs(units.size, count) } else { minimum }
-  solution(problem, lab, found.timetable, best, ticks)
+  count = timetable.schedules.size
+  best = if is_fewest { by_rigs(units.size, count) } else { minimum }
+  solution(problem, lab, timetable, best, allowance)
 }
 
 fn solution(
@@ -164,7 +176,7 @@ fn solution(
   lab: Lab,
   timetable: Timetable,
   minimum: Minimum,
-  ticks: Int,
+  allowance: Allowance,
 ) -> Solution {
   proved require minimum.is_proved_for(problem.program)
   claim if succeeds { result.plan.program == problem.program }
@@ -176,7 +188,8 @@ fn solution(
 
   plan = Plan.checked(problem.program, prototypes) else panic("the search broke one of the rules")
   is_fewest = plan.prototypes.size == minimum.units
-  found = reasons(problem, lab, timetable, is_fewest, ticks) else fail GaveUp { has_a_plan: true }
+  found = reasons(problem, lab, timetable, is_fewest, allowance)
+    else fail GaveUp { has_a_plan: true }
   Solution { plan, reasons: found, minimum }
 }
 
@@ -237,7 +250,7 @@ fn place(
   claim if result is :impossible { are_too_few(problem, required, unit_count) }
 
   ticks = ticks_left
-  var turn = min(first_turn_ticks, ticks)
+  var turn = first_turn(ticks)
   loop {
     if repack(problem, start, unit_count, turn) is some(units) { return :found(units) }
     match search(problem, required, unit_count, turn) {
@@ -248,7 +261,7 @@ fn place(
     }
 
     ticks_left = max(ticks_left - turn, 0)
-    turn = min(4 * turn, ticks)
+    turn = next_turn(turn, ticks)
   }
 }
 

@@ -2,15 +2,15 @@
 // only lacks its treatment on some earlier unit, it's explained by all of them together. Only if
 // neither way works is the waiting for rigs counted.
 import bitset { BitSet }
-import ./arrange { Allowance }
 import ./deadlock { stuck_jobs }
+import ./effort { Allowance }
 import ./fit { Problem }
 import ./jobs { why_neither_first }
 import ./lab { Lab }
 import ./search { Units }
 import ./timetable { Timetable }
 import ./together { why_not_together }
-import ./transfer { Transfer, allowance_for_transfers, try_transfer }
+import ./transfer { Transfer, try_transfer }
 
 // Units are numbered from 0. The objections name every earlier unit once.
 // `job_name` is none if the reason is about all of the unit's jobs together.
@@ -26,18 +26,18 @@ type Obstacle =
   | no_order
   | waiting(rigs: Text)
 
-// The units have to be settled, with as many `ticks` if they use rigs. `is_fewest` says that no
+// The units have to be settled, with the same allowance if they use rigs. `is_fewest` says that no
 // plan has fewer. Returns none if it runs out of ticks to show that waiting is a unit's reason.
 pub fn reasons(
   problem: Problem,
   lab: Lab,
   timetable: Timetable,
   is_fewest: Bool,
-  ticks: Int,
+  given: Allowance,
 ) -> List<Reason>? {
   units = timetable.units()
   orders = timetable.schedules.map(schedule => schedule.order())
-  var found = List<Reason>(), allowance = allowance_for_transfers(problem, ticks)
+  var found = List<Reason>(), allowance = given
   for at in 1..units.size {
     found.push(
       about_one_job(problem, units, at, (_, _) => none)

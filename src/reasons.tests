@@ -48,7 +48,8 @@ test "the model agrees that no earlier unit can take what's named, however bad t
     units = settle_units(problem, first.reversed())
     lab = Lab(problem)
     timetable = Timetable(lab, units.map(unit => Schedule.without_waiting(problem, unit)))
-    found = reasons(problem, lab, timetable, false, 0) else panic("no rig is used")
+    found = reasons(problem, lab, timetable, false, Allowance { each: 0, left: 0 })
+      else panic("no rig is used")
     schedules = units.map(unit => problem.tests(problem.in_order(unit)))
     expect_true_reasons(program, schedules, found)
     for reason in found {

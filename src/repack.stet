@@ -4,7 +4,8 @@
 // Each round takes some jobs off a few units, and then puts back as many waiting jobs as it can.
 // A job gains weight for every round that it waits, until it pushes others out.
 import random
-import ./arrange { arrange, ticks_for_a_glance }
+import ./arrange { arrange }
+import ./effort { ticks_for_a_glance }
 import ./fit { Problem }
 import ./lab { Lab }
 import ./search { Units }
@@ -31,7 +32,7 @@ table Style | gain: F64 | reward_for_gaps: F64 {
 }
 
 // Starts from the fullest of the `start` units, which have to fit. However few the ticks, it tries
-// once to place every other job.
+// once to place every other job. Each of the two styles gets half of them.
 pub fn repack(problem: Problem, start: Units, unit_count: Size, ticks: Int) -> Units? {
   for style in Style.all {
     packing =
@@ -71,8 +72,12 @@ fn repack_in(
   take current: Packing,
   ticks: Int,
 ) -> Packing? {
+  // A search that fails is started over with more ticks. With a fixed seed, it would spend the
+  // first of those on the very choices that just failed. This one varies, yet is the same in every
+  // run.
+  rng = random.new(ticks)
   weights = problem.jobs.map(job => F64(job.days))
-  var repacker = Repacker { style, rng: random.new(ticks), weights, ticks_left: ticks, lab }
+  var repacker = Repacker { style, rng, weights, ticks_left: ticks, lab }
   repacker.refill(problem, edit current)
   while not current.is_complete() {
     if repacker.ticks_left <= 0 { return none }

@@ -1,14 +1,15 @@
 // Fits a plan that ignores the rigs to them, on as few more units as it can.
-import ./arrange { arrange, ticks_for_a_glance }
+import ./arrange { arrange }
 import ./easy { hard_jobs }
+import ./effort {
+  Budget, endless, first_turn, next_turn, rig_search_turn, ticks_for_a_glance, ticks_per_suspect,
+}
 import ./fit { Problem }
-import ./groups { are_few, endless }
-import ./lab { Lab, ticks_for_timetables }
+import ./lab { Lab }
 import ./outcome { Outcome }
 import ./repack { rebook }
 import ./rig_search { rig_search }
 import ./search { Units }
-import ./settle { settle_timetable }
 import ./timetable { Schedule, Timetable }
 
 // The rigs rule out every plan, however many units are built. Unlike Impossible, that's only
@@ -16,14 +17,9 @@ import ./timetable { Schedule, Timetable }
 pub data TooFewPlaces { reason: Text, details: List<Text> = [] }
 
 // `is_fewest` says that the rigs take more units, and were shown to take as many as this.
-pub data Fitted { timetable: Timetable, is_fewest: Bool }
+pub data Fitted { schedules: List<Schedule>, is_fewest: Bool }
 
-const first_turn_ticks = 10_000
 const ticks_per_sample = 200  // Roughly what it costs to set a turn up.
-
-pub fn ticks_for_rigs(problem: Problem, ticks: Int) -> Int {
-  if are_few(problem.program.tests) { endless } else { ticks }
-}
 
 pub fn refuse_overbooking(problem: Problem, lab: Lab) {
   var overbooked = List<Size>(), details = List<Text>()
@@ -59,26 +55,29 @@ fn has_no_timetable(problem: Problem, lab: Lab, group: [Size]) -> Bool {
 }
 
 // `units` is the best plan that was found without the rigs. Returns none if it finds no timetable,
-// though there may be one. All its searches for a timetable share the ticks.
-pub fn fitted(problem: Problem, lab: Lab, units: Units, ticks: Int) -> Fitted? {
+// though there may be one.
+pub fn first_timetable(
+  problem: Problem,
+  lab: Lab,
+  units: Units,
+  edit budget: Budget,
+) -> List<Schedule>? {
   start = arranged(problem, lab, units)
   unit_count = problem.samples(problem.all_jobs())
-  var ticks_left = ticks_for_timetables(problem, ticks)
-  match place(problem, lab, start, hard_jobs(problem, lab), unit_count, edit ticks_left) {
-    :found(schedules) => improved(problem, lab, units, schedules, ticks_left, ticks)
-    :impossible => fail no_timetable(problem, lab, ticks)
+  match place(problem, lab, start, hard_jobs(problem, lab), unit_count, edit budget.timetables) {
+    :found(schedules) => schedules
+    :impossible => fail no_timetable(problem, lab, budget.rigs_at_fault)
     :gave_up => none
   }
 }
 
-// Spends the ticks that are left on a timetable with fewer units, and then settles the best one.
-pub fn improved(
+// Keeps trying for a timetable with fewer units than `best`, until it has as few as `units`.
+pub fn fewest_with_rigs(
   problem: Problem,
   lab: Lab,
   units: Units,
   take best: List<Schedule>,
   take ticks_left: Int,
-  ticks: Int,
 ) -> Fitted {
   all = problem.all_jobs()
   var is_fewest = false
@@ -96,9 +95,7 @@ pub fn improved(
     if orders.get(schedule.jobs.sorted()) is some(jobs) { schedule.jobs = jobs }
   }
 
-  var timetable = Timetable(lab, best)
-  settle_timetable(problem, lab, edit timetable, ticks)
-  Fitted { timetable, is_fewest }
+  Fitted { schedules: best, is_fewest }
 }
 
 // Reorders each unit in turn to suit the rigs, and leaves empty those that it can't.
@@ -115,8 +112,7 @@ fn arranged(problem: Problem, lab: Lab, units: Units) -> List<Schedule> {
 }
 
 // Puts every job on `unit_count` units. The searches take turns, as they do without the rigs, and
-// the exhaustive one only places the `required` jobs. It seldom helps with a large program, so its
-// turns are shorter.
+// the exhaustive one only places the `required` jobs.
 fn place(
   problem: Problem,
   lab: Lab,
@@ -125,18 +121,18 @@ fn place(
   unit_count: Size,
   edit ticks_left: Int,
 ) -> Outcome<List<Schedule>> {
-  var turn = min(first_turn_ticks, ticks_left)
+  var turn = first_turn(ticks_left)
   loop {
     ticks_left -= turn + ticks_per_sample * problem.samples(problem.all_jobs())
     if rebook(problem, lab, start, unit_count, turn) is some(schedules) { return :found(schedules) }
-    match rig_search(problem, lab, required, unit_count, turn / 4) {
+    match rig_search(problem, lab, required, unit_count, rig_search_turn(turn)) {
       :found(schedules) =>
         return :found(rebook(problem, lab, schedules, unit_count, 0) else panic("the rest fit"))
       :impossible => return :impossible
       :gave_up => if ticks_left <= 0 { return :gave_up }
     }
 
-    turn = min(4 * turn, ticks_left)
+    turn = next_turn(turn, ticks_left)
   }
 }
 
@@ -144,7 +140,8 @@ fn no_timetable(problem: Problem, lab: Lab, ticks: Int) -> TooFewPlaces {
   all = problem.all_jobs()
   rigs = lab.rigs_at_fault(all, eased => {
     jobs = hard_jobs(problem, eased)
-    rig_search(problem, eased, jobs, problem.samples(all), ticks / lab.places.size) is :impossible
+    share = ticks_per_suspect(ticks, lab.places.size)
+    rig_search(problem, eased, jobs, problem.samples(all), share) is :impossible
   })
 
   too_much_waiting(problem, rigs)

@@ -1,10 +1,10 @@
 // Moves jobs between the units of a finished plan, so that each unit can be given a reason.
-import ./arrange { Allowance }
+import ./effort { Allowance }
 import ./fit { Problem }
 import ./lab { Lab }
 import ./search { Units }
 import ./timetable { Schedule, Timetable }
-import ./transfer { Transfer, allowance_for_transfers, make_transfer, try_transfer }
+import ./transfer { Transfer, make_transfer, try_transfer }
 
 // Moves jobs to earlier units until each unit has one that can't move by itself, and no earlier
 // unit can take all of its jobs. If no rig is used, each unit then has a reason.
@@ -52,8 +52,8 @@ fn first_taker(problem: Problem, units: [List<Size>], jobs: [Size]) -> Size? {
 
 // The same with the rigs counted. It leaves the timetable tidy, and with no unit whose jobs were
 // found to fit on one earlier unit.
-pub fn settle_timetable(problem: Problem, lab: Lab, edit timetable: Timetable, ticks: Int) {
-  var allowance = allowance_for_transfers(problem, ticks)
+pub fn settle_timetable(problem: Problem, lab: Lab, edit timetable: Timetable, given: Allowance) {
+  var allowance = given
 
   // A unit is best explained by one job, so jobs move until one can't. That's only done once,
   // because tidying renumbers the units, and jobs could then move back and forth for ever.
@@ -117,8 +117,8 @@ fn first_transfer(
 // On full rigs, no search may be able to show that one unit's jobs don't fit on another. But two
 // units that each have a sample of one job can't be merged. So wherever only the rigs keep two
 // apart, the later one takes over such a sample from a third, if it can. It ends tidy.
-pub fn share_samples(problem: Problem, lab: Lab, edit timetable: Timetable, ticks: Int) {
-  var allowance = allowance_for_transfers(problem, ticks)
+pub fn share_samples(problem: Problem, lab: Lab, edit timetable: Timetable, given: Allowance) {
+  var allowance = given
   for to in 1..timetable.schedules.size {
     for earlier in 0..to {
       (ours, theirs) = (timetable.schedules[to].jobs, timetable.schedules[earlier].jobs)

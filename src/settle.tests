@@ -1,3 +1,4 @@
+import ./effort { allowance_for_transfers }
 import ./facts
 import ./helpers { expect_complete, listing, possible_units }
 import ./model
@@ -65,13 +66,14 @@ test "however bad a timetable is, once it's settled its reasons are true and not
     unit_count = max(problem.samples(all) - seed % 4, 1)
     :found(schedules) = rig_search(problem, lab, all, unit_count, plenty) else continue
     var timetable = Timetable(lab, schedules)
-    settle_timetable(problem, lab, edit timetable, plenty)
+    settle_timetable(problem, lab, edit timetable, allowance_for_transfers(problem, plenty))
     expect_complete(problem, timetable.schedules, unit_count)
     units = timetable.schedules.map(schedule => {
       schedule.runs.map(run => (problem.jobs[run.job].tests[run.step], run.start + 1))
     })
 
-    found = reasons(problem, lab, timetable, false, plenty) else panic("the ticks are plenty")
+    found = reasons(problem, lab, timetable, false, allowance_for_transfers(problem, plenty))
+      else panic("the ticks are plenty")
     rig_facts.expect_no_needless_waiting(program, units)
     rig_facts.expect_true_reasons(program, units, found)
     for reason in found.filter(rig_facts.mentions_waiting) {
@@ -89,9 +91,9 @@ test "waiting is only blamed once it's known that no order gets round it" {
   lab = Lab(problem)
   :found(schedules) = rig_search(problem, lab, [0, 1], 2, plenty) else panic("each gets a day")
   var timetable = Timetable(lab, schedules)
-  settle_timetable(problem, lab, edit timetable, 0)
-  expect reasons(problem, lab, timetable, false, 0) is none
-  settle_timetable(problem, lab, edit timetable, plenty)
+  settle_timetable(problem, lab, edit timetable, allowance_for_transfers(problem, 0))
+  expect reasons(problem, lab, timetable, false, allowance_for_transfers(problem, 0)) is none
+  settle_timetable(problem, lab, edit timetable, allowance_for_transfers(problem, plenty))
   expect timetable.units() == [[0, 1]]
 }
 
@@ -113,7 +115,7 @@ test "handing samples over leaves a sound plan, with fewer units that only the r
     unit_count = max(problem.samples(all) - 1 - seed % 4, 1)
     :found(schedules) = rig_search(problem, lab, all, unit_count, 100_000) else continue
     var timetable = Timetable(lab, schedules)
-    share_samples(problem, lab, edit timetable, plenty)
+    share_samples(problem, lab, edit timetable, allowance_for_transfers(problem, plenty))
     expect_complete(problem, timetable.schedules, schedules.size)
     if timetable.units().sorted() == schedules.map(schedule => schedule.jobs).sorted() { continue }
     expect mergeable_pairs(problem, timetable.schedules) < mergeable_pairs(problem, schedules)
