@@ -2,8 +2,10 @@
 import ./effort { ticks_per_suspect }
 import ./fit { Problem }
 import ./jobs { Impossible, rules_out, why_ruled_out }
-import ./layout { are_different }
+import ./layout { are_different, no_plan_at_all }
+import ./rules { has_no_plan }
 import ./search { are_too_few, search }
+import ./shortage { cannot_be_served }
 
 // Given jobs that can't be placed on so many units, returns some of them that still can't. A job is
 // only let off when a search confirms that, so running out of ticks just leaves the list longer.
@@ -21,8 +23,16 @@ pub fn culprits(problem: Problem, jobs: [Size], unit_count: Size, ticks: Int) ->
   kept
 }
 
-// Explains jobs that can't all get prepared units, however many units there are.
-pub fn unprepared(problem: Problem, jobs: [Size]) -> Impossible {
+// The refusal for jobs that can't all get prepared units, however many units there are.
+pub fn unprepared(problem: Problem, jobs: [Size], ticks: Int) -> Impossible {
+  proved require are_different(jobs), cannot_be_served(problem, jobs)
+  claim has_no_plan(problem.program)
+
+  proof no_plan_at_all(problem, jobs)
+  why_unprepared(problem, culprits(problem, jobs, problem.samples(jobs), ticks))
+}
+
+fn why_unprepared(problem: Problem, jobs: [Size]) -> Impossible {
   var conditions = List<Size>(), details = List<Text>()
   for at in jobs {
     job = problem.jobs[at]

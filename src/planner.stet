@@ -2,20 +2,18 @@
 import ./bound { lower_bound }
 import ./culprits { culprits, unprepared }
 import ./easy { with_easy_jobs, without_easy_jobs }
-import ./effort { Allowance, Budget, endless, first_turn, next_turn }
+import ./effort { Allowance, Budget, first_turn, next_turn }
 import ./fit { Problem }
-import ./groups { small_groups }
+import ./groups { refuse_hopeless_groups }
 import ./jobs { Impossible }
 import ./lab { Lab }
-import ./layout { are_different, every_job, no_plan_at_all, no_plan_has_fewer, takes_at_least }
+import ./layout { are_different, every_job, no_plan_has_fewer, takes_at_least }
 import ./minimum { Minimum, by_counting, by_rigs, by_search }
 import ./outcome { Outcome }
 import ./program { Program }
 import ./reasons { Reason, reasons }
 import ./repack { repack }
-import ./rig_planner {
-  TooFewPlaces, fewest_with_rigs, first_timetable, refuse_group, refuse_overbooking,
-}
+import ./rig_planner { TooFewPlaces, fewest_with_rigs, first_timetable, refuse_overbooking }
 import ./rules { Choice, Plan, Prototype, Slot, has_no_plan }
 import ./search { Units, are_too_few, search }
 import ./settle { settle_timetable, settle_units, share_samples }
@@ -45,7 +43,7 @@ pub fn solve(program: Program, ticks: Int) -> Solution {
   problem = Problem(program)
   lab = Lab(problem)
   from_scratch(problem, lab, ticks) catch GaveUp(gave_up) {
-    if not gave_up.has_a_plan { refuse_small_groups(problem, lab) }
+    if not gave_up.has_a_plan { refuse_hopeless_groups(problem, lab) }
     plan = plan_for_hard_jobs(problem, lab, ticks) else fail gave_up
     completed(problem, lab, plan, ticks)
   }
@@ -198,41 +196,15 @@ fn first_plan(problem: Problem, ticks: Int) -> Units {
   claim if fails Impossible(_) { has_no_plan(problem.program) }
 
   unit_count = problem.samples(problem.all_jobs())
-  if shortage(problem) is some(jobs) {
-    proof no_plan_at_all(problem, jobs)
-    fail unprepared(problem, culprits(problem, jobs, unit_count, ticks))
-  }
+  if shortage(problem) is some(jobs) { fail unprepared(problem, jobs, ticks) }
 
   demanding = problem.all_jobs().filter(job => not problem.jobs[job].needs.is_empty())
   var ticks_left = ticks
   match place(problem, [], demanding, unit_count, edit ticks_left) {
     :found(units) => units
-    :impossible => {
-      proof no_plan_at_all(problem, demanding)
-      fail unprepared(problem, culprits(problem, demanding, unit_count, ticks))
-    }
+    :impossible => fail unprepared(problem, demanding, ticks)
     :gave_up => fail GaveUp {}
   }
-}
-
-// For when the searches of the whole program have given up. The rigs are blamed last.
-fn refuse_small_groups(problem: Problem, lab: Lab) {
-  claim if fails Impossible(_) { has_no_plan(problem.program) }
-  claim if fails TooFewPlaces(_) { problem.program.uses_rigs() }
-
-  groups = small_groups(problem)
-  for group in groups {
-    demanding =
-      problem.all_jobs().filter(job => group.has(job) and not problem.jobs[job].needs.is_empty())
-    unit_count = problem.samples(demanding)
-    if search(problem, demanding, unit_count, endless) is :impossible {
-      proof no_plan_at_all(problem, demanding)
-      fail unprepared(problem, culprits(problem, demanding, unit_count, endless))
-    }
-  }
-
-  if not problem.program.uses_rigs() { return }
-  for group in groups { refuse_group(problem, lab, group) }
 }
 
 // Puts every job on `unit_count` units. Either search may be the quick one, so they take turns of

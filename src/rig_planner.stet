@@ -2,7 +2,7 @@
 import ./arrange { arrange }
 import ./easy { hard_jobs }
 import ./effort {
-  Budget, endless, first_turn, next_turn, rig_search_turn, ticks_for_a_glance, ticks_per_suspect,
+  Budget, first_turn, next_turn, rig_search_turn, ticks_for_a_glance, ticks_per_suspect,
 }
 import ./fit { Problem }
 import ./lab { Lab }
@@ -38,20 +38,6 @@ pub fn refuse_overbooking(problem: Problem, lab: Lab) {
   if overbooked.is_empty() { return }
   verb = if overbooked.size == 1 { "is" } else { "are" }
   fail TooFewPlaces { reason: "{problem.program.rig_names(overbooked)} {verb} overbooked", details }
-}
-
-// The group has to be one of `small_groups`, and to have a plan without the rigs.
-pub fn refuse_group(problem: Problem, lab: Lab, group: [Size]) {
-  if has_no_timetable(problem, lab, group) {
-    fail too_much_waiting(
-      problem,
-      lab.rigs_at_fault(group, eased => has_no_timetable(problem, eased, group)),
-    )
-  }
-}
-
-fn has_no_timetable(problem: Problem, lab: Lab, group: [Size]) -> Bool {
-  rig_search(problem, lab, group, problem.samples(group), endless) is :impossible
 }
 
 // `units` is the best plan that was found without the rigs. Returns none if it finds no timetable,
@@ -147,7 +133,7 @@ fn no_timetable(problem: Problem, lab: Lab, ticks: Int) -> TooFewPlaces {
   too_much_waiting(problem, rigs)
 }
 
-fn too_much_waiting(problem: Problem, rigs: [Size]) -> TooFewPlaces {
+pub fn too_much_waiting(problem: Problem, rigs: [Size]) -> TooFewPlaces {
   names = problem.program.rig_names(rigs)
   TooFewPlaces { reason: "waiting for {names} would run past the deadline in every timetable" }
 }
