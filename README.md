@@ -260,7 +260,7 @@ The proofs don't say that protoplan gives an answer. It may give up, panic, run 
 search for a very long time. They also take the tests as they were read, and stop short of the
 printed page: that each line is read as it's meant, and that the page shows the plan, is only tested.
 
-The claims are in src/rules.stet, and on `Solution` and `solve` in src/planner.stet, `solve` in
+The claims are in src/rules.stet, and on `Solution` in src/solution.stet, `solve` in src/planner.stet and
 src/main.stet, `parse` in src/parse.stet, `leave_out` and `only_the_named_tests_are_missing` in
 src/waivers.stet, and `verdict` and `schedule_rows` in src/report.stet. src/layout.stet has the idea
 behind the first two rules, and src/proofs/ has the lemmas.

@@ -7,11 +7,12 @@ import io
 import ./effort { Effort, ticks_per_effort }
 import ./jobs { Impossible }
 import ./parse
-import ./planner { GaveUp, Solution }
+import ./planner { GaveUp }
 import ./program { Program }
 import ./report
 import ./rig_planner { TooFewPlaces }
 import ./rules { has_no_plan }
+import ./solution { Solution }
 import ./waivers { Remainder, is_without }
 
 // Plans a test program on as few prototypes as it can.

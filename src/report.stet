@@ -2,10 +2,10 @@
 import unicode
 import unicode/wrapping
 import ./minimum { Minimum }
-import ./planner { Solution }
 import ./program { Test }
 import ./reasons { Reason }
 import ./rules { Place, Plan, Prototype, Slot, has_no_plan_below }
+import ./solution { Solution }
 
 const page_width = 100
 

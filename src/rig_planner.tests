@@ -1,10 +1,11 @@
 import random
 import ./jobs { Impossible }
 import ./model
-import ./planner { GaveUp, Solution }
+import ./planner { GaveUp }
 import ./program { BuildOption, Program, Rig, Test }
 import ./rig_facts
 import ./rig_model
+import ./solution { Solution }
 
 const plenty = 100_000_000
 
