@@ -1,7 +1,7 @@
 import random
+import ./draw
 import ./helpers { expect_sound, possible_units }
 import ./lab { Step }
-import ./model
 import ./program { Program, Rig, Test }
 import ./rig_model { Calendar }
 
@@ -22,8 +22,8 @@ fn some_bookings(problem: Problem, lab: Lab, seed: Int) -> (Load, Calendar) {
 test "a unit is arranged around other bookings just when the model can do it" {
   set_time_limit(120s)
   var found = 0, impossible = 0, by_a_few = 0
-  for seed, drawn in model.programs(100) {
-    problem = Problem(rig_model.with_rigs(drawn, seed)) catch _ { continue }
+  for seed, drawn in draw.programs(100) {
+    problem = Problem(draw.with_rigs(drawn, seed)) catch _ { continue }
     lab = Lab(problem)
     (load, calendar) = some_bookings(problem, lab, seed)
     for unit in possible_units(problem) {
@@ -46,7 +46,7 @@ test "a unit is arranged around other bookings just when the model can do it" {
 }
 
 test "running out of ticks isn't mistaken for there being no order" {
-  problem = Problem(rig_model.with_rigs(Program { ..model.small_program(0), deadline: 99 }, 0))
+  problem = Problem(draw.with_rigs(Program { ..draw.small_program(0), deadline: 99 }, 0))
   lab = Lab(problem)
   limit = each(0, 30, 100)
   for unit in possible_units(problem) {

@@ -1,3 +1,4 @@
+import ./draw
 import ./helpers { listing }
 import ./model
 
@@ -7,7 +8,7 @@ fn bound_of(deadline: Int, lines: Str) -> Int {
 
 test "the bound is never above the model's count" {
   set_time_limit(120s)
-  for program in model.programs(1000) {
+  for program in draw.programs(1000) {
     fewest = model.fewest_units(program) else continue
     expect lower_bound(Problem(program)).units() <= fewest
   }

@@ -1,3 +1,4 @@
+import ./draw
 import ./facts { Block }
 import ./model
 import ./planner
@@ -108,7 +109,7 @@ fn expect_a_true_shortage(program: Program, details: [Text]) {
 test "every line under 'no plan exists' is true" {
   set_time_limit(120s)
   var said = ""
-  for program in model.programs(800) {
+  for program in draw.programs(800) {
     _ = planner.solve(program, 100_000_000) catch Impossible(e) {
       if e.details.is_empty() {
         expect true_contradictions(program).has(e.reason)

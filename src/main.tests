@@ -1,9 +1,9 @@
 // These tests run the real main on a simulated machine.
 import shlex
 import server/scenarios { CommandResult, run_command, start_command, write_file }
+import ./draw
 import ./helpers { listing }
 import ./model
-import ./rig_model
 import ./writer
 
 const one_test = "deadline: 5\ntest: Noise\ndays: 2\n"
@@ -52,7 +52,7 @@ test "the README's examples" with scenarios {
 
 test "a drawn program's text gets the answer for that program, whole" with scenarios {
   with_tool(() => {
-    for seed, drawn in model.programs(15) {
+    for seed, drawn in draw.programs(15) {
       program = writer.with_awkward_names(drawn, seed)
       outcome = run_command("", input: writer.written(program, seed))
       solution = planner.solve(program, ticks_per_effort) catch Impossible(e) {
@@ -904,9 +904,9 @@ test "a name may look like an option, and a long list of them isn't wrapped" wit
 test "leaving tests out gives the answer for the file with them cut, and says so" with scenarios {
   set_time_limit(120s)
   with_tool(() => {
-    for seed, drawn in model.programs(20) + rig_model.programs(20) {
+    for seed, drawn in draw.programs(20) + draw.rig_programs(20) {
       program = writer.with_awkward_names(drawn, seed)
-      names = model.some_names(program, seed)
+      names = draw.some_names(program, seed)
       arguments = shlex.join(names.flat_map(name => ["--without", name]))
       outcome = run_command(arguments, input: writer.written(program, seed))
       by_hand = run_command("", input: writer.written(model.cut(program, names), seed))

@@ -1,8 +1,7 @@
 import random
 import unicode
+import ./draw
 import ./facts
-import ./model
-import ./rig_model
 import ./writer
 
 const every_part = """
@@ -310,8 +309,8 @@ test "damaged text is read or refused, without a panic" (position: u16, new_byte
 }
 
 test "a drawn program reads back the same, however it's named and laid out" {
-  for seed, drawn in model.programs(500) {
-    for plain in [drawn, rig_model.with_rigs(drawn, seed)] {
+  for seed, drawn in draw.programs(500) {
+    for plain in [drawn, draw.with_rigs(drawn, seed)] {
       program = writer.with_awkward_names(plain, seed)
       expect parse(writer.written(program, seed)) == program
     }
@@ -321,7 +320,7 @@ test "a drawn program reads back the same, however it's named and laid out" {
 test "one more need in a drawn series is refused just when the series doesn't provide it" {
   var refused = 0, needed_first = 0, left_earlier = 0
   for seed in 0..100 {
-    drawn = model.series_program(seed)
+    drawn = draw.series_program(seed)
     for block in facts.blocks(drawn) {
       for step in 1..block.size {
         for condition in drawn.conditions {

@@ -1,4 +1,4 @@
-import random
+import ./draw
 import ./helpers { listing }
 import ./jobs { Impossible }
 import ./model
@@ -13,14 +13,14 @@ fn agrees_with_model(program: Program) -> Bool {
 
 test "a plan has as few prototypes as the model's, or neither has a plan" (seed: u32) {
   set_time_limit(120s)
-  expect agrees_with_model(model.small_program(seed))
-  expect agrees_with_model(model.series_program(seed))
+  expect agrees_with_model(draw.small_program(seed))
+  expect agrees_with_model(draw.series_program(seed))
 }
 
 test "in the drawn programs, series meet on a unit, prepare it for each other, and run out" {
   var shared_units = 0, prepared_units = 0, searches = 0, shortages = 0
   for seed in 0..300 {
-    program = model.series_program(seed)
+    program = draw.series_program(seed)
     solution = solve(program, plenty) catch Impossible(e) {
       shortages += Int(not e.details.is_empty())
       continue
@@ -71,43 +71,11 @@ test "five treatments of three samples don't leave the 16 units that a test need
     == "'Pull' needs 16 units left worn\n{sources.join("\n")}"
 }
 
-// Lists tests of one to three samples, with this many samples in all.
-fn tests_with(edit rng: random.Rng, name: Str, samples: Int, details: Str) -> Text {
-  var lines = "", left = samples
-  while left > 0 {
-    share = min(rng.between(1, 3), left)
-    lines.add("test: {name} {left}; days: 1; samples: {share}; {details};")
-    left -= share
-  }
-
-  lines
-}
-
-// Its treatments wear `supply` units. It has one test, or else several destructive ones, that need
-// `demand` worn units, and other tests that neither add to those nor use them up.
-fn worn_out(seed: Int, supply: Int, demand: Int, is_one_test: Bool) -> Program {
-  var rng = random.new(seed)
-  users = if is_one_test {
-    "test: Pull; days: 1; samples: {demand}; needs: worn;"
-  } else {
-    tests_with(edit rng, "Cut", demand, "needs: worn; leaves: destroyed")
-  }
-
-  lines = users
-    + tests_with(edit rng, "Age", supply, "leaves: worn")
-    + tests_with(edit rng, "Look", 3, "needs: worn")
-    + tests_with(edit rng, "Age more", 3, "needs: worn; leaves: worn")
-    + tests_with(edit rng, "Soak", 3, "leaves: wet")
-  var program = listing(9, lines)
-  rng.shuffle(edit program.tests)
-  program
-}
-
 test "too few prepared units are reported at any effort, and just enough get a plan" (seed: u32) {
   supply = 3 + Int(seed) % 30
   for is_one_test in [true, false] {
-    expect solve(worn_out(seed, supply, supply + 1, is_one_test), 0) fails Impossible { .. }
-    expect solve(worn_out(seed, supply, supply, is_one_test), 1_000_000).plan.prototypes.size
+    expect solve(draw.worn_out(seed, supply, supply + 1, is_one_test), 0) fails Impossible { .. }
+    expect solve(draw.worn_out(seed, supply, supply, is_one_test), 1_000_000).plan.prototypes.size
       == supply + 3  // The soaked units can serve nothing else.
   }
 }
@@ -126,7 +94,7 @@ test "a treatment that can't prepare a unit says why" {
 
 test "a search that's cut short never says more than it knows" {
   set_time_limit(120s)
-  for program in model.programs(300) {
+  for program in draw.programs(300) {
     fewest = model.fewest_units(program)
     for ticks in [0, 300, 3000] {
       solution = solve(program, ticks) catch e {

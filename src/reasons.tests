@@ -1,3 +1,4 @@
+import ./draw
 import ./facts
 import ./helpers { listing, possible_units }
 import ./model
@@ -40,7 +41,7 @@ test "each obstacle is put into words" {
 test "the model agrees that no earlier unit can take what's named, however bad the plan" {
   set_time_limit(120s)
   var about_all = 0
-  for program in model.programs(500) {
+  for program in draw.programs(500) {
     if model.fewest_units(program) is none { continue }
     problem = Problem(program)
     first =
@@ -72,7 +73,7 @@ test "the model agrees that no earlier unit can take what's named, however bad t
 test "whichever job meets whichever unit, the cause that's given is true" {
   set_time_limit(120s)
   var orderless = 0
-  for program in model.programs(200) + List.filled_by(50, model.tangled_program) {
+  for program in draw.programs(200) + List.filled_by(50, draw.tangled_program) {
     problem = Problem(program) catch _ { continue }
     for unit in possible_units(problem) {
       tests = problem.tests(unit)
@@ -125,7 +126,7 @@ fn expect_true_reasons(program: Program, units: [List<Test>], found: [Reason]) {
 test "a solution's reasons are true of its prototypes, and none is just a missing treatment" {
   set_time_limit(120s)
   ticks = each(0, 100_000_000)
-  for program in model.programs(300) {
+  for program in draw.programs(300) {
     solution = planner.solve(program, ticks) catch _ { continue }
     expect_true_reasons(program, solution.plan.prototypes.map(unit => unit.tests), solution.reasons)
   }

@@ -1,10 +1,11 @@
+import ./draw
 import ./helpers { expect_complete, listing }
 import ./model
 import ./rig_model
 
 test "it reaches the model's count on small programs" {
   set_time_limit(120s)
-  for program in model.programs(200) {
+  for program in draw.programs(200) {
     count = model.fewest_units(program) else continue
     problem = Problem(program)
     expect repack(problem, [], count, 10_000_000) is some(units)
@@ -19,7 +20,7 @@ test "it reaches the model's count on small programs" {
 test "with rigs too, it reaches the model's count, and gives up on one fewer" {
   set_time_limit(120s)
   for seed in 0..600 {
-    program = rig_model.small_program(seed)
+    program = draw.small_rig_program(seed)
     count = rig_model.fewest_units(program) else continue
     problem = Problem(program)
     lab = Lab(problem)

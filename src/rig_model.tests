@@ -1,6 +1,7 @@
-// A slow, plain planner for programs with rigs, which tries every test on every day. It's written
-// from the ticket's words and calls none of the real code.
-import random
+// A slow, plain planner for programs with rigs, which tries every test on every day. It calls none
+// of the real code, and goes by these rules alone. A test holds a place in each of its rigs for all
+// its days, no rig ever holds more units than it has places, and a unit may wait before any test so
+// long as it finishes by the deadline.
 import ./model
 import ./program { Program, Rig, Test }
 
@@ -85,68 +86,4 @@ fn cover(
 
   known[(samples, calendar)] = counts.min()
   counts.min()
-}
-
-// Gives a drawn program two rigs, and has at least one of its tests use one.
-pub fn with_rigs(drawn: Program, seed: Int) -> Program {
-  var rng = random.new(seed), program = copy drawn
-  for name in ["shaker", "chamber"] {
-    program.rigs.push(Rig { name, places: if rng.chance(0.7) { 1 } else { 2 } })
-    for edit listed in program.tests {
-      if rng.chance(0.4) { listed.uses.push(name) }
-    }
-  }
-
-  if not program.tests.any(run => not run.uses.is_empty()) { program.tests[0].uses = ["shaker"] }
-  program
-}
-
-// Eight samples at most, with a deadline that's close to what the busiest rig needs.
-pub fn small_program(seed: Int) -> Program {
-  var rng = random.new(seed + 1)
-  var program = with_rigs(model.small_program(seed), seed)
-  for edit listed in program.tests { listed.days = min(listed.days, 3) }
-  while program.tests.sum(listed => listed.samples) > 8 {
-    name = program.tests.pop()?.name else panic("some test has those samples")
-    program.series.retain(series => not series.has(name))
-  }
-
-  busiest = program.rigs.map(rig => {
-    users = program.tests.filter(listed => listed.uses.has(rig.name))
-    users.sum(listed => listed.days * listed.samples).ceil_div(rig.places)
-  })
-
-  program.deadline = ((busiest.max() else 0) + rng.between(0, 1)).clamp(3, 8)
-  program
-}
-
-// Eight samples at most, in short tests and up to two series that build on each other's treatments.
-pub fn treated_program(seed: Int) -> Program {
-  var rng = random.new(seed + 1)
-  var program = Program { deadline: rng.between(4, 6), conditions: ["worn", "wet", "hot"] }
-  for number in 0..rng.between(4, 7) {
-    left = program.conditions.filter(name => program.tests.any(run => run.leaves.has(name)))
-    program.tests.push(Test {
-      name: "T{number}",
-      days: rng.between(1, 2),
-      samples: if number == 0 { rng.between(1, 2) } else { 1 },
-      needs: rng.sample(left, rng.between(0, min(left.size, 2))),
-      accepts: rng.sample(program.conditions, rng.between(2, 3)),
-      leaves: rng.sample(program.conditions, rng.between(0, 1)),
-    })
-  }
-
-  for at in [1, 3] {
-    if at + 1 >= program.tests.size or rng.chance(0.6) { continue }
-    program.tests[at + 1].needs = program.tests[at].leaves
-    program.series.push(["T{at}", "T{at + 1}"])
-  }
-
-  rng.shuffle(edit program.tests)
-  with_rigs(program, seed)
-}
-
-// This many programs of each of the two kinds above.
-pub fn programs(count: Size) -> List<Program> {
-  List.filled_by(count, small_program) + List.filled_by(count, treated_program)
 }

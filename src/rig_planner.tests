@@ -1,4 +1,5 @@
 import random
+import ./draw
 import ./jobs { Impossible }
 import ./model
 import ./planner { GaveUp }
@@ -67,23 +68,23 @@ fn checked_answer(program: Program) -> Text {
 test "with eight samples or fewer, the answer is the model's, and all that's said is true" {
   set_time_limit(120s)
   var kinds = Map<Text, Int>()
-  for program in rig_model.programs(3000) { kinds.increment(checked_answer(program)) }
+  for program in draw.rig_programs(3000) { kinds.increment(checked_answer(program)) }
 
   expect kinds.size == 5 and kinds.all((_, count) => count >= 40)
 }
 
 test "the same holds of any other small program" (seed: u32) {
   set_time_limit(120s)
-  _ = checked_answer(rig_model.small_program(seed))
-  _ = checked_answer(rig_model.treated_program(seed))
+  _ = checked_answer(draw.small_rig_program(seed))
+  _ = checked_answer(draw.treated_program(seed))
 }
 
 test "a larger plan is a proper one too, however soon the searches give up" {
   set_time_limit(120s)
   ticks = each(20_000, 3_000_000)
   var plans = 0
-  for seed, drawn in model.programs(100) {
-    program = rig_model.with_rigs(Program { ..drawn, deadline: drawn.deadline + 4 }, seed)
+  for seed, drawn in draw.programs(100) {
+    program = draw.with_rigs(Program { ..drawn, deadline: drawn.deadline + 4 }, seed)
     expect_a_proper_plan(planner.solve(program, ticks) catch _ { continue })
     plans += 1
   }
@@ -123,24 +124,12 @@ fn has_a_hopeless_group(program: Program) -> Bool {
   })
 }
 
-// Adds tests that have a rig and units to themselves, and so can't help or hinder the others.
-fn among_bystanders(drawn: Program, seed: Int) -> Program {
-  var rng = random.new(seed), program = copy drawn
-  program.rigs.push(Rig { name: "bench", places: 4 })
-  for number in 0..9 {
-    program.tests.push(Test { name: "Check {number}", days: 1, uses: ["bench"] })
-  }
-
-  rng.shuffle(edit program.tests)
-  program
-}
-
 test "a small group that has no plan rules the whole program out at any effort, and truly" {
   set_time_limit(120s)
   ticks = each(0, 20_000)
   var by_conditions = 0, by_rigs = 0
-  for seed, drawn in rig_model.programs(1000) {
-    _ = planner.solve(among_bystanders(drawn, seed), ticks) catch e {
+  for seed, drawn in draw.rig_programs(1000) {
+    _ = planner.solve(draw.among_bystanders(drawn, seed), ticks) catch e {
       match e {
         GaveUp(_) => expect not has_a_hopeless_group(drawn)
         Impossible(why) => {
@@ -161,72 +150,14 @@ test "a small group that has no plan rules the whole program out at any effort, 
   expect min(by_conditions, by_rigs) >= 20
 }
 
-// Two or three chains of treatments that take most of the time, and that mostly share a chamber.
-fn chains(edit rng: random.Rng) -> Program {
-  var program = Program {
-    deadline: 12,
-    options: [BuildOption { name: "door", values: ["a", "b"] }],
-  }
-
-  has_a_chamber = rng.chance(0.8)
-  for chain in 0..rng.between(2, 3) {
-    samples = rng.between(2, 6)
-    var had = List<Text>()
-    for link, days in [rng.between(1, 2), rng.between(4, 7), rng.between(1, 2)] {
-      name = "{chain}.{link}"
-      uses: List<Text> = if has_a_chamber and link != 1 { ["chamber"] } else { [] }
-      program.tests.push(Test { name, days, samples, needs: had, leaves: [name], uses })
-      had.push(name)
-    }
-
-    program.conditions.append(had)
-  }
-
-  program.conditions.push("scuffed")
-  program.rigs.push(Rig { name: "chamber", places: rng.between(3, 5) })
-  program
-}
-
-// Adds tests and series that use no rig, and whose only condition is one that a series gives
-// itself.
-fn with_easy_tests(rest: Program, edit rng: random.Rng) -> Program {
-  var program = copy rest
-  for number in 0..rng.between(1, 4) {
-    easy = Test {
-      name: "Easy {number}",
-      days: rng.between(1, 5),
-      samples: rng.between(1, 5),
-      build: if rng.chance(0.3) {
-        [BuildOption { name: "door", values: [rng.sample(["a", "b"], 1)[0]] }]
-      } else {
-        []
-      },
-      accepts: if rng.chance(0.3) { program.conditions } else { [] },
-      leaves: if rng.chance(0.3) { ["scuffed"] } else { [] },
-    }
-
-    at = rng.below(program.tests.size + 1)
-    if rng.chance(0.3) {
-      after = Test { ..easy, name: "After {number}", needs: easy.leaves }
-      program.tests.insert(at, after)
-      program.tests.insert(at, easy)
-      program.series.push([easy.name, after.name])
-    } else {
-      program.tests.insert(at, Test { ..easy, is_destructive: rng.chance(0.2) })
-    }
-  }
-
-  program
-}
-
 test "adding easy tests to a program costs at most their own units, and never its plan" {
   set_time_limit(120s)
   ticks = 1_000_000
   var plans = 0
   for seed in 0..200 {
     var rng = random.new(seed)
-    rest = chains(edit rng)
-    whole = with_easy_tests(rest, edit rng)
+    rest = draw.chains(edit rng)
+    whole = draw.with_easy_tests(rest, edit rng)
     alone = planner.solve(rest, ticks) catch _ { continue }
     solution = planner.solve(whole, ticks)
     added = whole.tests.sum(run => run.samples) - rest.tests.sum(run => run.samples)
@@ -238,31 +169,13 @@ test "adding easy tests to a program costs at most their own units, and never it
   expect plans >= 100
 }
 
-// Short tests with several samples each, which leave one of three rigs with hardly a free day.
-fn crowded(edit rng: random.Rng) -> Program {
-  rigs = ["oven", "crane", "bench"].map(name => Rig { name, places: 2 })
-  var tests = List<Test>()
-  for number in 0..20 {
-    uses = rigs.map(rig => rig.name).filter(_ => rng.chance(0.6))
-    tests.push(Test {
-      name: "T{number}",
-      days: rng.between(1, 6),
-      samples: rng.between(1, 4),
-      uses: if uses.is_empty() { ["oven"] } else { uses },
-    })
-  }
-
-  booked = rigs.map(rig => tests.sum(run => Int(run.uses.has(rig.name)) * run.days * run.samples))
-  Program { deadline: (booked.max() else panic("there are rigs")) / 2 + 2, rigs, tests }
-}
-
 test "a long easy test gets a unit with a reason, even on rigs that are too full to search" {
   set_time_limit(120s)
   ticks = 1_000_000
   var plans = 0
   for seed in 0..200 {
     var rng = random.new(seed)
-    rest = crowded(edit rng)
+    rest = draw.crowded(edit rng)
     _ = planner.solve(rest, ticks) catch _ { continue }
     store = Test { name: "Store", days: rest.deadline / 4, samples: rng.between(1, 3) }
     expect planner.solve(Program { ..rest, tests: rest.tests + [store] }, ticks) succeeds

@@ -1,3 +1,4 @@
+import ./draw
 import ./helpers { expect_complete }
 import ./model
 import ./program { Program, Rig, Test }
@@ -8,7 +9,7 @@ const plenty = 100_000_000
 test "the search succeeds on as few units as the model needs, and rules out one fewer" {
   set_time_limit(120s)
   var raised = 0, ruled_out = 0
-  for program in rig_model.programs(3000) {
+  for program in draw.rig_programs(3000) {
     problem = Problem(program) catch _ { continue }
     (lab, all) = (Lab(problem), problem.all_jobs())
     without_rigs = model.fewest_units(program)
@@ -41,7 +42,7 @@ test "it takes no ticks to see that 21 tests of over half the time need 21 place
 test "running out of ticks isn't mistaken for there being no timetable" {
   ticks = each(0, 300, 1000)
   for seed in 0..100 {
-    problem = Problem(rig_model.small_program(seed)) catch _ { continue }
+    problem = Problem(draw.small_rig_program(seed)) catch _ { continue }
     (lab, all) = (Lab(problem), problem.all_jobs())
     hurried = rig_search(problem, lab, all, 3, ticks)
     expect hurried == :gave_up or hurried == rig_search(problem, lab, all, 3, plenty)

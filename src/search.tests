@@ -1,3 +1,4 @@
+import ./draw
 import ./helpers { listing }
 import ./model
 
@@ -5,7 +6,7 @@ const plenty = 100_000_000
 
 test "the search succeeds on as few units as the model needs, and rules out one fewer" {
   set_time_limit(120s)
-  for program in model.programs(400) {
+  for program in draw.programs(400) {
     fewest = model.fewest_units(program)
     problem = Problem(program) catch _ {
       expect fewest is none

@@ -1,11 +1,10 @@
+import ./draw
 import ./effort { allowance_for_transfers }
 import ./facts
 import ./helpers { expect_complete, listing, possible_units }
-import ./model
 import ./program { Program, Rig, Test }
 import ./reasons { reasons }
 import ./rig_facts
-import ./rig_model
 import ./rig_search { rig_search }
 
 const plenty = 100_000_000
@@ -25,7 +24,7 @@ test "a treatment and the test that needs it move to an earlier unit together" {
 test "whichever two units are settled, they become one just when the model says that they can" {
   set_time_limit(120s)
   var moved_together = 0
-  for program in model.programs(40) {
+  for program in draw.programs(40) {
     problem = Problem(program) catch _ { continue }
     units = possible_units(problem)
     for ours in units {
@@ -44,7 +43,7 @@ test "whichever two units are settled, they become one just when the model says 
 
 test "whichever job meets whichever unit, it's taken just when the model says that it can be" {
   set_time_limit(120s)
-  for program in model.programs(200) + List.filled_by(50, model.tangled_program) {
+  for program in draw.programs(200) + List.filled_by(50, draw.tangled_program) {
     problem = Problem(program) catch _ { continue }
     for unit in possible_units(problem) {
       for job, wanted in problem.jobs {
@@ -60,7 +59,7 @@ test "whichever job meets whichever unit, it's taken just when the model says th
 test "however bad a timetable is, once it's settled its reasons are true and nothing waits idly" {
   set_time_limit(120s)
   var about_one = 0, about_all = 0, several_rigs = 0
-  for seed, program in rig_model.programs(6000) {
+  for seed, program in draw.rig_programs(6000) {
     problem = Problem(program) catch _ { continue }
     (lab, all) = (Lab(problem), problem.all_jobs())
     unit_count = max(problem.samples(all) - seed % 4, 1)
@@ -104,9 +103,9 @@ fn mergeable_pairs(problem: Problem, schedules: [Schedule]) -> Int {
 test "handing samples over leaves a sound plan, with fewer units that only the rigs keep apart" {
   set_time_limit(120s)
   var changed = 0
-  for seed, drawn in model.programs(500) {
+  for seed, drawn in draw.programs(500) {
     problem = Problem(
-      rig_model.with_rigs(Program { ..drawn, deadline: drawn.deadline + 4 }, seed)
+      draw.with_rigs(Program { ..drawn, deadline: drawn.deadline + 4 }, seed)
     ) catch _ {
       continue
     }

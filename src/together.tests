@@ -1,6 +1,6 @@
+import ./draw
 import ./facts
 import ./helpers { listing, possible_units }
-import ./model
 
 // What stops our tests, which are called A0, A1 and so on, from joining theirs, B0, B1 and so on.
 fn objection(ours: [Str], theirs: [Str], deadline: Int = 9) -> Text? {
@@ -38,7 +38,7 @@ test "each cause names the tests at fault, and no others" {
 test "whichever two units meet, the cause that's given is true, and is the firmest" {
   set_time_limit(120s)
   var kinds = Map<Text, Int>()
-  for program in model.programs(100) + List.filled_by(30, model.tangled_program) {
+  for program in draw.programs(100) + List.filled_by(30, draw.tangled_program) {
     problem = Problem(program) catch _ { continue }
     units = possible_units(problem)
     for ours in units {

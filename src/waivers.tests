@@ -1,3 +1,4 @@
+import ./draw
 import ./helpers { listing }
 import ./model
 import ./parse
@@ -55,7 +56,7 @@ test "a series that starts on a prepared unit needs a first test that asks for o
 
 // Returns the kind of answer, once it's been compared with the models'.
 fn checked_answer(program: Program, seed: Int) -> Text {
-  names = model.some_names(program, seed)
+  names = draw.some_names(program, seed)
   by_hand = model.cut(program, names)
   is_readable = {
     _ = parse.parse(writer.written(by_hand, seed))
@@ -94,7 +95,7 @@ fn checked_answer(program: Program, seed: Int) -> Text {
 test "the other tests get the models' answer, unless a file with just those would be refused" {
   set_time_limit(120s)
   var kinds = Map<Text, Int>()
-  for seed, program in model.programs(400) + rig_model.programs(400) {
+  for seed, program in draw.programs(400) + draw.rig_programs(400) {
     kinds.increment(checked_answer(program, seed))
   }
 
