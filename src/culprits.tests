@@ -1,5 +1,6 @@
 import ./draw
 import ./facts { Block }
+import ./helpers { plenty }
 import ./model
 import ./planner
 import ./program { Program }
@@ -110,7 +111,7 @@ test "every line under 'no plan exists' is true" {
   set_time_limit(120s)
   var said = ""
   for program in draw.programs(800) {
-    _ = planner.solve(program, 100_000_000) catch Impossible(e) {
+    _ = planner.solve(program, plenty) catch Impossible(e) {
       if e.details.is_empty() {
         expect true_contradictions(program).has(e.reason)
       } else {

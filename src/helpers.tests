@@ -6,6 +6,9 @@ import ./rig_model { Calendar }
 import ./search { Units }
 import ./timetable { Schedule }
 
+// No search of a small program gives up with this many ticks.
+pub const plenty = 100_000_000
+
 // Reads a program that's written compactly, with semicolons between its lines. It has one option
 // and three conditions to use.
 pub fn listing(deadline: Int, lines: Str) -> Program {

@@ -1,7 +1,7 @@
 import ./bound { lower_bound }
 import ./draw
 import ./facts { Block }
-import ./helpers { listing }
+import ./helpers { listing, plenty }
 import ./model
 import ./planner
 import ./program { BuildOption }
@@ -134,7 +134,7 @@ fn expect_true_culprits(program: Program, minimum: Minimum) {
 test "every line of the argument is true" {
   set_time_limit(120s)
   for program in draw.programs(600) {
-    minimum = (planner.solve(program, 100_000_000) catch _ { continue }).minimum
+    minimum = (planner.solve(program, plenty) catch _ { continue }).minimum
     if minimum.argument[0].starts_with("An exhaustive search") {
       expect_true_culprits(program, minimum)
     } else {

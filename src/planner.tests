@@ -1,9 +1,7 @@
 import ./draw
-import ./helpers { listing }
+import ./helpers { listing, plenty }
 import ./jobs { Impossible }
 import ./model
-
-const plenty = 100_000_000
 
 fn agrees_with_model(program: Program) -> Bool {
   fewest = model.fewest_units(program)

@@ -1,6 +1,6 @@
 import ./draw
 import ./facts
-import ./helpers { listing, possible_units }
+import ./helpers { listing, plenty, possible_units }
 import ./model
 import ./planner
 import ./program { Program, Test }
@@ -125,7 +125,7 @@ fn expect_true_reasons(program: Program, units: [List<Test>], found: [Reason]) {
 
 test "a solution's reasons are true of its prototypes, and none is just a missing treatment" {
   set_time_limit(120s)
-  ticks = each(0, 100_000_000)
+  ticks = each(0, plenty)
   for program in draw.programs(300) {
     solution = planner.solve(program, ticks) catch _ { continue }
     expect_true_reasons(program, solution.plan.prototypes.map(unit => unit.tests), solution.reasons)

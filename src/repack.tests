@@ -1,5 +1,5 @@
 import ./draw
-import ./helpers { expect_complete, listing }
+import ./helpers { expect_complete, listing, plenty }
 import ./model
 import ./rig_model
 
@@ -39,7 +39,7 @@ test "it packs units to the last day" {
     .filled_by(20, i => [26 + i % 7, 27 + i % 11, 47 - i % 7 - i % 11])
     .flat_map(triple => copy triple[..])
   lines = List.filled_by(days.size, i => "test: T{i}; days: {days[i]}")
-  expect repack(Problem(listing(100, lines.join(";"))), [], 20, 100_000_000) is not none
+  expect repack(Problem(listing(100, lines.join(";"))), [], 20, plenty) is not none
 }
 
 test "it gives up when there's no way" {

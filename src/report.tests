@@ -1,5 +1,5 @@
 import ./draw
-import ./helpers { listing }
+import ./helpers { listing, plenty }
 import ./planner
 import ./program { Program, Rig }
 import ./writer
@@ -158,7 +158,7 @@ fn expected_explanations(solution: Solution) -> List<Text> {
 }
 
 test "what's printed is the plan that was checked, word for word" {
-  ticks = each(0, 100_000_000)
+  ticks = each(0, plenty)
   for seed, drawn in draw.programs(200) {
     solution = planner.solve(writer.with_awkward_names(drawn, seed), ticks) catch _ { continue }
     sections = text(solution).split_text("\n\n")

@@ -1,5 +1,6 @@
 import random
 import ./draw
+import ./helpers { plenty }
 import ./jobs { Impossible }
 import ./model
 import ./planner { GaveUp }
@@ -7,8 +8,6 @@ import ./program { BuildOption, Program, Rig, Test }
 import ./rig_facts
 import ./rig_model
 import ./solution { Solution }
-
-const plenty = 100_000_000
 
 fn expect_a_proper_plan(solution: Solution) {
   (program, units) = (solution.plan.program, rig_facts.dated(solution.plan))

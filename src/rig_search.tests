@@ -1,10 +1,8 @@
 import ./draw
-import ./helpers { expect_complete }
+import ./helpers { expect_complete, plenty }
 import ./model
 import ./program { Program, Rig, Test }
 import ./rig_model
-
-const plenty = 100_000_000
 
 test "the search succeeds on as few units as the model needs, and rules out one fewer" {
   set_time_limit(120s)

@@ -1,8 +1,6 @@
 import ./draw
-import ./helpers { listing }
+import ./helpers { listing, plenty }
 import ./model
-
-const plenty = 100_000_000
 
 test "the search succeeds on as few units as the model needs, and rules out one fewer" {
   set_time_limit(120s)

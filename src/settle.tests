@@ -1,13 +1,11 @@
 import ./draw
 import ./effort { allowance_for_transfers }
 import ./facts
-import ./helpers { expect_complete, listing, possible_units }
+import ./helpers { expect_complete, listing, plenty, possible_units }
 import ./program { Program, Rig, Test }
 import ./reasons { reasons }
 import ./rig_facts
 import ./rig_search { rig_search }
-
-const plenty = 100_000_000
 
 test "a unit that has no reason is emptied into earlier ones" {
   problem = Problem(listing(2, "test: A; days: 1; test: B; days: 1; test: C; days: 1"))

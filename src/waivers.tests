@@ -1,5 +1,5 @@
 import ./draw
-import ./helpers { listing }
+import ./helpers { listing, plenty }
 import ./model
 import ./parse
 import ./planner
@@ -77,7 +77,7 @@ fn checked_answer(program: Program, seed: Int) -> Text {
     rig_model.fewest_units(by_hand)
   }
 
-  solution = planner.solve(rest.program, 100_000_000) catch _ {
+  solution = planner.solve(rest.program, plenty) catch _ {
     expect fewest is none
     return "no plan"
   }
