@@ -2,6 +2,7 @@ import ./fit { Problem }
 import ./model
 import ./parse
 import ./program { Program }
+import ./rig_facts { Dated }
 import ./rig_model { Calendar }
 import ./search { Units }
 import ./timetable { Schedule }
@@ -21,6 +22,13 @@ pub fn possible_units(problem: Problem) -> Units {
   var sets: Units = [[]]
   for job in problem.all_jobs() { sets.append(sets.map(jobs => jobs + [job])) }
   sets[1..].filter(jobs => problem.fit(jobs) is :in_order(_)).map(jobs => problem.in_order(jobs))
+}
+
+// The schedules as the facts take them.
+pub fn dated_tests(problem: Problem, schedules: [Schedule]) -> List<Dated> {
+  schedules.map(schedule => {
+    schedule.runs.map(run => (problem.jobs[run.job].tests[run.step], run.start + 1))
+  })
 }
 
 // The model allows each schedule's order and days, and they all fit into the calendar.

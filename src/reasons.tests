@@ -1,10 +1,11 @@
 import ./draw
 import ./facts
-import ./helpers { listing, plenty, possible_units }
+import ./helpers { dated_tests, listing, plenty, possible_units }
 import ./model
 import ./planner
-import ./program { Program, Test }
+import ./reason_facts { expect_true_reasons }
 import ./repack { repack }
+import ./rig_facts
 import ./settle { settle_units }
 import ./timetable { Schedule }
 
@@ -52,7 +53,7 @@ test "the model agrees that no earlier unit can take what's named, however bad t
     found = reasons(problem, lab, timetable, false, Allowance { each: 0, left: 0 })
       else panic("no rig is used")
     schedules = units.map(unit => problem.tests(problem.in_order(unit)))
-    expect_true_reasons(program, schedules, found)
+    expect_true_reasons(program, dated_tests(problem, timetable.schedules), found)
     for reason in found {
       job = units[reason.unit].first_where(
         job => reason.job_name == problem.jobs[job].name()
@@ -95,39 +96,11 @@ test "whichever job meets whichever unit, the cause that's given is true" {
   expect orderless >= 10  // This is the rarest cause.
 }
 
-// `units` has each prototype's tests, in order.
-fn expect_true_reasons(program: Program, units: [List<Test>], found: [Reason]) {
-  expect found.size == units.size - 1
-  for at, reason in found {
-    (ours, earlier) = (units[at + 1], units[..=at])
-    expect reason.unit == at + 1
-    expect reason.objections.flat_map(objection => objection.units).sorted()
-      == List.filled_by(earlier.size, unit => Size(unit))
-    expect not earlier.any(theirs => model.can_share_a_unit(program, ours + theirs))
-
-    // It's about all the tests just when no one of them gives a reason by itself.
-    enough = facts.blocks_in(program, ours).filter(block => {
-      earlier.all(theirs => not facts.objections(program, block, theirs).is_empty())
-    })
-
-    named = enough.first_where(block => reason.job_name == facts.title(block))
-    expect (named is none) == enough.is_empty() and (named is none) == (reason.job_name is none)
-    for objection in reason.objections {
-      for unit in objection.units {
-        expect match named {
-          some(block) => facts.objections(program, block, units[unit]).has(objection.text)
-          none => facts.is_objection_to_all(program, objection.text, ours, units[unit])
-        }
-      }
-    }
-  }
-}
-
 test "a solution's reasons are true of its prototypes, and none is just a missing treatment" {
   set_time_limit(120s)
   ticks = each(0, plenty)
   for program in draw.programs(300) {
     solution = planner.solve(program, ticks) catch _ { continue }
-    expect_true_reasons(program, solution.plan.prototypes.map(unit => unit.tests), solution.reasons)
+    expect_true_reasons(program, rig_facts.dated(solution.plan), solution.reasons)
   }
 }

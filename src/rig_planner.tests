@@ -5,6 +5,7 @@ import ./jobs { Impossible }
 import ./model
 import ./planner { GaveUp }
 import ./program { BuildOption, Program, Rig, Test }
+import ./reason_facts
 import ./rig_facts
 import ./rig_model
 import ./solution { Solution }
@@ -14,7 +15,7 @@ fn expect_a_proper_plan(solution: Solution) {
   rig_facts.expect_no_needless_waiting(program, units)
   rig_facts.expect_lowest_places(solution.plan)
   rig_facts.expect_first_booked_first(solution.plan)
-  rig_facts.expect_true_reasons(program, units, solution.reasons)
+  reason_facts.expect_true_reasons(program, units, solution.reasons)
 }
 
 fn expect_true_blame(program: Program, why: TooFewPlaces) {

@@ -1,8 +1,9 @@
 import ./draw
 import ./effort { allowance_for_transfers }
 import ./facts
-import ./helpers { expect_complete, listing, plenty, possible_units }
+import ./helpers { dated_tests, expect_complete, listing, plenty, possible_units }
 import ./program { Program, Rig, Test }
+import ./reason_facts
 import ./reasons { reasons }
 import ./rig_facts
 import ./rig_search { rig_search }
@@ -65,15 +66,12 @@ test "however bad a timetable is, once it's settled its reasons are true and not
     var timetable = Timetable(lab, schedules)
     settle_timetable(problem, lab, edit timetable, allowance_for_transfers(problem, plenty))
     expect_complete(problem, timetable.schedules, unit_count)
-    units = timetable.schedules.map(schedule => {
-      schedule.runs.map(run => (problem.jobs[run.job].tests[run.step], run.start + 1))
-    })
-
+    units = dated_tests(problem, timetable.schedules)
     found = reasons(problem, lab, timetable, false, allowance_for_transfers(problem, plenty))
       else panic("the ticks are plenty")
     rig_facts.expect_no_needless_waiting(program, units)
-    rig_facts.expect_true_reasons(program, units, found)
-    for reason in found.filter(rig_facts.mentions_waiting) {
+    reason_facts.expect_true_reasons(program, units, found)
+    for reason in found.filter(reason_facts.mentions_waiting) {
       if reason.job_name is none { about_all += 1 } else { about_one += 1 }
       several_rigs += Int(reason.objections.any(said => said.text.contains("shaker and chamber")))
     }
