@@ -2,9 +2,11 @@ import ./fit { Problem }
 import ./model
 import ./parse
 import ./program { Program }
+import ./reason_facts
 import ./rig_facts { Dated }
 import ./rig_model { Calendar }
 import ./search { Units }
+import ./solution { Solution }
 import ./timetable { Schedule }
 
 // No search of a small program gives up with this many ticks.
@@ -57,4 +59,13 @@ pub fn expect_complete(problem: Problem, schedules: [Schedule], unit_count: Int)
   for at, job in problem.jobs {
     expect schedules.count(schedule => schedule.jobs.has(at)) == job.samples
   }
+}
+
+// All that's said of a plan with rigs is true, and it keeps the rules that the check doesn't cover.
+pub fn expect_a_proper_plan(solution: Solution) {
+  (program, units) = (solution.plan.program, rig_facts.dated(solution.plan))
+  rig_facts.expect_no_needless_waiting(program, units)
+  rig_facts.expect_lowest_places(solution.plan)
+  rig_facts.expect_first_booked_first(solution.plan)
+  reason_facts.expect_true_reasons(program, units, solution.reasons)
 }
