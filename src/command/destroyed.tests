@@ -54,6 +54,24 @@ test "a unit isn't crushed after it's burnt, whatever comes with 'destroyed'" wi
   })
 }
 
+test "'destroyed' is caught in wide letters too" with scenarios {
+  input = """
+    deadline: 10 days
+    conditions: ｄｅｓｔｒｏｙｅｄ
+    test: Burn
+      days: 2
+      leaves: ｄｅｓｔｒｏｙｅｄ
+    """
+
+  with_tool(() => {
+    expect run_command("", input: input) == refusal(
+      2,
+      "line 2: 'ｄｅｓｔｒｏｙｅｄ' can't be declared, since it has 'destroyed' in it; "
+        + "a destructive test is written 'leaves: destroyed'",
+    )
+  })
+}
+
 test "a test's name may have 'destroyed' in it" with scenarios {
   input = """
     deadline: 30 days

@@ -257,6 +257,47 @@ test "a program that only the rigs rule out exits with 1, and names them" with s
   })
 }
 
+test "every overbooked rig is named, in the order that they're declared" with scenarios {
+  input = """
+    deadline: 5 days
+    rig chamber: 1
+    rig shaker: 1
+    rig meter: 2
+    test: Transport
+      days: 3
+      samples: 2
+      uses: meter, shaker, chamber
+    """
+
+  with_tool(() => {
+    expect run_command("", input: input) == refusal(
+      1,
+      "no plan exists: chamber and shaker are overbooked\n"
+        + "  chamber is needed for 6 days, and has 5 available: 1 place until day 5\n"
+        + "  shaker is needed for 6 days, and has 5 available: 1 place until day 5",
+    )
+  })
+}
+
+test "if either of two rigs would rule a program out, the first is named" with scenarios {
+  input = """
+    deadline: 10 days
+    rig shaker: 2
+    rig chamber: 2
+    test: Transport
+      days: 6
+      samples: 3
+      uses: chamber, shaker
+    """
+
+  with_tool(() => {
+    expect run_command("", input: input) == refusal(
+      1,
+      "no plan exists: waiting for shaker would run past the deadline in every timetable",
+    )
+  })
+}
+
 test "an undeclared rig, or a bad count of places, exits with 2" with scenarios {
   with_tool(() => {
     start = "deadline: 10 days\nrig chamber:"

@@ -1,7 +1,7 @@
 // Tests that have to run in a row on one unit, and the treatments that they need.
 import server/scenarios { CommandResult, run_command }
 import ../main { with_tool }
-import ./helpers { without_its_treatment }
+import ./helpers { refusal, without_its_treatment }
 
 test "a series without its treatment is refused, whatever 'Before' accepts" with scenarios {
   with_tool(() => {
@@ -85,5 +85,28 @@ test "a 'Before' that doesn't accept a worn unit isn't given one" with scenarios
 
   with_tool(() => {
     expect run_command("", input: input) == CommandResult { stdout }
+  })
+}
+
+test "a series whose treatment spoils the unit for a later step has no plan" with scenarios {
+  input = """
+    deadline: 10 days
+    conditions: wet
+    test: Before
+      days: 1
+    test: Spray
+      days: 2
+      leaves: wet
+    test: After
+      days: 1
+    same unit: Before, Spray, After
+    """
+
+  with_tool(() => {
+    expect run_command("", input: input) == refusal(
+      1,
+      "no plan exists: 'After' can't follow the tests before it on its 'same unit:' line: "
+        + "'Spray' leaves the unit wet, which 'After' doesn't accept",
+    )
   })
 }

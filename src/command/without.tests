@@ -105,6 +105,47 @@ test "a series goes on without a step, but not without its treatment" with scena
   })
 }
 
+test "a series that's down to one test is planned as that test" with scenarios {
+  input = """
+    deadline: 4 days
+    conditions: worn
+    test: Energy
+      days: 4
+    test: Before
+      days: 1
+    test: Slam
+      days: 2
+      leaves: worn
+    test: After
+      days: 1
+      needs: worn
+    same unit: Before, Slam, After
+    """
+
+  stdout = """
+    Build 2 prototypes. No plan has fewer. Testing ends on day 4 of 4.
+    Left out: 'Slam', 'After'.
+
+    P1
+      days 1-4  Energy
+
+    P2
+      day 1  Before
+
+    Why each additional prototype is needed
+      P2 is needed for 'Before', which can't go on
+        P1: its 1 day would run past the deadline
+
+    Why no plan has fewer than 2
+      2 units for the tests, which take 5 days in all
+
+    """
+
+  with_tool(() => {
+    expect run_command("--without Slam --without After", input: input) == CommandResult { stdout }
+  })
+}
+
 test "a test that's left out has no bookings, and nothing waits for it" with scenarios {
   stdout = """
     Build 2 prototypes. No plan has fewer. Testing ends on day 10 of 10.
