@@ -1,13 +1,18 @@
 # protoplan
 
-Threads a test program through as few prototype refrigerators as it can. It decides which variants
-to build, gives each unit an order of tests that ends by the deadline, and explains why each
-additional prototype is needed.
+protoplan plans a lab's tests on as few prototype refrigerators as it can, given that some tests
+alter or ruin the unit. You list the tests, with the build options that each requires, the condition
+that it needs and the condition that it leaves behind. protoplan decides which variants to build,
+gives each unit an order of tests that ends by the deadline, and explains why each additional
+prototype is needed.
+
+Build it, and give it the file that lists your tests:
 
     stet build -o tmp/protoplan
     tmp/protoplan examples/small.txt
 
-With no file it reads standard input. examples/fridge.txt is a fuller program.
+With no file it reads standard input. examples/fridge.txt is a fuller program, and
+[Listing the tests](#listing-the-tests) says how to write your own.
 
 ## An example
 
@@ -194,39 +199,55 @@ word in its name. **Only that word is caught:** if you declare `scrapped`, `dest
 
 ## How few is it?
 
-The first line says "No plan has fewer" when counting or an exhaustive search has shown it. Programs
-of a few hundred tests usually get there within a second. If the searches give up, which takes some
-seconds, it says "Fewer may be possible", and how few. `--effort 10` searches ten times as long.
+The plan's first line says one of two things:
 
-Rigs never make it give up, or say "Fewer may be possible", on eight samples or fewer in all, where
-every test of a series counts.
-A hundred tests with rigs that are three-quarters booked usually take under a second, or a few if
-they're in long series. Rigs that are almost fully booked may defeat it.
+- **"No plan has fewer"** means that counting or an exhaustive search has shown it. Programs of a
+  few hundred tests usually get this answer within a second.
+- **"Fewer may be possible, but not fewer than 5"** means that the plan is sound, but the search for
+  a smaller one gave up, which takes some seconds.
 
-Chains of treatments, where one test prepares a unit for a second and that for a third, may make it
-give up too, even with no rig. So may many tests that compete for few prepared units. Try a higher
-`--effort`.
+`--effort 10` searches ten times as long before it gives up.
 
-Some tests are easy: they use no rig, need no condition, leave none that's needed, and fit the
-deadline. A series is easy if that's true of it as a whole, so what it only needs from its own
-earlier steps doesn't count as needed. If the other tests get a plan by
-themselves, a plan is found with the easy ones too, on units of their own if need be. It still
-has to have a reason for each prototype, which may rarely fail if the rigs are almost fully booked.
+## When there's no plan to print
 
-Take any test, with every test that leaves a condition that it needs, and theirs in turn, and the
-series of all those, with whatever prepares a unit for those series. If they come to eight samples
-or fewer and have no plan by themselves, it says "no plan exists", whatever else is in the program.
-That may take as long as giving up would.
+The exit code says how a run ended:
 
-It exits with 0 for a plan, 1 if no plan exists (and says why), 2 for a mistake in the input, 3 if
-the output was lost, and 4 if it gave up before it had a plan with a reason for each prototype.
+| Code | Meaning |
+|-|-|
+| 0 | A plan was printed. |
+| 1 | No plan exists, and the message says why. |
+| 2 | There's a mistake in the file or on the command line. |
+| 3 | The output was lost. |
+| 4 | It gave up before it had a plan with a reason for each prototype. Try a higher `--effort`. |
+
+Three things can make it give up:
+
+- Rigs that are almost fully booked. A hundred tests with rigs that are three-quarters booked
+  usually take under a second, or a few if they're in long series.
+- Chains of treatments, where one test prepares a unit for a second and that for a third.
+- Many tests that compete for few prepared units.
+
+But you can count on an answer in these cases. Every test of a series counts toward the eight.
+
+- **The program is small.** With eight samples or fewer in all, rigs never make it give up or say
+  "Fewer may be possible".
+- **A small group of tests has no plan.** A test's group is that test, the tests that leave a
+  condition that it needs, and theirs in turn, with their series and whatever prepares a unit for
+  those. If a group of eight samples or fewer has no plan by itself, it says "no plan exists",
+  whatever else is in the program. That may take as long as giving up would.
+- **The hard tests get a plan by themselves.** The easy ones are then added, on units of their own
+  if need be. An easy test fits the deadline, uses no rig, needs no condition and leaves none that's
+  needed. A series is judged as a whole, so what it only needs from its own steps doesn't count. On
+  rigs that are almost fully booked, this may still, rarely, exit with 4 for lack of a reason.
 
 ## What's proved, checked and tested
 
 With `--without`, what's said here of a plan is about the tests that are kept.
 
-**Checked on every run.** Each plan that's found goes through a separate check (src/rules.stet), and
-the program stops with a panic if that fails. It's **proved** that in any plan that passes the check:
+### Checked on every run
+
+Each plan that's found goes through a separate check (src/rules.stet), and the program stops with a
+panic if that fails. It's **proved** that in any plan that passes the check:
 
 - No test gets a unit whose options or earlier treatment disqualify it.
 - Nothing follows a destructive test.
@@ -236,8 +257,10 @@ the program stops with a panic if that fails. It's **proved** that in any plan t
 - With the waiting counted, every unit finishes by the deadline. One that uses no rig never waits.
 - Each test has a place in each of its rigs for all its days, and no place holds two units on a day.
 
-**Proved, for every test program and every effort.** Here "a plan" is any that would pass that check.
-So "no plan has fewer" doesn't count one that interrupts a series or repeats a treatment, say.
+### Proved, for every test program and every effort
+
+Here "a plan" is any that would pass that check. So "no plan has fewer" doesn't count one that
+interrupts a series or repeats a treatment, say.
 
 - When it says "No plan has fewer", none has. When it says "not fewer than 5", no plan has fewer
   than 5.
@@ -260,45 +283,46 @@ The proofs don't say that protoplan gives an answer. It may give up, panic, run 
 search for a very long time. They also take the tests as they were read, and stop short of the
 printed page: that each line is read as it's meant, and that the page shows the plan, is only tested.
 
-The claims are in src/rules.stet, and on `Solution` in src/solution.stet, `solve` in src/planner.stet and
-src/main.stet, `parse` in src/parse.stet, `leave_out` and `only_the_named_tests_are_missing` in
-src/waivers.stet, and `verdict` and `schedule_rows` in src/report.stet. src/layout.stet has the idea
-behind the first two rules, and src/proofs/ has the lemmas.
+### Only tested
 
-**Only tested,** mostly on hundreds of small random programs, with up to three series each:
+The rest is tested on thousands of small random programs, mostly by comparing the answers with those
+of slow planners that try everything. Those programs have up to three series, and the ones with rigs
+mostly have eight samples or fewer.
 
-- That a plan is found, and has as few prototypes as a brute-force planner's.
-- That adding easy tests to a program doesn't cost it its plan.
-- That it doesn't give up when one test, or the destructive tests together, need more units in some
-  condition than the treatments leave.
-- That each line of the file is read as it's meant, which includes which tests are destructive.
-  Programs are written out with awkward names and in many layouts, and have to read back the same.
-- That no condition has `destroyed` in its name, on thousands of ways to write and punctuate it.
-- That a series which includes its treatments isn't refused.
-- That the names on the command line are the ones that are left out, and the "Left out" line. Apart
-  from that line, a plan is compared word for word with the one for a file with those tests cut.
-- That no prototype's tests could all go on one earlier unit, and that no reason is just a missing
-  treatment.
-- The explanations: the tests that are named for each additional prototype and the cause for each
-  earlier unit, the lines under "Why no plan has fewer", the list after "no way to run even these",
-  and the lines under "no plan exists". Each sentence is compared with what's true of the tests.
-- The rest of the printing, such as the variants, the sample numbers, the first line's count and
-  last day, and the layout. It's compared word for word with the plan. test/large.py also checks the
-  printed plans of programs with up to some 870 tests and 190 series.
+- **That you get an answer.** It's only tested that a plan is found, that it reaches the fewest
+  prototypes, and that it doesn't give up in the cases above. Nor does it give up when one test, or
+  the destructive tests together, need more units in some condition than the treatments leave.
+- **That the rigs are rightly blamed.** This covers the verdict itself, the rigs that are named, the
+  days that are needed and available, and how many prototypes would do with no limit on rigs.
+- **That the explanations are true.** This covers each prototype's reason, the lines under "Why no
+  plan has fewer" and the lines under "no plan exists". It's also only tested that no prototype's
+  tests could all go on one earlier unit, and that waiting is only blamed as a last resort.
+- **That your input is read as you meant it.** This covers which tests are destructive, that no
+  condition has `destroyed` in its name, that a series with its treatments isn't refused, and that
+  the names after `--without` are the ones that are left out.
+- **That the page shows the plan.** This covers the first line, the "Left out" line, the variants,
+  the sample numbers, the places and the bookings. It's also only tested that no unit waits
+  needlessly, and how places and prototypes are numbered.
+- **That it's quick.** A hundred tests with three rigs three-quarters booked get their plan within
+  ten seconds. A hundred with up to ten samples each get an answer, or give up, in seconds. Without
+  rigs, the printed plans are checked for up to some 870 tests and 190 series.
 
-**Only tested, about rigs,** mostly on thousands of random programs of eight samples or fewer,
-against a brute-force planner that tries every test on every day:
+## Working on the code
 
-- That no plan has fewer prototypes when the rigs are said to raise the minimum, and that there's no
-  plan when they're said to rule one out. Both rest on counting and on src/rig_search.stet.
-- That such a small program always gets one answer or the other: the fewest prototypes, or no plan.
-- That a test's group of eight samples or fewer is found among other tests, and rules the program
-  out if it has no plan.
-- The rigs that are named as at fault, the days needed and available, and how many prototypes would
-  do with no limit on rigs.
-- That waiting is a true cause wherever it's given, and is only given as a last resort.
-- That no unit waits needlessly for a rig, and how places and prototypes are numbered.
-- The places in the rows, and the lists of bookings. test/rigs.py checks those on 40 programs of 100
-  tests, with three rigs three-quarters booked, and that each gets its plan within ten seconds.
-- That 100 tests with up to ten samples each get an answer, or give up, in seconds. test/patience.py
-  times that with busy rigs, series of up to 50 tests, and tests that spoil units for each other.
+`stet prove --thorough` proves the claims, and `stet test --thorough --scripts` runs the tests.
+NOTES.md has the rules that a change has to keep.
+
+Start with src/planner.stet, which says what's tried in what order, and src/effort.stet, which says
+for how long. The searches move *jobs* between units. A job is one test or one series, and each of
+its tests is a *step*. Their work is counted in *ticks*.
+
+The claims are in src/rules.stet, and on `Solution` in src/solution.stet, `solve` in
+src/planner.stet and src/main.stet, `parse` in src/parse.stet, `leave_out` and
+`only_the_named_tests_are_missing` in src/waivers.stet, and `verdict` and `schedule_rows` in
+src/report.stet. src/layout.stet has the idea behind the proofs of "no plan has fewer" and "no plan
+exists", and src/proofs/ has the lemmas.
+
+A module's tests are beside it, and those that run the whole command are in src/command/, by topic.
+src/draw.tests draws the random programs. The slow planners (`*model.tests`) and the facts
+(`*facts.tests`) judge the answers, so they must never call the real code. The scripts in test/ run
+the built program on large inputs.
