@@ -142,11 +142,6 @@ proof fn tiled_route_is_possible(problem: Problem, unit: Prototype, route: Route
 
   program = problem.program
   days_add_up(problem, unit, route, unit.tests.size)
-  sum_same(
-    range_list(0, problem.jobs.size),
-    job => route.share_before(problem, job, unit.tests.size),
-    job => if route.has(job) { days_of(problem, job) } else { 0 },
-  )
   prove route.days(problem) <= program.deadline  // The first of the four parts of `is_possible`.
   prove every option, declared in program.options {
     every value, name in declared.values {
