@@ -220,17 +220,17 @@ The exit code says how a run ended:
 | 3 | The output was lost. |
 | 4 | It gave up before it had a plan with a reason for each prototype. Try a higher `--effort`. |
 
-Three things can make it give up:
+These are the usual causes of giving up:
 
 - Rigs that are almost fully booked. A hundred tests with rigs that are three-quarters booked
   usually take under a second, or a few if they're in long series.
 - Chains of treatments, where one test prepares a unit for a second and that for a third.
 - Many tests that compete for few prepared units.
 
-But you can count on an answer in these cases. Every test of a series counts toward the eight.
+But you can count on an answer in these cases:
 
 - **The program is small.** With eight samples or fewer in all, rigs never make it give up or say
-  "Fewer may be possible".
+  "Fewer may be possible". Here and below, every test of a series counts toward the eight.
 - **A small group of tests has no plan.** A test's group is that test, the tests that leave a
   condition that it needs, and theirs in turn, with their series and whatever prepares a unit for
   those. If a group of eight samples or fewer has no plan by itself, it says "no plan exists",
@@ -296,7 +296,8 @@ mostly have eight samples or fewer.
   days that are needed and available, and how many prototypes would do with no limit on rigs.
 - **That the explanations are true.** This covers each prototype's reason, the lines under "Why no
   plan has fewer" and the lines under "no plan exists". It's also only tested that no prototype's
-  tests could all go on one earlier unit, and that waiting is only blamed as a last resort.
+  tests could all go on one earlier unit, that no reason is just a missing treatment, and that
+  waiting is only blamed as a last resort.
 - **That your input is read as you meant it.** This covers which tests are destructive, that no
   condition has `destroyed` in its name, that a series with its treatments isn't refused, and that
   the names after `--without` are the ones that are left out.
